@@ -2,7 +2,11 @@
 
 pub module
 
+import ./curves
 import ./morton { Layout, low_bits, max_key_bits }
+
+// The order in which keys visit the grid: `:hilbert` or `:morton`.
+pub type Curve = curves.Curve
 
 // Why a call was refused. Axes are numbered from 0.
 pub type Refusal =
@@ -26,29 +30,29 @@ Refusal is Shown {
 }
 
 // The points that can have keys. Each axis has 2^bits coordinates, starting at the origin's.
-pub type Grid { pub readonly origin: List<Int>, layout: Layout }
+pub type Grid { pub readonly curve: Curve, pub readonly origin: List<Int>, layout: Layout }
   where origin.size == layout.dimensions
 
 // A grid whose coordinates run from 0 to 2^bits - 1.
-pub fn Grid.unsigned(dimensions: Int, bits: Int) -> Grid fails Refusal {
+pub fn Grid.unsigned(curve: Curve, dimensions: Int, bits: Int) -> Grid fails Refusal {
   layout = layout_for(dimensions, bits)
-  Grid.starting_at(List.filled(layout.dimensions, 0), bits)
+  Grid.starting_at(curve, List.filled(layout.dimensions, 0), bits)
 }
 
 // A grid whose coordinates run from -2^(bits - 1) to 2^(bits - 1) - 1.
-pub fn Grid.signed(dimensions: Int, bits: Int) -> Grid fails Refusal {
+pub fn Grid.signed(curve: Curve, dimensions: Int, bits: Int) -> Grid fails Refusal {
   layout = layout_for(dimensions, bits)
-  Grid.starting_at(List.filled(layout.dimensions, -1 << (layout.bits - 1)), bits)
+  Grid.starting_at(curve, List.filled(layout.dimensions, -1 << (layout.bits - 1)), bits)
 }
 
 // A grid whose lowest corner is `origin`, which has a coordinate for each dimension.
-pub fn Grid.starting_at(origin: [Int], bits: Int) -> Grid fails Refusal {
+pub fn Grid.starting_at(curve: Curve, origin: [Int], bits: Int) -> Grid fails Refusal {
   layout = layout_for(origin.size, bits)
   for axis, start in origin {
     if i128(start) + low_bits(layout.bits) > Int.max_value() { fail :axis_overflows(axis) }
   }
 
-  Grid { origin, layout }
+  Grid { curve, origin, layout }
 }
 
 fn layout_for(dimensions: Int, bits: Int) -> Layout fails Refusal {
@@ -77,12 +81,13 @@ pub fn Grid.encode(self, point: [Int]) -> u64 fails Refusal {
     code |= @layout.spread(axis, u64(offset))
   }
 
-  code
+  @curve.key_of(@layout, code)
 }
 
 // Returns the point that has this key, or fails if the key is past the last one.
 pub fn Grid.decode(self, key: u64) -> List<Int> fails Refusal {
   if key > @last_key() { fail :key_off_grid(key) }
 
-  List.filled_by(@dimensions(), axis => Int(i128(@origin[axis]) + @layout.gather(axis, key)))
+  code = @curve.code_of(@layout, key)
+  List.filled_by(@dimensions(), axis => Int(i128(@origin[axis]) + @layout.gather(axis, code)))
 }
