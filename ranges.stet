@@ -1,0 +1,71 @@
+// Ranges of keys, and how to make do with fewer of them.
+
+// The keys from `first` to `last`, including both.
+pub data KeyRange { first: u64, last: u64 } where first <= last
+
+pub fn KeyRange.has(self, key: u64) -> Bool { @first <= key <= @last }
+
+// The ranges are in order, with at least one key between each and the next.
+pub spec fn are_apart(ranges: [KeyRange]) -> Bool {
+  every j in 0..ranges.size {
+    every i in 0..j { ranges[i].last + 1 < ranges[j].first }
+  }
+}
+
+pub spec fn covers(ranges: [KeyRange], key: u64) -> Bool {
+  any range in ranges { range.first <= key <= range.last }
+}
+
+// Returns at most `limit` ranges that have all the keys of `spans`, and as few others as possible.
+internal fn merge(take spans: List<KeyRange>, limit: Int) -> List<KeyRange> {
+  require limit >= 1
+  tested claim are_apart(result) and result.size <= limit
+  tested claim every key: u64 {
+    if covers(old spans, key) { covers(result, key) }
+  }
+
+  spans.sort_by(span => span.first)
+  ranges = join_touching(spans)
+  if ranges.size <= limit { return ranges }
+  join_except(ranges, widest_gaps(ranges, limit - 1))
+}
+
+fn join_touching(spans: [KeyRange]) -> List<KeyRange> {
+  var ranges = List<KeyRange>()
+  for span in spans {
+    if edit ranges.last() is some(range) and span.first <= i128(range.last) + 1 {
+      range.last = max(range.last, span.last)
+    } else {
+      ranges.push(span)
+    }
+  }
+
+  ranges
+}
+
+// Says for each range whether the gap before it is one of the `count` widest.
+fn widest_gaps(ranges: [KeyRange], count: Size) -> List<Bool> {
+  require count < ranges.size
+
+  var gaps = List.filled_by(ranges.size - 1, i => (ranges[i + 1].first - ranges[i].last, i + 1))
+  gaps.sort_with((a, b) => a.0 > b.0)
+  var is_wide = List.filled(ranges.size, false)
+  for (_, at) in gaps[..count] { is_wide[at] = true }
+  is_wide
+}
+
+// Joins each range to the one before it, unless the gap between them is to be kept.
+fn join_except(ranges: [KeyRange], is_kept: [Bool]) -> List<KeyRange> {
+  require is_kept.size == ranges.size
+
+  var joined = List<KeyRange>()
+  for at, range in ranges {
+    if not is_kept[at] and edit joined.last() is some(previous) {
+      previous.last = range.last
+    } else {
+      joined.push(range)
+    }
+  }
+
+  joined
+}
