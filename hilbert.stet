@@ -7,6 +7,9 @@
 // Hilbert Indices" (2006).
 
 import ./morton { Layout, Width, low_bits }
+import ./regions { Region }
+
+pub type End = first | last
 
 // How the curve lies in a cell. It starts at the corner `entry`, and its first move is along the
 // axis `turn`.
@@ -23,6 +26,25 @@ inline fn Pose.rank_of(self, dimensions: Width, child: u64) -> u64 {
   var rank = rotate_right(dimensions, child ^ @entry, @turn), shift = 1
   while shift < dimensions {
     rank ^= rank >> shift
+    shift *= 2
+  }
+
+  rank
+}
+
+// The first rank, or the last, among the children that match `child` on all but the `free` axes.
+inline fn Pose.end_rank(self, dimensions: Width, child: u64, free: u64, end: End) -> u64 {
+  require @turn < dimensions
+
+  // A bit of the rank that a free axis decides can be whatever we like. Any other is its bit of the
+  // Gray code, flipped if the rank's next higher bit is set.
+  chosen = rotate_right(dimensions, free, @turn)
+  gray = rotate_right(dimensions, child ^ @entry, @turn)
+  var rank = if end is :first { gray & ~chosen } else { gray | chosen }
+  var follows = ~chosen, shift = 1
+  while shift < dimensions {
+    rank ^= (rank >> shift) & follows
+    follows &= follows >> shift
     shift *= 2
   }
 
@@ -65,18 +87,24 @@ inline fn rotate_right(width: Width, digit: u64, count: u8) -> u64 {
   ((digit >> count) | (digit <<% 1 <<% (width - 1 - count))) & low_bits(width)
 }
 
-pub fn key_of(layout: Layout, code: u64) -> u64 {
+// A cell of the grid. Its keys are `key` with anything in the lowest `shift` bits.
+type Cell { key: u64, pose: Pose, shift: Size }
+
+// The smallest cell that has this code, and those that differ from it in the lowest `width` bits.
+inline fn cell_around(layout: Layout, code: u64, width: Size) -> Cell {
   dimensions = layout.dimensions
-  var key = u64(0), pose = first_pose(dimensions), shift = layout.key_bits
-  while shift >= dimensions {
+  var key = u64(0), pose = first_pose(dimensions), shift = Size(layout.key_bits)
+  while shift - dimensions >= width {
     shift -= dimensions
     rank = pose.rank_of(dimensions, (code >> shift) & low_bits(dimensions))
     key |= rank <<% shift
     pose = pose.inside(dimensions, rank)
   }
 
-  key
+  Cell { key, pose, shift }
 }
+
+pub fn key_of(layout: Layout, code: u64) -> u64 { cell_around(layout, code, 0).key }
 
 pub fn code_of(layout: Layout, key: u64) -> u64 {
   dimensions = layout.dimensions
@@ -89,4 +117,27 @@ pub fn code_of(layout: Layout, key: u64) -> u64 {
   }
 
   code
+}
+
+// The first key of any point in a region, or the last.
+pub fn end_key(layout: Layout, region: Region, end: End) -> u64 {
+  dimensions = layout.dimensions
+  cell = cell_around(layout, region.low, (region.low ^ region.high).bit_width())
+  var key = cell.key, pose = cell.pose, shift = cell.shift
+
+  // The axes on which the region's low side, or its high side, passes through the current cell.
+  var on_low = low_bits(dimensions), on_high = low_bits(dimensions)
+  while shift >= dimensions {
+    shift -= dimensions
+    least = (region.low >> shift) & on_low
+    most = ((region.high >> shift) | ~on_high) & low_bits(dimensions)
+    rank = pose.end_rank(dimensions, least, least ^ most, end)
+    child = pose.child_at(dimensions, rank)
+    on_low &= ~(child ^ least)
+    on_high &= ~(child ^ most)
+    key |= rank <<% shift
+    pose = pose.inside(dimensions, rank)
+  }
+
+  key
 }

@@ -55,6 +55,13 @@ fn run_shift(dimensions: Width, run: Width) -> u8 {
   if run * dimensions < max_key_bits { u8(run * (dimensions - 1)) } else { 0 }
 }
 
+// The bits of a code that belong to an axis.
+pub fn Layout.axis_mask(self, axis: Size) -> u64 {
+  require axis < @dimensions
+
+  @masks[0] <<% axis
+}
+
 // Returns the bits that a coordinate contributes to a code.
 pub fn Layout.spread(self, axis: Size, coordinate: u64) -> u64 {
   require axis < @dimensions

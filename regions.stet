@@ -1,0 +1,28 @@
+// Boxes on the grid, held as the Morton codes of two corners.
+//
+// Masking a code down to one axis leaves a number that's ordered as that coordinate is. So a region
+// can be compared and cut without being decoded.
+
+import ./morton { Layout }
+
+// The points from the corner `low` to the corner `high`, including both.
+pub data Region { low: u64, high: u64 }
+
+pub fn Region.point_count(self, layout: Layout) -> i128 {
+  var count = i128(1)
+  for axis in 0..layout.dimensions {
+    count *= i128(layout.gather(axis, @high)) - layout.gather(axis, @low) + 1
+  }
+
+  count
+}
+
+// Cuts the region across an axis, into the points below the code `at` and the rest.
+pub fn Region.cut(self, layout: Layout, axis: Size, at: u64) -> (Region, Region) {
+  require axis < layout.dimensions, at & layout.axis_mask(axis) != 0
+
+  mask = layout.axis_mask(axis)
+  below = Region { low: @low, high: (@high & ~mask) | (((at & mask) - 1) & mask) }
+  rest = Region { low: (@low & ~mask) | (at & mask), high: @high }
+  (below, rest)
+}
