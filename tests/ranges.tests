@@ -1,0 +1,139 @@
+import curvekeys { Bounds, Curve, Grid, KeyRange }
+import random
+import ./samples { any_offsets, point_at, shapes }
+
+fn pairs(ranges: [KeyRange]) -> List<(u64, u64)> { ranges.map(range => (range.first, range.last)) }
+
+test "ranges, worked by hand" {
+  // This box has the keys 2, 6, 7, 8, 9 and 13.
+  grid = Grid.unsigned(:hilbert, dimensions: 2, bits: 2)
+  bounds = Bounds([1, 1], [2, 3])
+  expect pairs(grid.ranges(bounds, limit: 3)) == [(2, 2), (6, 9), (13, 13)]
+  expect pairs(grid.ranges(bounds, limit: Int.max_value())) == [(2, 2), (6, 9), (13, 13)]
+  expect pairs(grid.ranges(bounds, limit: 1)) == [(2, 13)]
+}
+
+test "a box is cut to the grid" {
+  grid = Grid.signed(each(Curve.all), dimensions: 2, bits: 32)
+  (least, most) = (Int.min_value(), Int.max_value())
+  expect pairs(grid.ranges(Bounds([least, least], [most, most]), 9)) == [(0, u64.max_value())]
+  expect grid.ranges(Bounds([0, 1 << 31], [5, most]), 9) == []
+  expect grid.ranges(Bounds([least, 0], [-(1 << 31) - 1, 5]), 9) == []
+  expect grid.ranges(Bounds([7, least], [most, 9]), 9)
+    == grid.ranges(Bounds([7, -(1 << 31)], [(1 << 31) - 1, 9]), 9)
+}
+
+test "a query that makes no sense is refused" {
+  grid = Grid.unsigned(:hilbert, dimensions: 2, bits: 8)
+  expect Bounds([0, 5], [9, 4]) fails :inside_out(1)
+  expect Bounds([0, 5], [9]) fails :wrong_dimensions(2, 1)
+  expect Bounds([0, 5], [9, 9]).has([1]) fails :wrong_dimensions(2, 1)
+  expect grid.ranges(Bounds([0], [9]), 4) fails :wrong_dimensions(2, 1)
+  expect grid.ranges(Bounds([0, 0], [9, 9]), 0) fails :bad_limit(0)
+}
+
+test "a box has its edges, and nothing beyond them" {
+  bounds = Bounds([-1, 5], [3, 5])
+  expect bounds.has([-1, 5]) and bounds.has([3, 5])
+  expect not bounds.has(each([-2, 5], [4, 5], [0, 4], [0, 6]))
+}
+
+fn any_bounds(edit rng: random.Rng, grid: Grid) -> Bounds {
+  (a, b) = (any_offsets(edit rng, grid), any_offsets(edit rng, grid))
+  Bounds(
+    point_at(grid, List.filled_by(a.size, axis => min(a[axis], b[axis]))),
+    point_at(grid, List.filled_by(a.size, axis => max(a[axis], b[axis]))),
+  )
+}
+
+// Looks at every key. `points` has the point for each.
+fn exact_ranges(points: [List<Int>], bounds: Bounds) -> List<KeyRange> {
+  var ranges = List<KeyRange>()
+  for at, point in points {
+    if not bounds.has(point) { continue }
+    key = u64(at)
+    first = if ranges.last()?.last == key -% 1 { ranges.pop()?.first else key } else { key }
+    ranges.push(KeyRange { first, last: key })
+  }
+
+  ranges
+}
+
+fn all_points(grid: Grid) -> List<List<Int>> {
+  List.filled_by(Int(grid.last_key()) + 1, key => grid.decode(u64(key)))
+}
+
+// The ranges are sorted, disjoint and within the limit, and each starts and ends in the box.
+fn are_tidy(grid: Grid, bounds: Bounds, ranges: [KeyRange], limit: Int) -> Bool {
+  ranges.size <= limit
+    and (every i in 1..ranges.size { i128(ranges[i - 1].last) + 1 < ranges[i].first })
+    and ranges.all(range => {
+      bounds.has(grid.decode(range.first)) and bounds.has(grid.decode(range.last))
+    })
+}
+
+// Tries a few tight limits, and then the smallest that allows the exact ranges.
+fn check_against_every_key(grid: Grid, points: [List<Int>], bounds: Bounds) {
+  exact = exact_ranges(points, bounds)
+  for limit in [1, 2, 3, max(exact.size - 1, 1)] {
+    ranges = grid.ranges(bounds, limit)
+    expect are_tidy(grid, bounds, ranges, limit)
+    expect exact.all(run => ranges.any(range => range.has(run.first) and range.has(run.last)))
+  }
+
+  expect grid.ranges(bounds, exact.size) == exact
+}
+
+test "every box on a tiny grid is covered" {
+  (dimensions, bits) = each((1, 4), (2, 3), (3, 2), (6, 1))
+  grid = Grid.signed(each(Curve.all), dimensions, bits)
+  points = all_points(grid)
+  for low in points {
+    for high in points {
+      if every axis in 0..dimensions { low[axis] <= high[axis] } {
+        check_against_every_key(grid, points, Bounds(low, high))
+      }
+    }
+  }
+}
+
+test "boxes on a small grid are covered" (seed: u64) {
+  var rng = random.new(seed)
+  (dimensions, bits) = each((2, 5), (3, 3), (4, 2), (5, 2))
+  grid = Grid.unsigned(each(Curve.all), dimensions, bits)
+  points = all_points(grid)
+  for _ in 0..5 {
+    check_against_every_key(grid, points, any_bounds(edit rng, grid))
+  }
+}
+
+// A coordinate is often on the box's edge, or else as near as it can be to a turn of the curve.
+fn any_point_in(edit rng: random.Rng, grid: Grid, bounds: Bounds) -> List<Int> {
+  anywhere = point_at(grid, any_offsets(edit rng, grid))
+  List.filled_by(anywhere.size, axis => anywhere[axis].clamp(bounds.low[axis], bounds.high[axis]))
+}
+
+test "boxes on a grid of any shape are covered" (seed: u64) {
+  var rng = random.new(seed)
+  curve = each(Curve.all)
+  all = shapes(64)
+  for (dimensions, bits) in [(2, 32), (3, 21), (4, 16), (64, 1)] + rng.sample(all, 6) {
+    grid = Grid.signed(curve, dimensions, bits)
+    (bounds, limit) = (any_bounds(edit rng, grid), rng.between(1, 20))
+    ranges = grid.ranges(bounds, limit)
+    expect are_tidy(grid, bounds, ranges, limit)
+    for _ in 0..20 {
+      key = grid.encode(any_point_in(edit rng, grid, bounds))
+      expect ranges.any(range => range.has(key))
+    }
+  }
+}
+
+// Leaving out the grid's outermost points makes as many exact ranges as any box has, or nearly.
+test "a huge box with tiny gaps all round it is split at once" {
+  (dimensions, bits) = each((2, 32), (3, 21), (8, 8), (32, 2))
+  grid = Grid.unsigned(each(Curve.all), dimensions, bits)
+  bounds = Bounds(List.filled(dimensions, 1), List.filled(dimensions, (1 << bits) - 2))
+  ranges = grid.ranges(bounds, limit: 50)
+  expect ranges.size == 50 and are_tidy(grid, bounds, ranges, 50)
+}
