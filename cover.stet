@@ -13,7 +13,8 @@ import ./ranges { KeyRange }
 import ./regions { Region }
 
 // The widest gaps aren't always the first to be found, so the search looks for more than it keeps.
-const gaps_sought_per_gap_kept = 4
+// Seeking more than this took longer, and shortened scans by only a percent or so.
+fn gaps_to_seek(limit: Int) -> i128 { 2 * i128(limit) + 4 }
 
 // `waste` counts the keys of the span that aren't the region's.
 type Piece { region: Region, span: KeyRange, waste: u64 }
@@ -55,7 +56,7 @@ internal fn cover(curve: Curve, layout: Layout, region: Region, limit: Int) -> L
   // A piece with waste has a gap in it, and no gap is more than `key_bits` cuts deep. So if the
   // limit allows the exact ranges, there are enough cuts to find them all.
   var cuts_left = i128(limit - 1) * layout.key_bits
-  var gaps_left = i128(limit - 1) * gaps_sought_per_gap_kept
+  var gaps_left = gaps_to_seek(limit)
   while cuts_left > 0 and gaps_left > 0 and pieces.peek() is some(worst) and worst.waste > 0 {
     (early, late) = worst.halves(curve, layout)
     pieces.replace_first(early, wastes_more)

@@ -137,3 +137,29 @@ test "a huge box with tiny gaps all round it is split at once" {
   ranges = grid.ranges(bounds, limit: 50)
   expect ranges.size == 50 and are_tidy(grid, bounds, ranges, 50)
 }
+
+fn key_count(ranges: [KeyRange]) -> Int { ranges.sum(range => Int(range.last - range.first) + 1) }
+
+// The best that any ranges could do is to fill the narrowest gaps between the exact ones.
+fn fewest_keys(exact: [KeyRange], limit: Int) -> Int {
+  gaps = List.filled_by(exact.size - 1, i => Int(exact[i + 1].first - exact[i].last) - 1).sorted()
+  key_count(exact) + gaps[..max(exact.size - limit, 0)].sum()
+}
+
+test "tight limits scan within 2% of the fewest keys possible, over many boxes" {
+  var rng = random.new(1)
+  (dimensions, bits) = each((2, 6), (3, 4), (4, 3))
+  grid = Grid.unsigned(each(Curve.all), dimensions, bits)
+  points = all_points(grid)
+  var scanned = 0, fewest = 0
+  for _ in 0..30 {
+    bounds = any_bounds(edit rng, grid)
+    exact = exact_ranges(points, bounds)
+    for limit in [2, 5, 16] {
+      scanned += key_count(grid.ranges(bounds, limit))
+      fewest += fewest_keys(exact, limit)
+    }
+  }
+
+  expect scanned * 100 <= fewest * 102
+}
