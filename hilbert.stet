@@ -87,43 +87,110 @@ inline fn rotate_right(width: Width, digit: u64, count: u8) -> u64 {
   ((digit >> count) | (digit <<% 1 <<% (width - 1 - count))) & low_bits(width)
 }
 
-// A cell of the grid. Its keys are `key` with anything in the lowest `shift` bits.
-type Cell { key: u64, pose: Pose, shift: Size }
+type Direction = to_key | to_code
 
-// The smallest cell that has this code, and those that differ from it in the lowest `width` bits.
-inline fn cell_around(layout: Layout, code: u64, width: Size) -> Cell {
-  dimensions = layout.dimensions
-  var key = u64(0), pose = first_pose(dimensions), shift = Size(layout.key_bits)
-  while shift - dimensions >= width {
+// A walk down through nested cells, which turns a code into a key or a key into a code. `output`
+// has the digits so far, and the lowest `shift` bits are still to do.
+type Walk { output: u64, pose: Pose, shift: Size }
+
+// Goes on a level at a time, for as long as that leaves the lowest `stop` bits alone.
+inline fn Walk.by_levels(
+  self,
+  dimensions: Width,
+  direction: Direction,
+  input: u64,
+  stop: Size,
+) -> Walk {
+  var output = @output, pose = @pose, shift = @shift
+  while shift - dimensions >= stop {
     shift -= dimensions
-    rank = pose.rank_of(dimensions, (code >> shift) & low_bits(dimensions))
-    key |= rank <<% shift
+    digit = (input >> shift) & low_bits(dimensions)
+    rank = if direction is :to_key { pose.rank_of(dimensions, digit) } else { digit }
+    output |= (if direction is :to_key { rank } else { pose.child_at(dimensions, rank) }) <<% shift
     pose = pose.inside(dimensions, rank)
   }
 
-  Cell { key, pose, shift }
+  Walk { output, pose, shift }
 }
 
-pub fn key_of(layout: Layout, code: u64) -> u64 { cell_around(layout, code, 0).key }
+// Few dimensions mean many levels, but also few poses, so tables can do several levels at once. An
+// index is a packed pose above a chunk of input, and its item is the next pose above the output.
+const keys_2d = table_for(2, :to_key)
+const keys_3d = table_for(3, :to_key)
+const keys_4d = table_for(4, :to_key)
+const codes_2d = table_for(2, :to_code)
+const codes_3d = table_for(3, :to_code)
+const codes_4d = table_for(4, :to_code)
 
-pub fn code_of(layout: Layout, key: u64) -> u64 {
-  dimensions = layout.dimensions
-  var code = u64(0), pose = first_pose(dimensions), shift = layout.key_bits
-  while shift >= dimensions {
-    shift -= dimensions
-    rank = (key >> shift) & low_bits(dimensions)
-    code |= pose.child_at(dimensions, rank) <<% shift
-    pose = pose.inside(dimensions, rank)
+type Few = Int where 2 <= it <= 4
+
+// A whole number of digits.
+inline fn chunk_bits(dimensions: Few) -> Width {
+  if dimensions == 3 { 9 } else { 8 }
+}
+
+inline fn Pose.packed(self, dimensions: Few) -> u64 { (u64(@turn) << dimensions) | @entry }
+
+inline fn Pose.unpacked(dimensions: Few, packed: u64) -> Pose {
+  Pose { entry: packed & low_bits(dimensions), turn: u8(packed >> dimensions) }
+}
+
+fn table_for(dimensions: Few, direction: Direction) -> List<u16> {
+  width = chunk_bits(dimensions)
+  List.filled_by(dimensions << (dimensions + width), index => {
+    start = Walk { output: 0, pose: Pose.unpacked(dimensions, u64(index) >> width), shift: width }
+    end = start.by_levels(dimensions, direction, u64(index), stop: 0)
+    u16((end.pose.packed(dimensions) << width) | end.output)
+  })
+}
+
+// Goes on a chunk at a time, for as long as that leaves the lowest `stop` bits alone.
+inline fn Walk.by_chunks(self, dimensions: Few, table: [u16], input: u64, stop: Size) -> Walk {
+  width = chunk_bits(dimensions)
+  var output = @output, item = @pose.packed(dimensions) << width, shift = @shift
+  while shift - width >= stop {
+    shift -= width
+    item = table[(item & ~low_bits(width)) | ((input >> shift) & low_bits(width))]
+    output |= (item & low_bits(width)) <<% shift
   }
 
-  code
+  Walk { output, pose: Pose.unpacked(dimensions, item >> width), shift }
 }
+
+// Walks from the whole grid down to the smallest cell that leaves the lowest `stop` bits alone.
+inline fn walk(layout: Layout, direction: Direction, input: u64, stop: Size) -> Walk {
+  start = Walk { output: 0, pose: first_pose(layout.dimensions), shift: layout.key_bits }
+  is_to_key = direction is :to_key
+  most = match layout.dimensions {
+    2 => start.by_chunks(2, if is_to_key { keys_2d } else { codes_2d }, input, stop)
+    3 => start.by_chunks(3, if is_to_key { keys_3d } else { codes_3d }, input, stop)
+    4 => start.by_chunks(4, if is_to_key { keys_4d } else { codes_4d }, input, stop)
+    else => start
+  }
+
+  most.by_levels(layout.dimensions, direction, input, stop)
+}
+
+pub fn key_of(layout: Layout, code: u64) -> u64 { walk(layout, :to_key, code, stop: 0).output }
+
+pub fn code_of(layout: Layout, key: u64) -> u64 { walk(layout, :to_code, key, stop: 0).output }
 
 // The first key of any point in a region, or the last.
 pub fn end_key(layout: Layout, region: Region, end: End) -> u64 {
-  dimensions = layout.dimensions
-  cell = cell_around(layout, region.low, (region.low ^ region.high).bit_width())
-  var key = cell.key, pose = cell.pose, shift = cell.shift
+  around = walk(layout, :to_key, region.low, stop: (region.low ^ region.high).bit_width())
+
+  // The commonest numbers of dimensions get their own copies of the loop, with constant shifts.
+  match layout.dimensions {
+    2 => around.to_end(2, region, end)
+    3 => around.to_end(3, region, end)
+    else => around.to_end(layout.dimensions, region, end)
+  }
+}
+
+// Goes on from a cell that has the whole region, always into the first child that has any of it, or
+// always into the last.
+inline fn Walk.to_end(self, dimensions: Width, region: Region, end: End) -> u64 {
+  var key = @output, pose = @pose, shift = @shift
 
   // The axes on which the region's low side, or its high side, passes through the current cell.
   var on_low = low_bits(dimensions), on_high = low_bits(dimensions)
