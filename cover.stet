@@ -48,6 +48,11 @@ fn Piece.halves(self, curve: Curve, layout: Layout) -> (Piece, Piece) {
 
 internal fn cover(curve: Curve, layout: Layout, region: Region, limit: Int) -> List<KeyRange> {
   require limit >= 1
+  claim ranges.are_apart(result) and result.size <= limit
+
+  // The work depends on the limit and the key's size, and not on the region.
+  claim terminates
+  claim Piece.halves.calls.size <= (limit - 1) * layout.key_bits
 
   (first, last) = (curve.end_key(layout, region, :first), curve.end_key(layout, region, :last))
   var pieces = Heap<Piece>()

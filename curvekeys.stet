@@ -127,6 +127,10 @@ pub fn Grid.decode(self, key: u64) -> List<Int> fails Refusal {
 // If the limit is too tight to be exact they have other keys too, so filter what you scan. The box
 // may reach past the grid, and has no ranges if it misses the grid altogether.
 pub fn Grid.ranges(self, bounds: Bounds, limit: Int) -> List<KeyRange> fails Refusal {
+  claim fails == (bounds.low.size != @origin.size or limit < 1)
+  claim if succeeds { ranges.are_apart(result) and result.size <= limit }
+  claim terminates
+
   if bounds.low.size != @dimensions() { fail :wrong_dimensions(@dimensions(), bounds.low.size) }
   if limit < 1 { fail :bad_limit(limit) }
 

@@ -19,8 +19,8 @@ pub spec fn covers(ranges: [KeyRange], key: u64) -> Bool {
 // Returns at most `limit` ranges that have all the keys of `spans`, and as few others as possible.
 internal fn merge(take spans: List<KeyRange>, limit: Int) -> List<KeyRange> {
   require limit >= 1
-  tested claim are_apart(result) and result.size <= limit
-  tested claim every key: u64 {
+  claim are_apart(result) and result.size <= limit
+  claim every key: u64 {
     if covers(old spans, key) { covers(result, key) }
   }
 
@@ -31,8 +31,23 @@ internal fn merge(take spans: List<KeyRange>, limit: Int) -> List<KeyRange> {
 }
 
 fn join_touching(spans: [KeyRange]) -> List<KeyRange> {
+  proved require every j in 0..spans.size {
+    every i in 0..j { spans[i].first <= spans[j].first }
+  }
+
+  claim are_apart(result)
+  claim every key: u64 {
+    if covers(spans, key) { covers(result, key) }
+  }
+
   var ranges = List<KeyRange>()
-  for span in spans {
+  for at, span in spans {
+    invariant are_apart(ranges)
+    invariant if ranges.last() is some(range) { at > 0 and range.first <= spans[at - 1].first }
+    invariant every key: u64 {
+      if covers(spans[..at], key) { covers(ranges, key) }
+    }
+
     if edit ranges.last() is some(range) and span.first <= i128(range.last) + 1 {
       range.last = max(range.last, span.last)
     } else {
@@ -46,20 +61,37 @@ fn join_touching(spans: [KeyRange]) -> List<KeyRange> {
 // Says for each range whether the gap before it is one of the `count` widest.
 fn widest_gaps(ranges: [KeyRange], count: Size) -> List<Bool> {
   require count < ranges.size
+  claim result.size == ranges.size and result.count_of(true) <= count
 
   var gaps = List.filled_by(ranges.size - 1, i => (ranges[i + 1].first - ranges[i].last, i + 1))
   gaps.sort_with((a, b) => a.0 > b.0)
   var is_wide = List.filled(ranges.size, false)
-  for (_, at) in gaps[..count] { is_wide[at] = true }
+  for marked in 0..count {
+    invariant is_wide.count_of(true) <= marked
+
+    is_wide[gaps[marked].1] = true
+  }
+
   is_wide
 }
 
 // Joins each range to the one before it, unless the gap between them is to be kept.
 fn join_except(ranges: [KeyRange], is_kept: [Bool]) -> List<KeyRange> {
   require is_kept.size == ranges.size
+  proved require are_apart(ranges)
+  claim are_apart(result) and result.size <= is_kept.count_of(true) + 1
+  claim every key: u64 {
+    if covers(ranges, key) { covers(result, key) }
+  }
 
   var joined = List<KeyRange>()
   for at, range in ranges {
+    invariant are_apart(joined) and joined.size <= is_kept[..at].count_of(true) + 1
+    invariant if joined.last() is some(previous) { at > 0 and previous.last == ranges[at - 1].last }
+    invariant every key: u64 {
+      if covers(ranges[..at], key) { covers(joined, key) }
+    }
+
     if not is_kept[at] and edit joined.last() is some(previous) {
       previous.last = range.last
     } else {
