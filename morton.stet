@@ -3,6 +3,8 @@
 // Bit `level` of the coordinate on `axis` is bit `level * dimensions + axis` of the code. So a code
 // is a row of digits, one for each level, and a digit has one bit for each axis.
 
+part proofs/morton
+
 import arrays
 
 pub const max_key_bits = 64
@@ -26,9 +28,12 @@ pub type Layout {
   // How far a run of 1, 2, 4, 8 or 16 bits moves.
   shifts: [u8; rounds],
 } where key_bits == dimensions * bits
+  claim every round in 0..rounds + 1 { @masks[round] == run_mask(@dimensions, 1 << round) }
+  claim every round in 0..rounds { @shifts[round] == run_shift(@dimensions, 1 << round) }
 
 pub fn Layout.new(dimensions: Width, bits: Width) -> Layout {
   require dimensions * bits <= max_key_bits
+  claim result.dimensions == dimensions and result.bits == bits
 
   Layout {
     dimensions,

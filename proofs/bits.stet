@@ -1,0 +1,54 @@
+// Facts about single bits. To show that two words are equal or in order, the other proofs look at
+// the highest bit in which they differ.
+
+pub spec fn top_bit(word: u64) -> Int {
+  require word != 0
+  claim 0 <= result < 64 and has_bit(word, result)
+
+  word.bit_width() - 1
+}
+
+// A mask of the lowest `count` bits, where that may be none or all of them.
+pub spec fn below(count: Int) -> u64 {
+  if count <= 0 {
+    0
+  } else if count >= 64 {
+    u64.max_value()
+  } else {
+    u64.max_value() >> (64 - count)
+  }
+}
+
+pub proof fn bit_of_both(a: u64, b: u64, bit: Size) {
+  require bit < 64
+  claim has_bit(a & b, bit) == (has_bit(a, bit) and has_bit(b, bit))
+  claim has_bit(a & ~b, bit) == (has_bit(a, bit) and not has_bit(b, bit))
+  claim has_bit(a ^ b, bit) == (has_bit(a, bit) != has_bit(b, bit))
+}
+
+pub proof fn no_bit_above(word: u64, count: Size, bit: Size) {
+  require word <= below(count), count <= bit < 64
+  claim not has_bit(word, bit)
+}
+
+pub proof fn fits_if_top_bit_does(word: u64, count: Size) {
+  require word != 0, top_bit(word) < count <= 64
+  claim word <= below(count)
+}
+
+// The highest bit in which two numbers differ says which is greater.
+pub proof fn top_bit_decides(a: u64, b: u64, bit: Size) {
+  require a < b, bit < 64
+  claim has_bit(b, top_bit(a ^ b)) and not has_bit(a, top_bit(a ^ b))
+  claim if bit > top_bit(a ^ b) { has_bit(a, bit) == has_bit(b, bit) }
+}
+
+pub proof fn or_within(word: u64, added: u64, mask: u64, other: u64) {
+  require word & mask == 0, added & ~mask == 0, mask & other == 0
+  claim (word | added) & mask == added and (word | added) & other == word & other
+}
+
+pub proof fn or_fits(a: u64, b: u64, count: Size) {
+  require a <= below(count), b <= below(count), count <= 64
+  claim a | b <= below(count)
+}

@@ -1,0 +1,184 @@
+// Where interleaving puts each bit, and what follows from that.
+
+part of morton
+
+import ./bits {
+  bit_of_both, fits_if_top_bit_does, no_bit_above, or_fits, or_within, top_bit, top_bit_decides,
+}
+
+// These are `spread` and `gather` with their masks worked out, so that a proof by bits can try each
+// number of dimensions in turn.
+spec fn spread_in(dimensions: Width, coordinate: u64) -> u64 {
+  var word = coordinate
+  for round in reverse 0..rounds {
+    word = (word | (word <<% run_shift(dimensions, 1 << round))) & run_mask(dimensions, 1 << round)
+  }
+
+  word
+}
+
+spec fn gather_in(dimensions: Width, code: u64) -> u64 {
+  var word = code & run_mask(dimensions, 1)
+  for round in 0..rounds {
+    word = (word | (word >> run_shift(dimensions, 1 << round))) & run_mask(dimensions, 2 << round)
+  }
+
+  word
+}
+
+pub proof fn mask_has_bit(layout: Layout, axis: Size, bit: Size) {
+  require axis < layout.dimensions, bit < 64
+  claim has_bit(layout.axis_mask(axis), bit) == (bit % layout.dimensions == axis)
+
+  run_mask_has_bit(layout.dimensions, axis, bit)
+}
+
+proof fn run_mask_has_bit(dimensions: Width, axis: Size, bit: Size) {
+  require axis < dimensions, bit < 64
+  claim has_bit(run_mask(dimensions, 1) <<% axis, bit) == (bit % dimensions == axis) by bits
+}
+
+pub proof fn masks_are_disjoint(layout: Layout, a: Size, b: Size) {
+  require a < layout.dimensions, b < layout.dimensions, a != b
+  claim layout.axis_mask(a) & layout.axis_mask(b) == 0
+
+  common = layout.axis_mask(a) & layout.axis_mask(b)
+  if common != 0 {
+    bit_of_both(layout.axis_mask(a), layout.axis_mask(b), top_bit(common))
+    mask_has_bit(layout, a, top_bit(common))
+    mask_has_bit(layout, b, top_bit(common))
+  }
+}
+
+proof fn spread_in_has_bit(dimensions: Width, coordinate: u64, bit: Size) {
+  require coordinate <= low_bits(64 / dimensions), bit < 64
+  claim has_bit(spread_in(dimensions, coordinate), bit)
+    == (bit % dimensions == 0 and has_bit(coordinate, bit / dimensions)) by bits
+}
+
+proof fn spread_has_bit(layout: Layout, axis: Size, coordinate: u64, bit: Size) {
+  require axis < layout.dimensions, coordinate <= low_bits(layout.bits), bit < 64
+  claim has_bit(layout.spread(axis, coordinate), bit)
+    == (bit % layout.dimensions == axis and has_bit(coordinate, bit / layout.dimensions))
+
+  prove layout.spread(axis, coordinate) == spread_in(layout.dimensions, coordinate) <<% axis
+  prove layout.bits <= 64 / layout.dimensions
+
+  if bit >= axis { spread_in_has_bit(layout.dimensions, coordinate, bit - axis) }
+}
+
+pub proof fn spread_fits(layout: Layout, axis: Size, coordinate: u64) {
+  require axis < layout.dimensions, coordinate <= low_bits(layout.bits)
+  claim layout.spread(axis, coordinate) & ~layout.axis_mask(axis) == 0
+  claim layout.spread(axis, coordinate) <= low_bits(layout.key_bits)
+
+  word = layout.spread(axis, coordinate)
+  stray = word & ~layout.axis_mask(axis)
+  if stray != 0 {
+    bit_of_both(word, layout.axis_mask(axis), top_bit(stray))
+    spread_has_bit(layout, axis, coordinate, top_bit(stray))
+    mask_has_bit(layout, axis, top_bit(stray))
+  }
+
+  if word != 0 {
+    spread_has_bit(layout, axis, coordinate, top_bit(word))
+    level = top_bit(word) / layout.dimensions
+    if level >= layout.bits { no_bit_above(coordinate, layout.bits, level) }
+    prove level < layout.bits
+    fits_if_top_bit_does(word, layout.key_bits)
+  }
+}
+
+proof fn gather_in_has_bit(dimensions: Width, code: u64, level: Size) {
+  require level < 64
+  claim has_bit(gather_in(dimensions, code), level)
+    == (level * dimensions < 64 and has_bit(code, level * dimensions)) by bits
+}
+
+proof fn gather_has_bit(layout: Layout, axis: Size, code: u64, level: Size) {
+  require axis < layout.dimensions, level < 64
+  claim has_bit(layout.gather(axis, code), level) == has_bit(code, level * layout.dimensions + axis)
+
+  prove layout.gather(axis, code) == gather_in(layout.dimensions, code >> axis)
+
+  gather_in_has_bit(layout.dimensions, code >> axis, level)
+}
+
+pub proof fn gather_fits(layout: Layout, axis: Size, code: u64) {
+  require axis < layout.dimensions, code <= low_bits(layout.key_bits)
+  claim layout.gather(axis, code) <= low_bits(layout.bits)
+
+  coordinate = layout.gather(axis, code)
+  if coordinate != 0 {
+    gather_has_bit(layout, axis, code, top_bit(coordinate))
+    prove top_bit(coordinate) * layout.dimensions < layout.key_bits
+    prove top_bit(coordinate) < layout.bits
+  }
+}
+
+pub proof fn gather_undoes_spread(layout: Layout, axis: Size, coordinate: u64, code: u64) {
+  require axis < layout.dimensions, coordinate <= low_bits(layout.bits)
+  require code & layout.axis_mask(axis) == layout.spread(axis, coordinate)
+  claim layout.gather(axis, code) == coordinate
+
+  if layout.gather(axis, code) != coordinate {
+    level = top_bit(layout.gather(axis, code) ^ coordinate)
+    bit = level * layout.dimensions + axis
+    bit_of_both(layout.gather(axis, code), coordinate, level)
+    gather_has_bit(layout, axis, code, level)
+    if bit < 64 {
+      bit_of_both(code, layout.axis_mask(axis), bit)
+      prove bit % layout.dimensions == axis and bit / layout.dimensions == level
+      spread_has_bit(layout, axis, coordinate, bit)
+      mask_has_bit(layout, axis, bit)
+    } else {
+      no_bit_above(coordinate, layout.bits, level)
+    }
+  }
+}
+
+pub proof fn spread_keeps_order(layout: Layout, axis: Size, a: u64, b: u64) {
+  require axis < layout.dimensions, a <= b <= low_bits(layout.bits)
+  claim layout.spread(axis, a) <= layout.spread(axis, b)
+
+  (spread_a, spread_b) = (layout.spread(axis, a), layout.spread(axis, b))
+  if a < b and spread_b < spread_a {
+    top = top_bit(spread_a ^ spread_b)
+    level = top_bit(a ^ b)
+    top_bit_decides(a, b, top / layout.dimensions)
+    prove level < layout.bits
+    bit = level * layout.dimensions + axis
+    prove bit < 64 and bit % layout.dimensions == axis and bit / layout.dimensions == level
+    top_bit_decides(spread_b, spread_a, bit)
+    spread_has_bit(layout, axis, a, top)
+    spread_has_bit(layout, axis, b, top)
+    spread_has_bit(layout, axis, a, bit)
+    spread_has_bit(layout, axis, b, bit)
+  }
+}
+
+// Setting an axis's bits, where there were none, leaves the other axes alone.
+pub proof fn adding_an_axis(layout: Layout, code: u64, axis: Size, coordinate: u64) {
+  require axis < layout.dimensions, coordinate <= low_bits(layout.bits)
+  require code <= low_bits(layout.key_bits), code & layout.axis_mask(axis) == 0
+
+  spec added = code | layout.spread(axis, coordinate)
+  claim added <= low_bits(layout.key_bits)
+  claim added & layout.axis_mask(axis) == layout.spread(axis, coordinate)
+  claim every other in 0..layout.dimensions {
+    other == axis or added & layout.axis_mask(other) == code & layout.axis_mask(other)
+  } by {
+    masks_are_disjoint(layout, axis, other)
+    spread_fits(layout, axis, coordinate)
+    or_within(
+      code,
+      layout.spread(axis, coordinate),
+      layout.axis_mask(axis),
+      layout.axis_mask(other),
+    )
+  }
+
+  spread_fits(layout, axis, coordinate)
+  or_within(code, layout.spread(axis, coordinate), layout.axis_mask(axis), 0)
+  or_fits(code, layout.spread(axis, coordinate), layout.key_bits)
+}
