@@ -2,6 +2,8 @@
 
 pub module
 
+part proofs/laws
+
 import ./cover { cover }
 import ./curves
 import ./morton { Layout, low_bits, max_key_bits }
@@ -63,21 +65,40 @@ pub fn Bounds.has(self, point: [Int]) -> Bool fails Refusal {
 // The points that can have keys. Each axis has 2^bits coordinates, starting at the origin's.
 pub type Grid { pub readonly curve: Curve, pub readonly origin: List<Int>, layout: Layout }
   where origin.size == layout.dimensions
+  claim every start in @origin { start + (1 << @layout.bits) - 1 <= Int.max_value() }
 
 // A grid whose coordinates run from 0 to 2^bits - 1.
 pub fn Grid.unsigned(curve: Curve, dimensions: Int, bits: Int) -> Grid fails Refusal {
+  claim succeeds == (is_shape(dimensions, bits) and bits < 64)
+  claim if succeeds {
+    result.is_of(curve, dimensions, bits) and every start in result.origin { start == 0 }
+  }
+
   layout = layout_for(dimensions, bits)
   Grid.starting_at(curve, List.filled(layout.dimensions, 0), bits)
 }
 
 // A grid whose coordinates run from -2^(bits - 1) to 2^(bits - 1) - 1.
 pub fn Grid.signed(curve: Curve, dimensions: Int, bits: Int) -> Grid fails Refusal {
+  claim succeeds == is_shape(dimensions, bits)
+  claim if succeeds {
+    result.is_of(curve, dimensions, bits)
+      and every start in result.origin { start == -(1 << (bits - 1)) }
+  }
+
   layout = layout_for(dimensions, bits)
   Grid.starting_at(curve, List.filled(layout.dimensions, -1 << (layout.bits - 1)), bits)
 }
 
 // A grid whose lowest corner is `origin`, which has a coordinate for each dimension.
 pub fn Grid.starting_at(curve: Curve, origin: [Int], bits: Int) -> Grid fails Refusal {
+  claim succeeds
+    == (is_shape(origin.size, bits)
+      and every start in origin { start + (1 << bits) - 1 <= Int.max_value() })
+  claim if succeeds {
+    result.is_of(curve, origin.size, bits) and result.origin == origin
+  }
+
   layout = layout_for(origin.size, bits)
   for axis, start in origin {
     if i128(start) + low_bits(layout.bits) > Int.max_value() { fail :axis_overflows(axis) }
@@ -103,24 +124,51 @@ pub fn Grid.last_key(self) -> u64 { low_bits(@layout.key_bits) }
 
 // Returns a point's key, or fails if the point isn't on the grid.
 pub fn Grid.encode(self, point: [Int]) -> u64 fails Refusal {
+  claim succeeds == @fits(point)
+  claim if succeeds { result <= @last_key() and @is_key_of(result, point) }
+  claim never panics
+  claim terminates
+
   if point.size != @dimensions() { fail :wrong_dimensions(@dimensions(), point.size) }
 
   var code = u64(0)
   for axis, coordinate in point {
+    invariant @has_axes(code, point, axis)
+
     offset = i128(coordinate) - @origin[axis]
     if offset < 0 or offset > low_bits(@layout.bits) { fail :point_off_grid(axis, coordinate) }
+    proof morton.adding_an_axis(@layout, code, axis, u64(offset))
     code |= @layout.spread(axis, u64(offset))
   }
 
+  proof curves.round_trip(@curve, @layout, code)
   @curve.key_of(@layout, code)
 }
 
 // Returns the point that has this key, or fails if the key is past the last one.
 pub fn Grid.decode(self, key: u64) -> List<Int> fails Refusal {
+  claim succeeds == (key <= @last_key())
+  claim if succeeds { @fits(result) and @is_key_of(key, result) }
+  claim never panics
+  claim terminates
+
   if key > @last_key() { fail :key_off_grid(key) }
 
   code = @curve.code_of(@layout, key)
-  List.filled_by(@dimensions(), axis => Int(i128(@origin[axis]) + @layout.gather(axis, code)))
+  proof curves.round_trip(@curve, @layout, key)
+  prove every axis in 0..@dimensions() {
+    @layout.gather(axis, code) <= low_bits(@layout.bits)
+      and @layout.spread(axis, @layout.gather(axis, code)) == code & @layout.axis_mask(axis)
+  } by {
+    morton.spread_undoes_gather(@layout, axis, code)
+  }
+
+  List.filled_by(@dimensions(), axis => {
+    offset = @layout.gather(axis, code)
+    prove offset <= low_bits(@layout.bits)
+    prove @origin[axis] + offset <= Int.max_value()
+    Int(i128(@origin[axis]) + offset)
+  })
 }
 
 // Returns at most `limit` ranges, sorted and disjoint, that have the key of every point in the box.
@@ -152,4 +200,37 @@ fn Grid.region_of(self, bounds: Bounds) -> Region? {
   }
 
   region
+}
+
+// The claims above are written in these terms.
+
+pub spec fn is_shape(dimensions: Int, bits: Int) -> Bool {
+  dimensions >= 1 and bits >= 1 and dimensions * bits <= 64
+}
+
+pub spec fn Grid.is_of(self, curve: Curve, dimensions: Int, bits: Int) -> Bool {
+  @curve == curve and @dimensions() == dimensions and @bits() == bits
+}
+
+// Whether a point is on the grid.
+pub spec fn Grid.fits(self, point: [Int]) -> Bool {
+  point.size == @origin.size
+    and every axis, start in @origin { start <= point[axis] < start + (1 << @bits()) }
+}
+
+// Whether the curve is at this point when it reaches this key.
+pub spec fn Grid.is_key_of(self, key: u64, point: [Int]) -> Bool {
+  point.size == @origin.size and @has_axes(@curve.plain_code(@layout, key), point, point.size)
+}
+
+// Whether a code has the point's first `count` coordinates, and nothing else.
+spec fn Grid.has_axes(self, code: u64, point: [Int], count: Size) -> Bool {
+  require count <= point.size, point.size == @origin.size
+
+  code <= @last_key() and every axis in 0..point.size {
+    offset = if axis < count { point[axis] - @origin[axis] } else { 0 }
+    0 <= offset <= low_bits(@layout.bits)
+      and code & @layout.axis_mask(axis)
+        == if axis < count { @layout.spread(axis, u64(offset)) } else { 0 }
+  }
 }

@@ -6,7 +6,9 @@
 // children's ranks in that order. This is Butz's curve, as Hamilton describes it in "Compact
 // Hilbert Indices" (2006).
 
-import ./morton { Layout, Width, low_bits }
+part proofs/hilbert_poses, proofs/hilbert_walks, proofs/hilbert_tables
+
+import ./morton { Layout, Width, low_bits, max_key_bits }
 import ./regions { Region }
 
 pub type End = first | last
@@ -15,40 +17,19 @@ pub type End = first | last
 // axis `turn`.
 type Pose { entry: u64, turn: u8 }
 
-fn first_pose(dimensions: Width) -> Pose {
-  Pose { entry: 0, turn: if dimensions == 1 { 0 } else { 1 } }
-}
-
 // When the curve visits this child.
 inline fn Pose.rank_of(self, dimensions: Width, child: u64) -> u64 {
   require @turn < dimensions
 
-  var rank = rotate_right(dimensions, child ^ @entry, @turn), shift = 1
-  while shift < dimensions {
-    rank ^= rank >> shift
-    shift *= 2
-  }
-
-  rank
+  from_gray_code(dimensions, rotate_right(dimensions, child ^ @entry, @turn))
 }
 
 // The first rank, or the last, among the children that match `child` on all but the `free` axes.
 inline fn Pose.end_rank(self, dimensions: Width, child: u64, free: u64, end: End) -> u64 {
   require @turn < dimensions
 
-  // A bit of the rank that a free axis decides can be whatever we like. Any other is its bit of the
-  // Gray code, flipped if the rank's next higher bit is set.
-  chosen = rotate_right(dimensions, free, @turn)
   gray = rotate_right(dimensions, child ^ @entry, @turn)
-  var rank = if end is :first { gray & ~chosen } else { gray | chosen }
-  var follows = ~chosen, shift = 1
-  while shift < dimensions {
-    rank ^= (rank >> shift) & follows
-    follows &= follows >> shift
-    shift *= 2
-  }
-
-  rank
+  from_partial_gray_code(dimensions, gray, rotate_right(dimensions, free, @turn), end)
 }
 
 // Which child the curve visits at this rank.
@@ -74,6 +55,39 @@ inline fn Pose.inside(self, dimensions: Width, rank: u64) -> Pose {
 
 inline fn gray_code(rank: u64) -> u64 { rank ^ (rank >> 1) }
 
+inline fn from_gray_code(width: Width, gray: u64) -> u64 {
+  claim if gray <= low_bits(width) { result <= low_bits(width) and gray_code(result) == gray }
+
+  var rank = gray
+  for round in 0..6 {
+    invariant gray_code(rank) == gray ^ (gray >> 1 >> ((1 << round) - 1))
+    invariant if gray <= low_bits(width) { rank <= low_bits(width) }
+
+    shift = 1 << round
+    if shift >= width { break }
+    proof round_doubles(rank, gray, shift)
+    rank ^= rank >> shift
+  }
+
+  rank
+}
+
+// The first rank, or the last, whose Gray code matches `gray` in all but the `free` bits. In a free
+// bit, the rank can have whatever we like. In any other it has the Gray code's bit, flipped if its
+// own next higher bit is set.
+inline fn from_partial_gray_code(width: Width, gray: u64, free: u64, end: End) -> u64 {
+  var rank = if end is :first { gray & ~free } else { gray | free }
+  var follows = ~free
+  for round in 0..6 {
+    shift = 1 << round
+    if shift >= width { break }
+    rank ^= (rank >> shift) & follows
+    follows &= follows >> shift
+  }
+
+  rank
+}
+
 // These rotate a digit. Each shifts in two goes, since one shift can't be by all 64 bits.
 inline fn rotate_left(width: Width, digit: u64, count: u8) -> u64 {
   require count < width
@@ -91,7 +105,36 @@ type Direction = to_key | to_code
 
 // A walk down through nested cells, which turns a code into a key or a key into a code. `output`
 // has the digits so far, and the lowest `shift` bits are still to do.
-type Walk { output: u64, pose: Pose, shift: Size }
+type Walk { output: u64, pose: Pose, shift: Size } where shift <= max_key_bits
+
+inline fn Walk.start(layout: Layout) -> Walk {
+  claim result.is_valid(layout.dimensions)
+
+  pose = Pose { entry: 0, turn: if layout.dimensions == 1 { 0 } else { 1 } }
+  Walk { output: 0, pose, shift: layout.key_bits }
+}
+
+inline fn Walk.step(self, dimensions: Width, direction: Direction, input: u64) -> Walk {
+  require @pose.turn < dimensions <= @shift
+
+  shift = @shift - dimensions
+  digit = (input >> shift) & low_bits(dimensions)
+  match direction {
+    :to_key => {
+      rank = @pose.rank_of(dimensions, digit)
+      @into_child(dimensions, rank, digit: rank)
+    }
+    :to_code => @into_child(dimensions, rank: digit, digit: @pose.child_at(dimensions, digit))
+  }
+}
+
+// Moves into the child that has this rank, and adds a digit to the output.
+inline fn Walk.into_child(self, dimensions: Width, rank: u64, digit: u64) -> Walk {
+  require @pose.turn < dimensions <= @shift
+
+  shift = @shift - dimensions
+  Walk { output: @output | (digit <<% shift), pose: @pose.inside(dimensions, rank), shift }
+}
 
 // Goes on a level at a time, for as long as that leaves the lowest `stop` bits alone.
 inline fn Walk.by_levels(
@@ -101,65 +144,105 @@ inline fn Walk.by_levels(
   input: u64,
   stop: Size,
 ) -> Walk {
-  var output = @output, pose = @pose, shift = @shift
-  while shift - dimensions >= stop {
-    shift -= dimensions
-    digit = (input >> shift) & low_bits(dimensions)
-    rank = if direction is :to_key { pose.rank_of(dimensions, digit) } else { digit }
-    output |= (if direction is :to_key { rank } else { pose.child_at(dimensions, rank) }) <<% shift
-    pose = pose.inside(dimensions, rank)
+  proved require @is_valid(dimensions)
+  claim result == @down_to(dimensions, direction, input, stop)
+
+  var walk = self
+  while walk.shift - dimensions >= stop {
+    invariant walk.is_valid(dimensions)
+    invariant walk.down_to(dimensions, direction, input, stop)
+      == @down_to(dimensions, direction, input, stop)
+
+    proof step_is_valid(walk, dimensions, direction, input)
+    walk = walk.step(dimensions, direction, input)
   }
 
-  Walk { output, pose, shift }
+  walk
 }
 
-// Few dimensions mean many levels, but also few poses, so tables can do several levels at once. An
+// Few dimensions mean many levels, but also few poses, so a table can do several levels at once. An
 // index is a packed pose above a chunk of input, and its item is the next pose above the output.
-const keys_2d = table_for(2, :to_key)
-const keys_3d = table_for(3, :to_key)
-const keys_4d = table_for(4, :to_key)
-const codes_2d = table_for(2, :to_code)
-const codes_3d = table_for(3, :to_code)
-const codes_4d = table_for(4, :to_code)
+type Table { dimensions: Few, direction: Direction, items: List<u16> }
+  claim @items.size == table_size(@dimensions)
+  claim every index, item in @items { is_table_item(@dimensions, @direction, u64(index), item) }
 
 type Few = Int where 2 <= it <= 4
+
+const keys_2d = Table.new(2, :to_key)
+const keys_3d = Table.new(3, :to_key)
+const keys_4d = Table.new(4, :to_key)
+const codes_2d = Table.new(2, :to_code)
+const codes_3d = Table.new(3, :to_code)
+const codes_4d = Table.new(4, :to_code)
 
 // A whole number of digits.
 inline fn chunk_bits(dimensions: Few) -> Width {
   if dimensions == 3 { 9 } else { 8 }
 }
 
-inline fn Pose.packed(self, dimensions: Few) -> u64 { (u64(@turn) << dimensions) | @entry }
+fn table_size(dimensions: Few) -> Size { dimensions << (dimensions + chunk_bits(dimensions)) }
 
-inline fn Pose.unpacked(dimensions: Few, packed: u64) -> Pose {
+inline fn Pose.packed(self, dimensions: Few) -> u64 {
+  ((u64(@turn) << dimensions) | @entry) <<% chunk_bits(dimensions)
+}
+
+inline fn Pose.unpacked(dimensions: Few, word: u64) -> Pose {
+  packed = word >> chunk_bits(dimensions)
   Pose { entry: packed & low_bits(dimensions), turn: u8(packed >> dimensions) }
 }
 
-fn table_for(dimensions: Few, direction: Direction) -> List<u16> {
-  width = chunk_bits(dimensions)
-  List.filled_by(dimensions << (dimensions + width), index => {
-    start = Walk { output: 0, pose: Pose.unpacked(dimensions, u64(index) >> width), shift: width }
-    end = start.by_levels(dimensions, direction, u64(index), stop: 0)
-    u16((end.pose.packed(dimensions) << width) | end.output)
-  })
+fn Table.new(dimensions: Few, direction: Direction) -> Table {
+  items =
+    List.filled_by(table_size(dimensions), index => table_item(dimensions, direction, u64(index)))
+  Table { dimensions, direction, items }
+}
+
+fn table_item(dimensions: Few, direction: Direction, index: u64) -> u16 {
+  require index < table_size(dimensions)
+  claim is_table_item(dimensions, direction, index, result)
+
+  proof unpacked_is_valid(dimensions, index)
+  start = Walk { output: 0, pose: Pose.unpacked(dimensions, index), shift: chunk_bits(dimensions) }
+  end = start.by_levels(dimensions, direction, index, stop: 0)
+  proof output_keeps_above(start, dimensions, direction, index)
+  proof packing_is_undone(dimensions, end.pose, end.output)
+  u16(end.pose.packed(dimensions) | end.output)
 }
 
 // Goes on a chunk at a time, for as long as that leaves the lowest `stop` bits alone.
-inline fn Walk.by_chunks(self, dimensions: Few, table: [u16], input: u64, stop: Size) -> Walk {
+inline fn Walk.by_chunks(self, dimensions: Few, table: Table, input: u64, stop: Size) -> Walk {
+  proved require @is_valid(dimensions) and table.dimensions == dimensions
+  claim result.is_valid(dimensions)
+  claim result.down_to(dimensions, table.direction, input, stop)
+    == @down_to(dimensions, table.direction, input, stop)
+
   width = chunk_bits(dimensions)
-  var output = @output, item = @pose.packed(dimensions) << width, shift = @shift
+  var output = @output, item = @pose.packed(dimensions), shift = @shift
+  proof packing_is_undone(dimensions, @pose, 0)
   while shift - width >= stop {
+    spec walk = Walk { output, pose: Pose.unpacked(dimensions, item), shift }
+
+    invariant shift <= max_key_bits and item < table_size(dimensions)
+    invariant walk.is_valid(dimensions)
+    invariant walk.down_to(dimensions, table.direction, input, stop)
+      == @down_to(dimensions, table.direction, input, stop)
+
+    index = (item & ~low_bits(width)) | ((input >> (shift - width)) & low_bits(width))
+    proof index_has_both(dimensions, item, input >> (shift - width))
+    item = table.items[index]
+    proof lookup_walks_a_chunk(walk, dimensions, table.direction, input, stop, index, item)
     shift -= width
-    item = table[(item & ~low_bits(width)) | ((input >> shift) & low_bits(width))]
     output |= (item & low_bits(width)) <<% shift
   }
 
-  Walk { output, pose: Pose.unpacked(dimensions, item >> width), shift }
+  Walk { output, pose: Pose.unpacked(dimensions, item), shift }
 }
 
 // Walks from the whole grid down to the smallest cell that leaves the lowest `stop` bits alone.
-inline fn walk(layout: Layout, direction: Direction, input: u64, stop: Size) -> Walk {
-  start = Walk { output: 0, pose: first_pose(layout.dimensions), shift: layout.key_bits }
+inline fn walk_grid(layout: Layout, direction: Direction, input: u64, stop: Size) -> Walk {
+  claim result == Walk.start(layout).down_to(layout.dimensions, direction, input, stop)
+
+  start = Walk.start(layout)
   is_to_key = direction is :to_key
   most = match layout.dimensions {
     2 => start.by_chunks(2, if is_to_key { keys_2d } else { codes_2d }, input, stop)
@@ -171,13 +254,21 @@ inline fn walk(layout: Layout, direction: Direction, input: u64, stop: Size) -> 
   most.by_levels(layout.dimensions, direction, input, stop)
 }
 
-pub fn key_of(layout: Layout, code: u64) -> u64 { walk(layout, :to_key, code, stop: 0).output }
+pub fn key_of(layout: Layout, code: u64) -> u64 {
+  claim result == plain_key(layout, code)
 
-pub fn code_of(layout: Layout, key: u64) -> u64 { walk(layout, :to_code, key, stop: 0).output }
+  walk_grid(layout, :to_key, code, stop: 0).output
+}
+
+pub fn code_of(layout: Layout, key: u64) -> u64 {
+  claim result == plain_code(layout, key)
+
+  walk_grid(layout, :to_code, key, stop: 0).output
+}
 
 // The first key of any point in a region, or the last.
 pub fn end_key(layout: Layout, region: Region, end: End) -> u64 {
-  around = walk(layout, :to_key, region.low, stop: (region.low ^ region.high).bit_width())
+  around = walk_grid(layout, :to_key, region.low, stop: (region.low ^ region.high).bit_width())
 
   // The commonest numbers of dimensions get their own copies of the loop, with constant shifts.
   match layout.dimensions {

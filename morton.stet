@@ -13,7 +13,11 @@ pub const max_key_bits = 64
 pub type Width = Int where 1 <= it <= max_key_bits
 
 // A word whose lowest `count` bits are set.
-pub fn low_bits(count: Width) -> u64 { u64.max_value() >> (max_key_bits - count) }
+pub fn low_bits(count: Width) -> u64 {
+  claim result == (1 << count) - 1
+
+  u64.max_value() >> (max_key_bits - count)
+}
 
 // A coordinate is spread out in rounds, each of which cuts its runs of bits in half. Five rounds
 // take 32 bits down to single ones, and a longer coordinate has the code to itself.

@@ -8,6 +8,13 @@ pub spec fn top_bit(word: u64) -> Int {
   word.bit_width() - 1
 }
 
+pub spec fn differing_bit(a: u64, b: u64) -> Int {
+  require a != b
+  claim 0 <= result < 64 and has_bit(a, result) != has_bit(b, result)
+
+  top_bit(a ^ b)
+}
+
 // A mask of the lowest `count` bits, where that may be none or all of them.
 pub spec fn below(count: Int) -> u64 {
   if count <= 0 {
@@ -23,6 +30,7 @@ pub proof fn bit_of_both(a: u64, b: u64, bit: Size) {
   require bit < 64
   claim has_bit(a & b, bit) == (has_bit(a, bit) and has_bit(b, bit))
   claim has_bit(a & ~b, bit) == (has_bit(a, bit) and not has_bit(b, bit))
+  claim has_bit(a | b, bit) == (has_bit(a, bit) or has_bit(b, bit))
   claim has_bit(a ^ b, bit) == (has_bit(a, bit) != has_bit(b, bit))
 }
 
@@ -51,4 +59,21 @@ pub proof fn or_within(word: u64, added: u64, mask: u64, other: u64) {
 pub proof fn or_fits(a: u64, b: u64, count: Size) {
   require a <= below(count), b <= below(count), count <= 64
   claim a | b <= below(count)
+}
+
+pub proof fn bit_of_shift(word: u64, count: Size, bit: Size) {
+  require count < 64, bit < 64
+  claim has_bit(word >> count, bit) == has_bit(word, bit + count)
+  claim has_bit(word <<% count, bit) == has_bit(word, bit - count)
+}
+
+pub proof fn bit_of_below(count: Size, bit: Size) {
+  require count <= 64, bit < 64
+  claim has_bit(below(count), bit) == (bit < count)
+}
+
+pub proof fn fitting_is_masking(word: u64, count: Size) {
+  require count <= 64
+  claim (word <= below(count)) == (word & below(count) == word) by bits
+  claim (word <= below(count)) == (word & ~below(count) == 0) by bits
 }

@@ -3,7 +3,8 @@
 part of morton
 
 import ./bits {
-  bit_of_both, fits_if_top_bit_does, no_bit_above, or_fits, or_within, top_bit, top_bit_decides,
+  bit_of_both, differing_bit, fits_if_top_bit_does, no_bit_above, or_fits, or_within, top_bit,
+  top_bit_decides,
 }
 
 // These are `spread` and `gather` with their masks worked out, so that a proof by bits can try each
@@ -104,7 +105,7 @@ proof fn gather_has_bit(layout: Layout, axis: Size, code: u64, level: Size) {
   gather_in_has_bit(layout.dimensions, code >> axis, level)
 }
 
-pub proof fn gather_fits(layout: Layout, axis: Size, code: u64) {
+proof fn gather_fits(layout: Layout, axis: Size, code: u64) {
   require axis < layout.dimensions, code <= low_bits(layout.key_bits)
   claim layout.gather(axis, code) <= low_bits(layout.bits)
 
@@ -134,6 +135,41 @@ pub proof fn gather_undoes_spread(layout: Layout, axis: Size, coordinate: u64, c
     } else {
       no_bit_above(coordinate, layout.bits, level)
     }
+  }
+}
+
+pub proof fn spread_undoes_gather(layout: Layout, axis: Size, code: u64) {
+  spec coordinate = layout.gather(axis, code)
+
+  require axis < layout.dimensions, code <= low_bits(layout.key_bits)
+
+  claim coordinate <= low_bits(layout.bits)
+  claim layout.spread(axis, coordinate) == code & layout.axis_mask(axis)
+
+  gather_fits(layout, axis, code)
+  if layout.spread(axis, coordinate) != code & layout.axis_mask(axis) {
+    bit = differing_bit(layout.spread(axis, coordinate), code & layout.axis_mask(axis))
+    spread_has_bit(layout, axis, coordinate, bit)
+    bit_of_both(code, layout.axis_mask(axis), bit)
+    mask_has_bit(layout, axis, bit)
+    gather_has_bit(layout, axis, code, bit / layout.dimensions)
+  }
+}
+
+// Every bit belongs to some axis.
+pub proof fn axes_make_the_code(layout: Layout, a: u64, b: u64) {
+  require every axis in 0..layout.dimensions {
+    a & layout.axis_mask(axis) == b & layout.axis_mask(axis)
+  }
+
+  claim a == b
+
+  if a != b {
+    bit = differing_bit(a, b)
+    axis = bit % layout.dimensions
+    mask_has_bit(layout, axis, bit)
+    bit_of_both(a, layout.axis_mask(axis), bit)
+    bit_of_both(b, layout.axis_mask(axis), bit)
   }
 }
 
