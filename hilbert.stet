@@ -6,12 +6,17 @@
 // children's ranks in that order. This is Butz's curve, as Hamilton describes it in "Compact
 // Hilbert Indices" (2006).
 
-part proofs/hilbert_poses, proofs/hilbert_walks, proofs/hilbert_tables
+part proofs/hilbert_poses, proofs/hilbert_walks, proofs/hilbert_tables, proofs/hilbert_ends
 
 import ./morton { Layout, Width, low_bits, max_key_bits }
 import ./regions { Region }
 
 pub type End = first | last
+
+// Whether `bound` is at least as near to this end as `key` is.
+pub spec fn End.is_no_further(self, bound: u64, key: u64) -> Bool {
+  if self is :first { bound <= key } else { bound >= key }
+}
 
 // How the curve lies in a cell. It starts at the corner `entry`, and its first move is along the
 // axis `turn`.
@@ -76,6 +81,11 @@ inline fn from_gray_code(width: Width, gray: u64) -> u64 {
 // bit, the rank can have whatever we like. In any other it has the Gray code's bit, flipped if its
 // own next higher bit is set.
 inline fn from_partial_gray_code(width: Width, gray: u64, free: u64, end: End) -> u64 {
+  claim if gray <= low_bits(width) and free <= low_bits(width) {
+    result <= low_bits(width) and is_end_match(result, gray, free, end)
+  }
+
+  proof doubling_matches(width, gray, free, end)
   var rank = if end is :first { gray & ~free } else { gray | free }
   var follows = ~free
   for round in 0..6 {
@@ -268,34 +278,63 @@ pub fn code_of(layout: Layout, key: u64) -> u64 {
 
 // The first key of any point in a region, or the last.
 pub fn end_key(layout: Layout, region: Region, end: End) -> u64 {
-  around = walk_grid(layout, :to_key, region.low, stop: (region.low ^ region.high).bit_width())
+  claim result <= low_bits(layout.key_bits)
+  claim every code: u64 {
+    if region.has(layout, code) { end.is_no_further(result, plain_key(layout, code)) }
+  }
+
+  dimensions = layout.dimensions
+  walk = walk_grid(layout, :to_key, region.low, stop: (region.low ^ region.high).bit_width())
+  start = Descent { walk, on_low: low_bits(dimensions), on_high: low_bits(dimensions) }
+  proof end_key_fits(layout, region, end)
+  prove every code: u64 {
+    if region.has(layout, code) {
+      end.is_no_further(start.key_at_end(dimensions, region, end), plain_key(layout, code))
+    }
+  } by {
+    end_key_is_a_bound(layout, region, end, code)
+  }
 
   // The commonest numbers of dimensions get their own copies of the loop, with constant shifts.
-  match layout.dimensions {
-    2 => around.to_end(2, region, end)
-    3 => around.to_end(3, region, end)
-    else => around.to_end(layout.dimensions, region, end)
+  match dimensions {
+    2 => start.finish(2, region, end)
+    3 => start.finish(3, region, end)
+    else => start.finish(dimensions, region, end)
   }
 }
 
-// Goes on from a cell that has the whole region, always into the first child that has any of it, or
-// always into the last.
-inline fn Walk.to_end(self, dimensions: Width, region: Region, end: End) -> u64 {
-  var key = @output, pose = @pose, shift = @shift
+// A walk that always goes into the first child that has any of a region, or always into the last.
+// `on_low` has the axes on which the region's low side passes through the current cell, and
+// `on_high` those on which its high side does.
+type Descent { walk: Walk, on_low: u64, on_high: u64 }
 
-  // The axes on which the region's low side, or its high side, passes through the current cell.
-  var on_low = low_bits(dimensions), on_high = low_bits(dimensions)
-  while shift >= dimensions {
-    shift -= dimensions
-    least = (region.low >> shift) & on_low
-    most = ((region.high >> shift) | ~on_high) & low_bits(dimensions)
-    rank = pose.end_rank(dimensions, least, least ^ most, end)
-    child = pose.child_at(dimensions, rank)
-    on_low &= ~(child ^ least)
-    on_high &= ~(child ^ most)
-    key |= rank <<% shift
-    pose = pose.inside(dimensions, rank)
+inline fn Descent.step(self, dimensions: Width, region: Region, end: End) -> Descent {
+  require @walk.pose.turn < dimensions <= @walk.shift
+
+  shift = @walk.shift - dimensions
+  least = (region.low >> shift) & low_bits(dimensions) & @on_low
+  most = ((region.high >> shift) | ~@on_high) & low_bits(dimensions)
+  rank = @walk.pose.end_rank(dimensions, least, free: least ^ most, end)
+  child = @walk.pose.child_at(dimensions, rank)
+  Descent {
+    walk: @walk.into_child(dimensions, rank, digit: rank),
+    on_low: @on_low & ~(child ^ least),
+    on_high: @on_high & ~(child ^ most),
+  }
+}
+
+inline fn Descent.finish(self, dimensions: Width, region: Region, end: End) -> u64 {
+  proved require @walk.is_valid(dimensions)
+  claim result == @key_at_end(dimensions, region, end)
+
+  var descent = self
+  while descent.walk.shift >= dimensions {
+    invariant descent.walk.is_valid(dimensions)
+    invariant descent.key_at_end(dimensions, region, end) == @key_at_end(dimensions, region, end)
+
+    proof descent_is_valid(descent, dimensions, region, end)
+    descent = descent.step(dimensions, region, end)
   }
 
-  key
+  descent.walk.output
 }

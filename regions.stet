@@ -3,10 +3,19 @@
 // Masking a code down to one axis leaves a number that's ordered as that coordinate is. So a region
 // can be compared and cut without being decoded.
 
-import ./morton { Layout }
+part proofs/regions
+
+import ./morton { Layout, low_bits }
 
 // The points from the corner `low` to the corner `high`, including both.
 pub data Region { low: u64, high: u64 }
+
+pub spec fn Region.has(self, layout: Layout, code: u64) -> Bool {
+  max(max(@low, @high), code) <= low_bits(layout.key_bits) and every axis in 0..layout.dimensions {
+    mask = layout.axis_mask(axis)
+    @low & mask <= code & mask <= @high & mask
+  }
+}
 
 pub fn Region.point_count(self, layout: Layout) -> i128 {
   var count = i128(1)
