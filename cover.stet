@@ -8,7 +8,7 @@
 // dimensions cost no more than a few.
 
 import ./curves { Curve }
-import ./morton { Layout }
+import ./morton { Layout, low_bits }
 import ./ranges { KeyRange }
 import ./regions { Region }
 
@@ -20,8 +20,16 @@ fn gaps_to_seek(limit: Int) -> i128 { 2 * i128(limit) + 4 }
 type Piece { region: Region, span: KeyRange, waste: u64 }
 
 fn Piece.new(layout: Layout, region: Region, first: u64, last: u64) -> Piece {
+  claim result.region == region and result.span.first == first and result.span.last == last
+
   waste = u64(i128(last) - first + 1 - region.point_count(layout))
   Piece { region, span: KeyRange { first, last }, waste }
+}
+
+// The piece has this point, and its span has the point's key.
+spec fn Piece.holds(self, curve: Curve, layout: Layout, code: u64) -> Bool {
+  @region.has(layout, code)
+    and @span.first <= curve.plain_key(layout, code) <= @span.last <= low_bits(layout.key_bits)
 }
 
 fn wastes_more(a: Piece, b: Piece) -> Bool { a.waste > b.waste }
@@ -30,6 +38,11 @@ fn wastes_more(a: Piece, b: Piece) -> Bool { a.waste > b.waste }
 // order.
 fn Piece.halves(self, curve: Curve, layout: Layout) -> (Piece, Piece) {
   require @span.first < @span.last
+  claim every code: u64 {
+    if @holds(curve, layout, code) {
+      result.0.holds(curve, layout, code) or result.1.holds(curve, layout, code)
+    }
+  }
 
   bit = (@span.first ^ @span.last).bit_width() - 1
   middle = @span.last >> bit <<% bit
@@ -37,6 +50,12 @@ fn Piece.halves(self, curve: Curve, layout: Layout) -> (Piece, Piece) {
   // The keys on each side of the middle are on each side of the cut, so their points show where
   // it is.
   (before, after) = (curve.code_of(layout, middle - 1), curve.code_of(layout, middle))
+  prove middle <= @span.last by bits
+  proof if @span.last <= low_bits(layout.key_bits) {
+    curves.round_trip(curve, layout, middle - 1)
+    curves.round_trip(curve, layout, middle)
+  }
+
   axis = ((before ^ after).bit_width() - 1) % layout.dimensions
   (below, above) = @region.cut(layout, axis, at: max(before, after))
   (early, late) = if before < after { (below, above) } else { (above, below) }
@@ -49,6 +68,9 @@ fn Piece.halves(self, curve: Curve, layout: Layout) -> (Piece, Piece) {
 internal fn cover(curve: Curve, layout: Layout, region: Region, limit: Int) -> List<KeyRange> {
   require limit >= 1
   claim ranges.are_apart(result) and result.size <= limit
+  claim every code: u64 {
+    if region.has(layout, code) { ranges.covers(result, curve.plain_key(layout, code)) }
+  }
 
   // The work depends on the limit and the key's size, and not on the region.
   claim terminates
@@ -63,6 +85,12 @@ internal fn cover(curve: Curve, layout: Layout, region: Region, limit: Int) -> L
   var cuts_left = i128(limit - 1) * layout.key_bits
   var gaps_left = gaps_to_seek(limit)
   while cuts_left > 0 and gaps_left > 0 and pieces.peek() is some(worst) and worst.waste > 0 {
+    invariant every code: u64 {
+      if region.has(layout, code) {
+        any piece in pieces.items() { piece.holds(curve, layout, code) }
+      }
+    }
+
     (early, late) = worst.halves(curve, layout)
     pieces.replace_first(early, wastes_more)
     pieces.push(late, wastes_more)

@@ -48,6 +48,10 @@ pub type Bounds { pub readonly low: List<Int>, pub readonly high: List<Int> }
 // A box that's inside out is refused rather than empty, since it's more likely a mistake, such as a
 // viewport that crosses the date line. Query that as two boxes.
 pub fn Bounds.new(low: [Int], high: [Int]) -> Bounds fails Refusal {
+  claim succeeds
+    == (low.size == high.size and every axis in 0..low.size { low[axis] <= high[axis] })
+  claim if succeeds { result.low == low and result.high == high }
+
   if high.size != low.size { fail :wrong_dimensions(low.size, high.size) }
   for axis in 0..low.size {
     if low[axis] > high[axis] { fail :inside_out(axis) }
@@ -177,6 +181,12 @@ pub fn Grid.decode(self, key: u64) -> List<Int> fails Refusal {
 pub fn Grid.ranges(self, bounds: Bounds, limit: Int) -> List<KeyRange> fails Refusal {
   claim fails == (bounds.low.size != @origin.size or limit < 1)
   claim if succeeds { ranges.are_apart(result) and result.size <= limit }
+  claim if succeeds {
+    every code: u64 {
+      if @is_in_box(code, bounds) { ranges.covers(result, @curve.plain_key(@layout, code)) }
+    }
+  }
+
   claim terminates
 
   if bounds.low.size != @dimensions() { fail :wrong_dimensions(@dimensions(), bounds.low.size) }
@@ -189,12 +199,42 @@ pub fn Grid.ranges(self, bounds: Bounds, limit: Int) -> List<KeyRange> fails Ref
 // The part of a box that's on the grid, if any is.
 fn Grid.region_of(self, bounds: Bounds) -> Region? {
   require bounds.low.size == @origin.size
+  claim every code: u64 {
+    if @is_in_box(code, bounds) { result is some(region) and region.has(@layout, code) }
+  }
 
   var region = Region { low: 0, high: 0 }
   for axis, start in @origin {
+    invariant max(region.low, region.high) <= @last_key()
+    invariant every later in axis..@origin.size {
+      region.low & @layout.axis_mask(later) == 0 and region.high & @layout.axis_mask(later) == 0
+    }
+
+    invariant every code: u64 {
+      if @is_in_box(code, bounds) {
+        every done in 0..axis {
+          mask = @layout.axis_mask(done)
+          region.low & mask <= code & mask <= region.high & mask
+        }
+      }
+    }
+
     low = max(i128(bounds.low[axis]) - start, 0)
     high = min(i128(bounds.high[axis]) - start, low_bits(@layout.bits))
+    prove every code: u64 {
+      if @is_in_box(code, bounds) {
+        low <= high
+          and @layout.spread(axis, u64(low))
+            <= code & @layout.axis_mask(axis)
+            <= @layout.spread(axis, u64(high))
+      }
+    } by {
+      side_is_ordered(self, bounds, code, axis)
+    }
+
     if low > high { return none }
+    proof morton.adding_an_axis(@layout, region.low, axis, u64(low))
+    proof morton.adding_an_axis(@layout, region.high, axis, u64(high))
     region.low |= @layout.spread(axis, u64(low))
     region.high |= @layout.spread(axis, u64(high))
   }
@@ -232,5 +272,12 @@ spec fn Grid.has_axes(self, code: u64, point: [Int], count: Size) -> Bool {
     0 <= offset <= low_bits(@layout.bits)
       and code & @layout.axis_mask(axis)
         == if axis < count { @layout.spread(axis, u64(offset)) } else { 0 }
+  }
+}
+
+// Whether a code is that of a point on the grid and in the box.
+spec fn Grid.is_in_box(self, code: u64, bounds: Bounds) -> Bool {
+  bounds.low.size == @origin.size and code <= @last_key() and every axis, start in @origin {
+    bounds.low[axis] <= start + @layout.gather(axis, code) <= bounds.high[axis]
   }
 }

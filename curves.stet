@@ -26,6 +26,18 @@ internal fn Curve.code_of(self, layout: Layout, key: u64) -> u64 {
 
 // The first key of any point in a region, or the last.
 internal fn Curve.end_key(self, layout: Layout, region: Region, end: End) -> u64 {
+  claim every code: u64 {
+    if region.has(layout, code) {
+      end.is_no_further(result, @plain_key(layout, code)) and result <= low_bits(layout.key_bits)
+    }
+  }
+
+  prove every code: u64 {
+    if region.has(layout, code) { region.low <= code <= region.high }
+  } by {
+    regions.corners_are_bounds(region, layout, code)
+  }
+
   match (self, end) {
     (:hilbert, _) => hilbert.end_key(layout, region, end)
     (:morton, :first) => region.low

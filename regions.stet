@@ -29,9 +29,19 @@ pub fn Region.point_count(self, layout: Layout) -> i128 {
 // Cuts the region across an axis, into the points below the code `at` and the rest.
 pub fn Region.cut(self, layout: Layout, axis: Size, at: u64) -> (Region, Region) {
   require axis < layout.dimensions, at & layout.axis_mask(axis) != 0
+  claim every code: u64 {
+    if @has(layout, code) and at <= low_bits(layout.key_bits) {
+      result.0.has(layout, code) or result.1.has(layout, code)
+    }
+  } by {
+    cut_loses_nothing(self, layout, axis, at, code)
+  }
 
   mask = layout.axis_mask(axis)
-  below = Region { low: @low, high: (@high & ~mask) | (((at & mask) - 1) & mask) }
-  rest = Region { low: (@low & ~mask) | (at & mask), high: @high }
-  (below, rest)
+  (
+    Region { low: @low, high: with_bits(@high, mask, from: (at & mask) - 1) },
+    Region { low: with_bits(@low, mask, from: at), high: @high },
+  )
 }
+
+fn with_bits(code: u64, mask: u64, from: u64) -> u64 { (code & ~mask) | (from & mask) }

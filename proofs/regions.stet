@@ -2,7 +2,7 @@
 
 part of regions
 
-import ./bits { below, bit_of_both, top_bit, top_bit_decides }
+import ./bits { below, top_bit }
 
 // A region's corners have its first and last Morton codes.
 pub proof fn corners_are_bounds(region: Region, layout: Layout, code: u64) {
@@ -26,4 +26,56 @@ proof fn some_axis_is_less(layout: Layout, a: u64, b: u64) {
 proof fn masking_keeps_order(a: u64, b: u64, mask: u64) {
   require a < b, has_bit(mask, top_bit(a ^ b))
   claim a & mask < b & mask by bits
+}
+
+proof fn with_bits_takes_each(code: u64, mask: u64, from: u64, other: u64, count: Size) {
+  require count <= 64
+
+  spec moved = with_bits(code, mask, from)
+  claim moved & mask == from & mask by bits
+  claim if mask & other == 0 { moved & other == code & other } by bits
+  claim if code <= below(count) and from <= below(count) { moved <= below(count) } by bits
+}
+
+proof fn with_bits_moves_one_axis(layout: Layout, code: u64, axis: Size, from: u64) {
+  require axis < layout.dimensions, max(code, from) <= low_bits(layout.key_bits)
+
+  spec mask = layout.axis_mask(axis)
+  spec moved = with_bits(code, mask, from)
+  claim moved <= low_bits(layout.key_bits) and moved & mask == from & mask
+  claim every other in 0..layout.dimensions {
+    other == axis or moved & layout.axis_mask(other) == code & layout.axis_mask(other)
+  } by {
+    morton.masks_are_disjoint(layout, axis, other)
+    with_bits_takes_each(code, mask, from, layout.axis_mask(other), 0)
+  }
+
+  with_bits_takes_each(code, mask, from, 0, layout.key_bits)
+}
+
+proof fn below_or_not(code: u64, at: u64, mask: u64) {
+  require at & mask != 0
+  claim code & mask <= ((at & mask) - 1) & mask or at & mask <= code & mask by bits
+}
+
+proof fn cut_loses_nothing(region: Region, layout: Layout, axis: Size, at: u64, code: u64) {
+  require axis < layout.dimensions, at & layout.axis_mask(axis) != 0
+
+  spec mask = layout.axis_mask(axis)
+  spec lower = Region { low: region.low, high: with_bits(region.high, mask, (at & mask) - 1) }
+  spec upper = Region { low: with_bits(region.low, mask, at), high: region.high }
+  claim if region.has(layout, code) and at <= low_bits(layout.key_bits) {
+    lower.has(layout, code) or upper.has(layout, code)
+  }
+
+  if region.has(layout, code) and at <= low_bits(layout.key_bits) {
+    below_or_not(code, at, mask)
+    if at & mask <= code & mask {
+      with_bits_moves_one_axis(layout, region.low, axis, at)
+      prove upper.has(layout, code)
+    } else {
+      with_bits_moves_one_axis(layout, region.high, axis, (at & mask) - 1)
+      prove lower.has(layout, code)
+    }
+  }
 }
