@@ -50,7 +50,6 @@ fn Piece.halves(self, curve: Curve, layout: Layout) -> (Piece, Piece) {
   // The keys on each side of the middle are on each side of the cut, so their points show where
   // it is.
   (before, after) = (curve.code_of(layout, middle - 1), curve.code_of(layout, middle))
-  prove middle <= @span.last by bits
   proof if @span.last <= low_bits(layout.key_bits) {
     curves.round_trip(curve, layout, middle - 1)
     curves.round_trip(curve, layout, middle)

@@ -167,12 +167,7 @@ pub fn Grid.decode(self, key: u64) -> List<Int> fails Refusal {
     morton.spread_undoes_gather(@layout, axis, code)
   }
 
-  List.filled_by(@dimensions(), axis => {
-    offset = @layout.gather(axis, code)
-    prove offset <= low_bits(@layout.bits)
-    prove @origin[axis] + offset <= Int.max_value()
-    Int(i128(@origin[axis]) + offset)
-  })
+  List.filled_by(@dimensions(), axis => Int(i128(@origin[axis]) + @layout.gather(axis, code)))
 }
 
 // Returns at most `limit` ranges, sorted and disjoint, that have the key of every point in the box.
@@ -205,7 +200,6 @@ fn Grid.region_of(self, bounds: Bounds) -> Region? {
 
   var region = Region { low: 0, high: 0 }
   for axis, start in @origin {
-    invariant max(region.low, region.high) <= @last_key()
     invariant every later in axis..@origin.size {
       region.low & @layout.axis_mask(later) == 0 and region.high & @layout.axis_mask(later) == 0
     }

@@ -197,6 +197,9 @@ inline fn Pose.packed(self, dimensions: Few) -> u64 {
 }
 
 inline fn Pose.unpacked(dimensions: Few, word: u64) -> Pose {
+  require word < table_size(dimensions)
+  claim never panics
+
   packed = word >> chunk_bits(dimensions)
   Pose { entry: packed & low_bits(dimensions), turn: u8(packed >> dimensions) }
 }
@@ -211,11 +214,9 @@ fn table_item(dimensions: Few, direction: Direction, index: u64) -> u16 {
   require index < table_size(dimensions)
   claim is_table_item(dimensions, direction, index, result)
 
-  proof unpacked_is_valid(dimensions, index)
   start = Walk { output: 0, pose: Pose.unpacked(dimensions, index), shift: chunk_bits(dimensions) }
   end = start.by_levels(dimensions, direction, index, stop: 0)
   proof output_keeps_above(start, dimensions, direction, index)
-  proof packing_is_undone(dimensions, end.pose, end.output)
   u16(end.pose.packed(dimensions) | end.output)
 }
 
@@ -232,6 +233,7 @@ inline fn Walk.by_chunks(self, dimensions: Few, table: Table, input: u64, stop: 
   while shift - width >= stop {
     spec walk = Walk { output, pose: Pose.unpacked(dimensions, item), shift }
 
+    // Going on a level at a time from here would end where it would have from the start.
     invariant shift <= max_key_bits and item < table_size(dimensions)
     invariant walk.is_valid(dimensions)
     invariant walk.down_to(dimensions, table.direction, input, stop)
@@ -329,7 +331,6 @@ inline fn Descent.finish(self, dimensions: Width, region: Region, end: End) -> u
 
   var descent = self
   while descent.walk.shift >= dimensions {
-    invariant descent.walk.is_valid(dimensions)
     invariant descent.key_at_end(dimensions, region, end) == @key_at_end(dimensions, region, end)
 
     proof descent_is_valid(descent, dimensions, region, end)

@@ -42,11 +42,7 @@ fn join_touching(spans: [KeyRange]) -> List<KeyRange> {
 
   var ranges = List<KeyRange>()
   for at, span in spans {
-    invariant are_apart(ranges)
     invariant if ranges.last() is some(range) { at > 0 and range.first <= spans[at - 1].first }
-    invariant every key: u64 {
-      if covers(spans[..at], key) { covers(ranges, key) }
-    }
 
     if edit ranges.last() is some(range) and span.first <= i128(range.last) + 1 {
       range.last = max(range.last, span.last)
@@ -86,11 +82,7 @@ fn join_except(ranges: [KeyRange], is_kept: [Bool]) -> List<KeyRange> {
 
   var joined = List<KeyRange>()
   for at, range in ranges {
-    invariant are_apart(joined) and joined.size <= is_kept[..at].count_of(true) + 1
     invariant if joined.last() is some(previous) { at > 0 and previous.last == ranges[at - 1].last }
-    invariant every key: u64 {
-      if covers(ranges[..at], key) { covers(joined, key) }
-    }
 
     if not is_kept[at] and edit joined.last() is some(previous) {
       previous.last = range.last

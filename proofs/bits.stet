@@ -39,21 +39,11 @@ pub proof fn no_bit_above(word: u64, count: Size, bit: Size) {
   claim not has_bit(word, bit)
 }
 
-pub proof fn fits_if_top_bit_does(word: u64, count: Size) {
-  require word != 0, top_bit(word) < count <= 64
-  claim word <= below(count)
-}
-
 // The highest bit in which two numbers differ says which is greater.
 pub proof fn top_bit_decides(a: u64, b: u64, bit: Size) {
   require a < b, bit < 64
   claim has_bit(b, top_bit(a ^ b)) and not has_bit(a, top_bit(a ^ b))
   claim if bit > top_bit(a ^ b) { has_bit(a, bit) == has_bit(b, bit) }
-}
-
-pub proof fn or_within(word: u64, added: u64, mask: u64, other: u64) {
-  require word & mask == 0, added & ~mask == 0, mask & other == 0
-  claim (word | added) & mask == added and (word | added) & other == word & other
 }
 
 pub proof fn or_fits(a: u64, b: u64, count: Size) {

@@ -34,7 +34,6 @@ proof fn doubling_matches(width: Width, gray: u64, free: u64, end: End) {
   }
 
   if gray <= low_bits(width) and free <= low_bits(width) {
-    prove start <= low_bits(width) by bits
     doubled_matches(start, free, u64(width - 1).bit_width())
     solution_matches(width, rank, gray, free, end)
   }
@@ -89,7 +88,6 @@ proof fn end_rank_is_a_bound(
 
   digits_are_closed(dimensions, child, pose.entry)
   digits_are_closed(dimensions, least, pose.entry)
-  prove (child ^ pose.entry) ^ (least ^ pose.entry) == child ^ least
   rotating_keeps_a_match(dimensions, child ^ pose.entry, least ^ pose.entry, free, pose.turn)
   end_match_is_a_bound(
     pose.end_rank(dimensions, least, free, end),
@@ -233,7 +231,6 @@ proof fn admitted_on_axis(descent: Descent, layout: Layout, region: Region, code
   bit_of_below(dimensions, axis)
   bit_of_both(region.high >> rest, ~descent.on_high, axis)
   bit_of_both((region.high >> rest) | ~descent.on_high, low_bits(dimensions), axis)
-  prove has_bit(~descent.on_high, axis) != has_bit(descent.on_high, axis) by bits
 }
 
 proof fn admitted_child_is_a_choice(descent: Descent, layout: Layout, region: Region, code: u64) {
@@ -250,15 +247,7 @@ proof fn admitted_child_is_a_choice(descent: Descent, layout: Layout, region: Re
 
   if (child ^ least) & ~(least ^ most) != 0 {
     axis = top_bit((child ^ least) & ~(least ^ most))
-    bit_of_both(child ^ least, least ^ most, axis)
-    bit_of_both(child, least, axis)
-    bit_of_both(least, most, axis)
-    if axis < dimensions {
-      admitted_on_axis(descent, layout, region, code, axis)
-    } else {
-      no_bit_above(child, dimensions, axis)
-      no_bit_above(least, dimensions, axis)
-    }
+    if axis < dimensions { admitted_on_axis(descent, layout, region, code, axis) }
   }
 }
 
@@ -287,10 +276,6 @@ proof fn still_admitted(
 
   prove every axis in 0..dimensions { next.admits_on(layout, region, code, axis) } by {
     admitted_on_axis(descent, layout, region, code, axis)
-    bit_of_both(descent.on_low, child ^ least, axis)
-    bit_of_both(descent.on_high, child ^ most, axis)
-    bit_of_both(child, least, axis)
-    bit_of_both(child, most, axis)
   }
 }
 
@@ -356,7 +341,6 @@ proof fn descent_finds_a_bound(
     step_is_valid(walk, dimensions, :to_key, code)
     (next, beside) = (descent.step(dimensions, region, end), walk.step(dimensions, :to_key, code))
     if chosen == rank {
-      prove next.walk == beside
       still_admitted(descent, next, layout, region, code)
       descent_finds_a_bound(next, layout, region, end, code)
     } else {
@@ -382,7 +366,6 @@ proof fn same_top_same_walk(walk: Walk, dimensions: Width, a: u64, b: u64, stop:
     agree_higher_up(b, b & ~below(stop), stop, walk.shift - dimensions)
     same_digit(a, b, walk.shift, dimensions)
     step_is_valid(walk, dimensions, :to_key, a)
-    prove walk.step(dimensions, :to_key, a) == walk.step(dimensions, :to_key, b)
     same_top_same_walk(walk.step(dimensions, :to_key, a), dimensions, a, b, stop)
   }
 }

@@ -94,14 +94,6 @@ proof fn gray_codes_undo(width: Width, digit: u64) {
   claim from_gray_code(width, digit) <= low_bits(width) and gray_code(digit) <= low_bits(width)
   claim gray_code(from_gray_code(width, digit)) == digit
   claim from_gray_code(width, gray_code(digit)) == digit
-
-  prove gray_code(digit) <= low_bits(width) by bits
-
-  same_gray_code(from_gray_code(width, gray_code(digit)), digit)
-}
-
-proof fn same_gray_code(a: u64, b: u64) {
-  claim if gray_code(a) == gray_code(b) { a == b } by bits
 }
 
 // A round of `from_gray_code` doubles the distance between the bits that a Gray code compares.
@@ -109,11 +101,7 @@ proof fn round_doubles(rank: u64, gray: u64, shift: Size) {
   require 1 <= shift <= 32, gray_code(rank) == gray ^ (gray >> shift)
   claim gray_code(rank ^ (rank >> shift)) == gray ^ (gray >> shift >> shift)
 
-  prove gray_code(rank ^ (rank >> shift)) == gray_code(rank) ^ (gray_code(rank) >> shift) by {
-    shift_of_xor(rank, rank >> shift, 1)
-    shift_of_xor(rank, rank >> 1, shift)
-    prove rank >> shift >> 1 == rank >> 1 >> shift by bits
-  }
+  prove gray_code(rank ^ (rank >> shift)) == gray_code(rank) ^ (gray_code(rank) >> shift)
 
   shift_of_xor(gray, gray >> shift, shift)
   middle_cancels(gray, gray >> shift, gray >> shift >> shift)

@@ -10,21 +10,12 @@ spec fn is_table_item(dimensions: Few, direction: Direction, index: u64, item: u
   Pose.unpacked(dimensions, item) == end.pose and item & low_bits(start.shift) == end.output
 }
 
-proof fn unpacked_is_valid(dimensions: Few, word: u64) {
-  require word < table_size(dimensions)
-  claim Pose.unpacked(dimensions, word).is_valid(dimensions)
-
-  cases dimensions
-}
-
 proof fn packing_is_undone(dimensions: Few, pose: Pose, chunk: u64) {
   require pose.is_valid(dimensions), chunk & ~below(chunk_bits(dimensions)) == 0
 
   spec word = pose.packed(dimensions) | chunk
   claim word < table_size(dimensions) and word & low_bits(chunk_bits(dimensions)) == chunk
   claim Pose.unpacked(dimensions, word) == pose
-
-  cases dimensions
 }
 
 proof fn index_has_both(dimensions: Few, item: u64, input: u64) {
@@ -34,8 +25,6 @@ proof fn index_has_both(dimensions: Few, item: u64, input: u64) {
   spec index = (item & ~mask) | (input & mask)
   claim index < table_size(dimensions) and index & mask == input & mask
   claim Pose.unpacked(dimensions, index) == Pose.unpacked(dimensions, item)
-
-  cases dimensions
 }
 
 // `small` works on a chunk of the input, at the bottom of a word. `walk` works on it where it is,
@@ -77,10 +66,7 @@ proof fn chunk_walks_alike(
     shifting_in_two_goes(before, small.output, added, small.shift - dimensions, offset)
     (next, next_small) =
       (walk.step(dimensions, direction, input), small.step(dimensions, direction, chunk))
-    prove next.pose == next_small.pose and next.output == before | (next_small.output <<% offset)
     chunk_walks_alike(next, next_small, dimensions, direction, input, chunk, offset, before)
-  } else {
-    prove small.shift == 0
   }
 }
 
@@ -98,10 +84,6 @@ proof fn shifting_in_two_goes(before: u64, output: u64, digit: u64, shift: Size,
   require shift + offset < 64
   claim (before | (output <<% offset)) | (digit <<% (shift + offset))
     == before | ((output | (digit <<% shift)) <<% offset)
-
-  prove digit <<% (shift + offset) == digit <<% shift <<% offset by bits
-  prove (output | (digit <<% shift)) <<% offset
-    == (output <<% offset) | (digit <<% shift <<% offset) by bits
 }
 
 proof fn lookup_walks_a_chunk(

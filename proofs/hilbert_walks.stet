@@ -77,7 +77,6 @@ proof fn step_is_valid(walk: Walk, dimensions: Width, direction: Direction, inpu
 
   digit = digit_below(input, walk.shift, dimensions)
   if direction is :to_key {
-    child_at_undoes_rank_of(walk.pose, dimensions, digit)
     rank = walk.pose.rank_of(dimensions, digit)
     child_is_valid(walk, dimensions, rank, rank)
   } else {
@@ -176,7 +175,6 @@ proof fn first_digit_stays(walk: Walk, dimensions: Width, direction: Direction, 
   agree_higher_up(whole, next.output, next.shift, next.shift)
   same_digit(whole, next.output, walk.shift, dimensions)
   if direction is :to_key {
-    child_at_undoes_rank_of(walk.pose, dimensions, digit)
     rank = walk.pose.rank_of(dimensions, digit)
     child_is_valid(walk, dimensions, rank, rank)
   } else {
@@ -191,9 +189,6 @@ proof fn digit_and_the_rest(output: u64, input: u64, shift: Size, dimensions: Wi
   spec rest = shift - dimensions
   claim (output | (digit_below(input, shift, dimensions) <<% rest)) | (input & below(rest))
     == output | (input & below(shift))
-
-  prove digit_below(input, shift, dimensions) <<% rest
-    == input & below(shift) & ~below(rest) by bits
 }
 
 // `back` is in the same place as `walk`, and goes the other way on what that gives.
@@ -222,7 +217,6 @@ proof fn walking_back(
     rank_of_undoes_child_at(walk.pose, dimensions, digit)
     (next, next_back) =
       (walk.step(dimensions, direction, input), back.step(dimensions, opposite, output))
-    prove next_back.pose == next.pose and next_back.output == back.output | (digit <<% next.shift)
     walking_back(next, next_back, dimensions, direction, opposite, input)
     digit_and_the_rest(back.output, input, walk.shift, dimensions)
   } else {

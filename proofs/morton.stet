@@ -2,10 +2,7 @@
 
 part of morton
 
-import ./bits {
-  bit_of_both, differing_bit, fits_if_top_bit_does, no_bit_above, or_fits, or_within, top_bit,
-  top_bit_decides,
-}
+import ./bits { bit_of_both, differing_bit, no_bit_above, or_fits, top_bit, top_bit_decides }
 
 // These are `spread` and `gather` with their masks worked out, so that a proof by bits can try each
 // number of dimensions in turn.
@@ -47,7 +44,6 @@ pub proof fn masks_are_disjoint(layout: Layout, a: Size, b: Size) {
   if common != 0 {
     bit_of_both(layout.axis_mask(a), layout.axis_mask(b), top_bit(common))
     mask_has_bit(layout, a, top_bit(common))
-    mask_has_bit(layout, b, top_bit(common))
   }
 }
 
@@ -77,7 +73,6 @@ pub proof fn spread_fits(layout: Layout, axis: Size, coordinate: u64) {
   stray = word & ~layout.axis_mask(axis)
   if stray != 0 {
     bit_of_both(word, layout.axis_mask(axis), top_bit(stray))
-    spread_has_bit(layout, axis, coordinate, top_bit(stray))
     mask_has_bit(layout, axis, top_bit(stray))
   }
 
@@ -85,8 +80,6 @@ pub proof fn spread_fits(layout: Layout, axis: Size, coordinate: u64) {
     spread_has_bit(layout, axis, coordinate, top_bit(word))
     level = top_bit(word) / layout.dimensions
     if level >= layout.bits { no_bit_above(coordinate, layout.bits, level) }
-    prove level < layout.bits
-    fits_if_top_bit_does(word, layout.key_bits)
   }
 }
 
@@ -113,7 +106,6 @@ proof fn gather_fits(layout: Layout, axis: Size, code: u64) {
   if coordinate != 0 {
     gather_has_bit(layout, axis, code, top_bit(coordinate))
     prove top_bit(coordinate) * layout.dimensions < layout.key_bits
-    prove top_bit(coordinate) < layout.bits
   }
 }
 
@@ -205,16 +197,8 @@ pub proof fn adding_an_axis(layout: Layout, code: u64, axis: Size, coordinate: u
     other == axis or added & layout.axis_mask(other) == code & layout.axis_mask(other)
   } by {
     masks_are_disjoint(layout, axis, other)
-    spread_fits(layout, axis, coordinate)
-    or_within(
-      code,
-      layout.spread(axis, coordinate),
-      layout.axis_mask(axis),
-      layout.axis_mask(other),
-    )
   }
 
   spread_fits(layout, axis, coordinate)
-  or_within(code, layout.spread(axis, coordinate), layout.axis_mask(axis), 0)
   or_fits(code, layout.spread(axis, coordinate), layout.key_bits)
 }

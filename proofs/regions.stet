@@ -47,7 +47,6 @@ proof fn with_bits_moves_one_axis(layout: Layout, code: u64, axis: Size, from: u
     other == axis or moved & layout.axis_mask(other) == code & layout.axis_mask(other)
   } by {
     morton.masks_are_disjoint(layout, axis, other)
-    with_bits_takes_each(code, mask, from, layout.axis_mask(other), 0)
   }
 
   with_bits_takes_each(code, mask, from, 0, layout.key_bits)
@@ -72,10 +71,8 @@ proof fn cut_loses_nothing(region: Region, layout: Layout, axis: Size, at: u64, 
     below_or_not(code, at, mask)
     if at & mask <= code & mask {
       with_bits_moves_one_axis(layout, region.low, axis, at)
-      prove upper.has(layout, code)
     } else {
       with_bits_moves_one_axis(layout, region.high, axis, (at & mask) - 1)
-      prove lower.has(layout, code)
     }
   }
 }
