@@ -126,3 +126,11 @@ test "the Hilbert curve never jumps on a grid of any shape" (seed: u64) {
     expect are_neighbors(grid.decode(key - 1), grid.decode(key))
   }
 }
+
+// Users store keys, so these mustn't change, even if the plain version does.
+test "a point's Hilbert key is the same in every version" {
+  expect Grid.unsigned(:hilbert, 2, 32).encode([4000000000, 123456789]) == 0xfee927205cbb013b
+  expect Grid.unsigned(:hilbert, 3, 21).encode([1234567, 7654, 2000000]) == 0x42c44c6a493fcc01
+  expect Grid.unsigned(:hilbert, 4, 16).encode([65535, 0, 31415, 27182]) == 0xfd7eb7594bd02ffc
+  expect Grid.unsigned(:hilbert, 5, 10).encode([1, 2, 3, 500, 1000]) == 0x1e687a015de88
+}
