@@ -12,3 +12,9 @@
 5. A huge box doesn't stall me: the work of splitting depends on the limit and the key's size.
 6. If my limit is enough for the box's exact ranges, no outside point gets in.
 7. The keys that I've stored stay good: a grid gives a point the same key in every version.
+
+## Other rules
+- A box that misses the grid altogether has no ranges, and isn't refused.
+- A limit below 1 is refused, since no ranges could then cover a box.
+- A grid whose axis would end past the largest Int is refused. So one axis of 64 bits has to be signed.
+- Ranges never touch: two that would are returned as one.
