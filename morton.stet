@@ -5,8 +5,6 @@
 
 part proofs/morton
 
-import arrays
-
 pub const max_key_bits = 64
 
 // A number of dimensions, or of bits in a coordinate or a key.
@@ -39,13 +37,10 @@ pub fn Layout.new(dimensions: Width, bits: Width) -> Layout {
   require dimensions * bits <= max_key_bits
   claim result.dimensions == dimensions and result.bits == bits
 
-  Layout {
-    dimensions,
-    bits,
-    key_bits: dimensions * bits,
-    masks: arrays.filled_by(round => run_mask(dimensions, 1 << round)),
-    shifts: arrays.filled_by(round => run_shift(dimensions, 1 << round)),
-  }
+  var masks = [u64(0); rounds + 1], shifts = [u8(0); rounds]
+  for round in 0..rounds + 1 { masks[round] = run_mask(dimensions, 1 << round) }
+  for round in 0..rounds { shifts[round] = run_shift(dimensions, 1 << round) }
+  Layout { dimensions, bits, key_bits: dimensions * bits, masks, shifts }
 }
 
 // Has `run` bits set at the start of every `run * dimensions`.
