@@ -66,6 +66,6 @@ These hold for both curves and every grid. proofs/laws.stet and the claims in cu
 
 ## What's only tested
 - That the keys follow the true Hilbert and Morton curves, and stay the same between versions. They're compared with plain versions at every shape of grid.
-- That the ranges are tight: each starts and ends inside the box, they're exact if the limit allows, and otherwise they have close to the fewest keys possible. Small grids are checked key by key.
+- That the ranges are tight: each starts and ends inside the box, they're exact if the limit allows, and otherwise they average within 2% of the fewest keys possible. That is checked key by key on small grids.
 - That `bounds.has` is right. The time that a cut takes is only measured.
 - That `ranges` never panics. It checks its own arithmetic as it runs, such as that a piece's range has at least as many keys as the piece has points.
