@@ -51,6 +51,7 @@ pub fn Bounds.new(low: [Int], high: [Int]) -> Bounds fails Refusal {
   claim succeeds
     == (low.size == high.size and every axis in 0..low.size { low[axis] <= high[axis] })
   claim if succeeds { result.low == low and result.high == high }
+  claim never panics
 
   if high.size != low.size { fail :wrong_dimensions(low.size, high.size) }
   for axis in 0..low.size {
@@ -62,6 +63,14 @@ pub fn Bounds.new(low: [Int], high: [Int]) -> Bounds fails Refusal {
 
 // Whether a point is in the box. Use it to filter what a scan finds.
 pub fn Bounds.has(self, point: [Int]) -> Bool fails Refusal {
+  claim succeeds == (point.size == @low.size)
+  claim if succeeds {
+    result
+      == not any axis, coordinate in point { coordinate < @low[axis] or coordinate > @high[axis] }
+  }
+
+  claim never panics
+
   if point.size != @low.size { fail :wrong_dimensions(@low.size, point.size) }
   every axis in 0..point.size { @low[axis] <= point[axis] <= @high[axis] }
 }
@@ -78,6 +87,8 @@ pub fn Grid.unsigned(curve: Curve, dimensions: Int, bits: Int) -> Grid fails Ref
     result.is_of(curve, dimensions, bits) and every start in result.origin { start == 0 }
   }
 
+  claim never panics
+
   layout = layout_for(dimensions, bits)
   Grid.starting_at(curve, List.filled(layout.dimensions, 0), bits)
 }
@@ -89,6 +100,8 @@ pub fn Grid.signed(curve: Curve, dimensions: Int, bits: Int) -> Grid fails Refus
     result.is_of(curve, dimensions, bits)
       and every start in result.origin { start == -(1 << (bits - 1)) }
   }
+
+  claim never panics
 
   layout = layout_for(dimensions, bits)
   Grid.starting_at(curve, List.filled(layout.dimensions, -1 << (layout.bits - 1)), bits)
@@ -102,6 +115,8 @@ pub fn Grid.starting_at(curve: Curve, origin: [Int], bits: Int) -> Grid fails Re
   claim if succeeds {
     result.is_of(curve, origin.size, bits) and result.origin == origin
   }
+
+  claim never panics
 
   layout = layout_for(origin.size, bits)
   for axis, start in origin {

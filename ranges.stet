@@ -3,7 +3,11 @@
 // The keys from `first` to `last`, including both.
 pub data KeyRange { first: u64, last: u64 } where first <= last
 
-pub fn KeyRange.has(self, key: u64) -> Bool { @first <= key <= @last }
+pub fn KeyRange.has(self, key: u64) -> Bool {
+  claim result == covers([self], key)
+
+  @first <= key <= @last
+}
 
 // The ranges are in order, with at least one key between each and the next.
 pub spec fn are_apart(ranges: [KeyRange]) -> Bool {

@@ -31,6 +31,20 @@ pub proof fn ranges_miss_no_point(grid: Grid, bounds: Bounds, limit: Int, point:
   if grid.encode(point) returns key { key_is_in_box(grid, bounds, point, key) }
 }
 
+// A scan of the ranges that's filtered by `has` keeps a stored point just when it's in the box.
+pub proof fn a_query_finds_just_the_box(grid: Grid, bounds: Bounds, limit: Int, point: [Int]) {
+  require bounds.low.size == point.size
+  claim if grid.encode(point) returns key and grid.ranges(bounds, limit) returns found {
+    (ranges.covers(found, key) and bounds.has(grid.decode(key)))
+      == every axis in 0..point.size { bounds.low[axis] <= point[axis] <= bounds.high[axis] }
+  }
+
+  if grid.fits(point) {
+    decode_undoes_encode(grid, point)
+    if bounds.has(point) { ranges_miss_no_point(grid, bounds, limit, point) }
+  }
+}
+
 proof fn key_is_in_box(grid: Grid, bounds: Bounds, point: [Int], key: u64) {
   require key <= grid.last_key(), grid.is_key_of(key, point), bounds.low.size == point.size
   require every axis in 0..point.size { bounds.low[axis] <= point[axis] <= bounds.high[axis] }
