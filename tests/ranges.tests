@@ -1,6 +1,7 @@
 import curvekeys { Bounds, Curve, Grid, KeyRange }
 import random
-import ./samples { any_offsets, point_at, shapes }
+import ./plain
+import ./samples { any_offset, any_offsets, last_offset, point_at, shapes }
 
 fn pairs(ranges: [KeyRange]) -> List<(u64, u64)> { ranges.map(range => (range.first, range.last)) }
 
@@ -125,6 +126,60 @@ test "boxes on a grid of any shape are covered" (seed: u64) {
     for _ in 0..20 {
       key = grid.encode(any_point_in(edit rng, grid, bounds))
       expect ranges.any(range => range.has(key))
+    }
+  }
+}
+
+// A box of a few dozen cells at most, each 2^scale points wide, and the lowest corner of each cell.
+// It often straddles a place where the curve turns, so that its gaps are both high and deep.
+fn any_box_of_cells(edit rng: random.Rng, grid: Grid, scale: Int) -> (Bounds, List<List<u64>>) {
+  last_cell = last_offset(grid.bits() - scale)
+  var corners: List<List<u64>> = [List.filled(grid.dimensions(), u64(0))]
+  var axes = List.filled_by(grid.dimensions(), axis => axis)
+  rng.shuffle(edit axes)
+  for axis in axes {
+    center = any_offset(edit rng, grid.bits() - scale)
+    reach = if corners.size < 12 { 3 } else { 1 }
+    first = center - min(center, u64(rng.below(reach)))
+    last = center + min(last_cell - center, u64(rng.below(reach)))
+    corners = corners.flat_map(corner => {
+      List.filled_by(Int(last - first) + 1, step => {
+        var moved = copy corner
+        moved[axis] = (first + u64(step)) << scale
+        moved
+      })
+    })
+  }
+
+  high = corners[corners.size - 1].map(offset => offset | last_offset(scale))
+  (Bounds(point_at(grid, corners[0]), point_at(grid, high)), corners)
+}
+
+// On either curve, a cell's keys are all those that start as its corner's key does. So this finds
+// the exact ranges of a box of any size, and uses only the plain curves.
+fn ranges_of_cells(grid: Grid, corners: [List<u64>], scale: Int) -> List<KeyRange> {
+  tail = last_offset(scale * grid.dimensions())
+  var ranges = List<KeyRange>()
+  for key in corners.map(corner => plain.key(grid.curve, corner, grid.bits()) & ~tail).sorted() {
+    first = if ranges.last()?.last == key -% 1 { ranges.pop()?.first else key } else { key }
+    ranges.push(KeyRange { first, last: key | tail })
+  }
+
+  ranges
+}
+
+// With the largest limit, a search that went on after the last gap would never finish.
+test "the ranges are exact at full width, with a limit that's just enough or huge" (seed: u64) {
+  var rng = random.new(seed)
+  curve = each(Curve.all)
+  widest = [(1, 64), (2, 32), (3, 21), (4, 16), (8, 8), (32, 2), (64, 1)]
+  for (dimensions, bits) in widest + rng.sample(shapes(64), 3) {
+    grid = Grid.signed(curve, dimensions, bits)
+    for scale in [0, rng.below(bits)] {
+      (bounds, corners) = any_box_of_cells(edit rng, grid, scale)
+      exact = ranges_of_cells(grid, corners, scale)
+      expect grid.ranges(bounds, limit: exact.size) == exact
+      expect grid.ranges(bounds, limit: Int.max_value()) == exact
     }
   }
 }
