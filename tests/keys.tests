@@ -134,3 +134,28 @@ test "a point's Hilbert key is the same in every version" {
   expect Grid.unsigned(:hilbert, 4, 16).encode([65535, 0, 31415, 27182]) == 0xfd7eb7594bd02ffc
   expect Grid.unsigned(:hilbert, 5, 10).encode([1, 2, 3, 500, 1000]) == 0x1e687a015de88
 }
+
+// Folds the keys of some scattered points, on a grid of each shape, into one number.
+fn digest_of_keys(curve: Curve) -> u64 {
+  odd = u64(0x9e3779b97f4a7c15)
+  var digest = u64(0), noise = u64(0)
+  for (dimensions, bits) in shapes(64) {
+    grid = Grid.signed(curve, dimensions, bits)
+    for _ in 0..8 {
+      var offsets = List<u64>()
+      for _ in 0..dimensions {
+        noise = noise *% odd +% 1
+        offsets.push(noise >> (64 - bits))
+      }
+
+      digest = (digest ^ (digest >> 32) ^ grid.encode(point_at(grid, offsets))) *% odd
+    }
+  }
+
+  digest
+}
+
+test "the keys on a grid of any shape are the same in every version" {
+  expect digest_of_keys(:hilbert) == 0x6dd82a64eb8e27cf
+  expect digest_of_keys(:morton) == 0x5781b92c18e7ac25
+}
