@@ -32,6 +32,10 @@ internal fn Curve.end_key(self, layout: Layout, region: Region, end: End) -> u64
     }
   }
 
+  claim if region.is_valid(layout) {
+    result <= low_bits(layout.key_bits) and region.has(layout, @plain_code(layout, result))
+  }
+
   prove every code: u64 {
     if region.has(layout, code) { region.low <= code <= region.high }
   } by {

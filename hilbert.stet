@@ -7,6 +7,7 @@
 // Hilbert Indices" (2006).
 
 part proofs/hilbert_poses, proofs/hilbert_walks, proofs/hilbert_tables, proofs/hilbert_ends
+part proofs/hilbert_reach
 
 import ./morton { Layout, Width, low_bits, max_key_bits }
 import ./regions { Region }
@@ -285,10 +286,13 @@ pub fn end_key(layout: Layout, region: Region, end: End) -> u64 {
     if region.has(layout, code) { end.is_no_further(result, plain_key(layout, code)) }
   }
 
+  claim if region.is_valid(layout) { region.has(layout, plain_code(layout, result)) }
+
   dimensions = layout.dimensions
   walk = walk_grid(layout, :to_key, region.low, stop: (region.low ^ region.high).bit_width())
   start = Descent { walk, on_low: low_bits(dimensions), on_high: low_bits(dimensions) }
   proof end_key_fits(layout, region, end)
+  proof if region.is_valid(layout) { end_key_is_inside(layout, region, end) }
   prove every code: u64 {
     if region.has(layout, code) {
       end.is_no_further(start.key_at_end(dimensions, region, end), plain_key(layout, code))

@@ -17,6 +17,9 @@ pub spec fn Region.has(self, layout: Layout, code: u64) -> Bool {
   }
 }
 
+// The corners are on the grid and in order, so the region has at least one point.
+pub spec fn Region.is_valid(self, layout: Layout) -> Bool { @has(layout, @low) }
+
 pub fn Region.point_count(self, layout: Layout) -> i128 {
   var count = i128(1)
   for axis in 0..layout.dimensions {

@@ -356,17 +356,24 @@ proof fn descent_finds_a_bound(
 }
 
 // A walk doesn't read the bits that it leaves alone.
-proof fn same_top_same_walk(walk: Walk, dimensions: Width, a: u64, b: u64, stop: Size) {
+proof fn same_top_same_walk(
+  walk: Walk,
+  dimensions: Width,
+  direction: Direction,
+  a: u64,
+  b: u64,
+  stop: Size,
+) {
   require walk.is_valid(dimensions), stop <= 64, a & ~below(stop) == b & ~below(stop)
   decreases walk.shift
-  claim walk.down_to(dimensions, :to_key, a, stop) == walk.down_to(dimensions, :to_key, b, stop)
+  claim walk.down_to(dimensions, direction, a, stop) == walk.down_to(dimensions, direction, b, stop)
 
   if walk.shift - dimensions >= stop {
     agree_higher_up(a, b & ~below(stop), stop, walk.shift - dimensions)
     agree_higher_up(b, b & ~below(stop), stop, walk.shift - dimensions)
     same_digit(a, b, walk.shift, dimensions)
-    step_is_valid(walk, dimensions, :to_key, a)
-    same_top_same_walk(walk.step(dimensions, :to_key, a), dimensions, a, b, stop)
+    step_is_valid(walk, dimensions, direction, a)
+    same_top_same_walk(walk.step(dimensions, direction, a), dimensions, direction, a, b, stop)
   }
 }
 
@@ -423,7 +430,7 @@ proof fn end_key_is_a_bound(layout: Layout, region: Region, end: End, code: u64)
   prove stop <= layout.key_bits by { digits_are_closed(layout.key_bits, region.low, region.high) }
   regions.corners_are_bounds(region, layout, code)
   between_shares_the_top(region.low, code, region.high, stop, 0)
-  same_top_same_walk(Walk.start(layout), layout.dimensions, code, region.low, stop)
+  same_top_same_walk(Walk.start(layout), layout.dimensions, :to_key, code, region.low, stop)
   walk_in_two_goes(Walk.start(layout), layout.dimensions, :to_key, code, stop, 0)
   prove every axis in 0..layout.dimensions { descent.admits_on(layout, region, code, axis) } by {
     between_shares_the_top(
