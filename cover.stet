@@ -26,10 +26,14 @@ fn Piece.new(layout: Layout, region: Region, first: u64, last: u64) -> Piece {
   Piece { region, span: KeyRange { first, last }, waste }
 }
 
-// The piece has this point, and its span has the point's key.
-spec fn Piece.holds(self, curve: Curve, layout: Layout, code: u64) -> Bool {
-  @region.has(layout, code)
-    and @span.first <= curve.plain_key(layout, code) <= @span.last <= low_bits(layout.key_bits)
+// The piece has just those keys of the whole region that are in its span, which is no longer than
+// it needs to be.
+spec fn Piece.is_part_of(self, curve: Curve, layout: Layout, whole: Region) -> Bool {
+  curve.is_span_of(layout, @region, @span) and every key: u64 {
+    if @span.first <= key <= @span.last {
+      curve.is_inside(layout, @region, key) == curve.is_inside(layout, whole, key)
+    }
+  }
 }
 
 fn wastes_more(a: Piece, b: Piece) -> Bool { a.waste > b.waste }
@@ -38,26 +42,21 @@ fn wastes_more(a: Piece, b: Piece) -> Bool { a.waste > b.waste }
 // order.
 fn Piece.halves(self, curve: Curve, layout: Layout) -> (Piece, Piece) {
   require @span.first < @span.last
-  claim every code: u64 {
-    if @holds(curve, layout, code) {
-      result.0.holds(curve, layout, code) or result.1.holds(curve, layout, code)
+  proved require curve.is_span_of(layout, @region, @span)
+  claim result.0.span.first == @span.first and result.1.span.last == @span.last
+  claim result.0.span.last < curves.middle_of(@span) <= result.1.span.first
+  claim every key: u64 {
+    if result.0.span.last < key < result.1.span.first { not curve.is_inside(layout, @region, key) }
+  }
+
+  claim every whole: Region {
+    if @is_part_of(curve, layout, whole) {
+      result.0.is_part_of(curve, layout, whole) and result.1.is_part_of(curve, layout, whole)
     }
   }
 
-  bit = (@span.first ^ @span.last).bit_width() - 1
-  middle = @span.last >> bit <<% bit
-
-  // The keys on each side of the middle are on each side of the cut, so their points show where
-  // it is.
-  (before, after) = (curve.code_of(layout, middle - 1), curve.code_of(layout, middle))
-  proof if @span.last <= low_bits(layout.key_bits) {
-    curves.round_trip(curve, layout, middle - 1)
-    curves.round_trip(curve, layout, middle)
-  }
-
-  axis = ((before ^ after).bit_width() - 1) % layout.dimensions
-  (below, above) = @region.cut(layout, axis, at: max(before, after))
-  (early, late) = if before < after { (below, above) } else { (above, below) }
+  (early, late) = curve.halve(layout, @region, @span)
+  prove curve.is_inside(layout, early, @span.first) and curve.is_inside(layout, late, @span.last)
   (
     Piece.new(layout, early, @span.first, curve.end_key(layout, early, :last)),
     Piece.new(layout, late, curve.end_key(layout, late, :first), @span.last),
@@ -66,9 +65,14 @@ fn Piece.halves(self, curve: Curve, layout: Layout) -> (Piece, Piece) {
 
 internal fn cover(curve: Curve, layout: Layout, region: Region, limit: Int) -> List<KeyRange> {
   require limit >= 1
+  proved require region.is_valid(layout)
   claim ranges.are_apart(result) and result.size <= limit
-  claim every code: u64 {
-    if region.has(layout, code) { ranges.covers(result, curve.plain_key(layout, code)) }
+  claim every key: u64 {
+    if curve.is_inside(layout, region, key) { ranges.covers(result, key) }
+  }
+
+  claim every range in result {
+    curve.is_inside(layout, region, range.first) and curve.is_inside(layout, region, range.last)
   }
 
   // The work depends on the limit and the key's size, and not on the region.
@@ -84,9 +88,10 @@ internal fn cover(curve: Curve, layout: Layout, region: Region, limit: Int) -> L
   var cuts_left = i128(limit - 1) * layout.key_bits
   var gaps_left = gaps_to_seek(limit)
   while cuts_left > 0 and gaps_left > 0 and pieces.peek() is some(worst) and worst.waste > 0 {
-    invariant every code: u64 {
-      if region.has(layout, code) {
-        any piece in pieces.items() { piece.holds(curve, layout, code) }
+    invariant every piece in pieces.items() { piece.is_part_of(curve, layout, region) }
+    invariant every key: u64 {
+      if curve.is_inside(layout, region, key) {
+        any piece in pieces.items() { piece.span.first <= key <= piece.span.last }
       }
     }
 

@@ -192,8 +192,14 @@ pub fn Grid.ranges(self, bounds: Bounds, limit: Int) -> List<KeyRange> fails Ref
   claim fails == (bounds.low.size != @origin.size or limit < 1)
   claim if succeeds { ranges.are_apart(result) and result.size <= limit }
   claim if succeeds {
-    every code: u64 {
-      if @is_in_box(code, bounds) { ranges.covers(result, @curve.plain_key(@layout, code)) }
+    every key: u64 {
+      if @is_inside(bounds, key) { ranges.covers(result, key) }
+    }
+  }
+
+  claim if succeeds {
+    every range in result {
+      @is_inside(bounds, range.first) and @is_inside(bounds, range.last)
     }
   }
 
@@ -209,8 +215,9 @@ pub fn Grid.ranges(self, bounds: Bounds, limit: Int) -> List<KeyRange> fails Ref
 // The part of a box that's on the grid, if any is.
 fn Grid.region_of(self, bounds: Bounds) -> Region? {
   require bounds.low.size == @origin.size
+  claim if result is some(region) { region.is_valid(@layout) }
   claim every code: u64 {
-    if @is_in_box(code, bounds) { result is some(region) and region.has(@layout, code) }
+    @is_in_box(code, bounds) == (result is some(region) and region.has(@layout, code))
   }
 
   var region = Region { low: 0, high: 0 }
@@ -219,26 +226,15 @@ fn Grid.region_of(self, bounds: Bounds) -> Region? {
       region.low & @layout.axis_mask(later) == 0 and region.high & @layout.axis_mask(later) == 0
     }
 
-    invariant every code: u64 {
-      if @is_in_box(code, bounds) {
-        every done in 0..axis {
-          mask = @layout.axis_mask(done)
-          region.low & mask <= code & mask <= region.high & mask
-        }
-      }
-    }
+    invariant max(region.low, region.high) <= @last_key()
+    invariant every done in 0..axis { @has_sides_of(region, bounds, done) }
 
     low = max(i128(bounds.low[axis]) - start, 0)
     high = min(i128(bounds.high[axis]) - start, low_bits(@layout.bits))
     prove every code: u64 {
-      if @is_in_box(code, bounds) {
-        low <= high
-          and @layout.spread(axis, u64(low))
-            <= code & @layout.axis_mask(axis)
-            <= @layout.spread(axis, u64(high))
-      }
+      if @is_in_box(code, bounds) { low <= high }
     } by {
-      side_is_ordered(self, bounds, code, axis)
+      morton.spread_undoes_gather(@layout, axis, code)
     }
 
     if low > high { return none }
@@ -248,6 +244,7 @@ fn Grid.region_of(self, bounds: Bounds) -> Region? {
     region.high |= @layout.spread(axis, u64(high))
   }
 
+  proof region_is_the_box(self, bounds, region)
   region
 }
 
@@ -289,4 +286,9 @@ spec fn Grid.is_in_box(self, code: u64, bounds: Bounds) -> Bool {
   bounds.low.size == @origin.size and code <= @last_key() and every axis, start in @origin {
     bounds.low[axis] <= start + @layout.gather(axis, code) <= bounds.high[axis]
   }
+}
+
+// Whether a key is that of a point on the grid and in the box.
+pub spec fn Grid.is_inside(self, bounds: Bounds, key: Int) -> Bool {
+  0 <= key <= @last_key() and @is_in_box(@curve.plain_code(@layout, u64(key)), bounds)
 }

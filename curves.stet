@@ -1,7 +1,10 @@
 // What differs between the two curves. A point here is its Morton code.
 
+part proofs/curves
+
 import ./hilbert { End }
 import ./morton { Layout, low_bits }
+import ./ranges { KeyRange }
 import ./regions { Region }
 
 pub type Curve = hilbert | morton
@@ -26,14 +29,16 @@ internal fn Curve.code_of(self, layout: Layout, key: u64) -> u64 {
 
 // The first key of any point in a region, or the last.
 internal fn Curve.end_key(self, layout: Layout, region: Region, end: End) -> u64 {
-  claim every code: u64 {
-    if region.has(layout, code) {
-      end.is_no_further(result, @plain_key(layout, code)) and result <= low_bits(layout.key_bits)
-    }
+  proved require region.is_valid(layout)
+  claim @is_inside(layout, region, result)
+  claim every key: u64 {
+    if @is_inside(layout, region, key) { end.is_no_further(result, key) }
   }
 
-  claim if region.is_valid(layout) {
-    result <= low_bits(layout.key_bits) and region.has(layout, @plain_code(layout, result))
+  prove every key: u64 {
+    if @is_inside(layout, region, key) { @plain_key(layout, @plain_code(layout, key)) == key }
+  } by {
+    round_trip(self, layout, key)
   }
 
   prove every code: u64 {
@@ -47,6 +52,57 @@ internal fn Curve.end_key(self, layout: Layout, region: Region, end: End) -> u64
     (:morton, :first) => region.low
     (:morton, :last) => region.high
   }
+}
+
+// Cuts a region in two, where the curve leaves one half for the other. Returns the halves in the
+// curve's order.
+internal fn Curve.halve(self, layout: Layout, region: Region, span: KeyRange) -> (Region, Region) {
+  require span.first < span.last
+  proved require @is_span_of(layout, region, span)
+  claim every key: u64 {
+    is_early = key < middle_of(span)
+    @is_inside(layout, result.0, key) == (@is_inside(layout, region, key) and is_early)
+      and @is_inside(layout, result.1, key) == (@is_inside(layout, region, key) and not is_early)
+  } by {
+    if @is_inside(layout, region, key) { plane_parts_the_span(self, layout, span, key) }
+  }
+
+  // The keys on each side of the middle are on each side of the cut, so their points show where
+  // it is.
+  middle = middle_of(span)
+  proof plane_parts_the_span(self, layout, span, span.first)
+  proof plane_parts_the_span(self, layout, span, span.last)
+  (before, after) = (@code_of(layout, middle - 1), @code_of(layout, middle))
+  side = (before ^ after).bit_width() - 1
+  at = max(before, after) >> side <<% side
+  (below, above) = region.cut(layout, axis: side % layout.dimensions, at)
+  if before < after { (below, above) } else { (above, below) }
+}
+
+// Where the highest bit that changes within a span goes from 0 to 1.
+internal fn middle_of(span: KeyRange) -> u64 {
+  require span.first < span.last
+  claim span.first < result <= span.last
+
+  bit = (span.first ^ span.last).bit_width() - 1
+  proof between_is_in_the_block(span.first, span.last, span.first, bit)
+  span.last >> bit <<% bit
+}
+
+// Whether a key is that of a point in the region.
+internal spec fn Curve.is_inside(self, layout: Layout, region: Region, key: Int) -> Bool {
+  opaque
+
+  0 <= key <= low_bits(layout.key_bits) and region.has(layout, @plain_code(layout, u64(key)))
+}
+
+// Whether a span runs from the region's first key to its last.
+internal spec fn Curve.is_span_of(self, layout: Layout, region: Region, span: KeyRange) -> Bool {
+  @is_inside(layout, region, span.first)
+    and @is_inside(layout, region, span.last)
+    and every key: u64 {
+      if @is_inside(layout, region, key) { span.first <= key <= span.last }
+    }
 }
 
 // The curves as the proofs see them, with no tables.

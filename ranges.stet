@@ -20,10 +20,19 @@ pub spec fn covers(ranges: [KeyRange], key: u64) -> Bool {
   any range in ranges { range.first <= key <= range.last }
 }
 
+// Each range starts where one of the spans does, and ends where one does.
+pub spec fn have_ends_of(ranges: [KeyRange], spans: [KeyRange]) -> Bool {
+  every range in ranges {
+    (any span in spans { span.first == range.first })
+      and any span in spans { span.last == range.last }
+  }
+}
+
 // Returns at most `limit` ranges that have all the keys of `spans`, and as few others as possible.
 internal fn merge(take spans: List<KeyRange>, limit: Int) -> List<KeyRange> {
   require limit >= 1
   claim are_apart(result) and result.size <= limit
+  claim have_ends_of(result, old spans)
   claim every key: u64 {
     if covers(old spans, key) { covers(result, key) }
   }
@@ -39,7 +48,7 @@ fn join_touching(spans: [KeyRange]) -> List<KeyRange> {
     every i in 0..j { spans[i].first <= spans[j].first }
   }
 
-  claim are_apart(result)
+  claim are_apart(result) and have_ends_of(result, spans)
   claim every key: u64 {
     if covers(spans, key) { covers(result, key) }
   }
@@ -80,6 +89,7 @@ fn join_except(ranges: [KeyRange], is_kept: [Bool]) -> List<KeyRange> {
   require is_kept.size == ranges.size
   proved require are_apart(ranges)
   claim are_apart(result) and result.size <= is_kept.count_of(true) + 1
+  claim have_ends_of(result, ranges)
   claim every key: u64 {
     if covers(ranges, key) { covers(result, key) }
   }

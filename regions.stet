@@ -29,15 +29,24 @@ pub fn Region.point_count(self, layout: Layout) -> i128 {
   count
 }
 
+// The region has points on both sides of a cut.
+pub spec fn Region.is_crossed_by(self, layout: Layout, axis: Size, at: u64) -> Bool {
+  require axis < layout.dimensions
+
+  mask = layout.axis_mask(axis)
+  @is_valid(layout) and at <= low_bits(layout.key_bits) and @low & mask < at & mask <= @high & mask
+}
+
 // Cuts the region across an axis, into the points below the code `at` and the rest.
 pub fn Region.cut(self, layout: Layout, axis: Size, at: u64) -> (Region, Region) {
   require axis < layout.dimensions, at & layout.axis_mask(axis) != 0
+  proved require @is_crossed_by(layout, axis, at)
   claim every code: u64 {
-    if @has(layout, code) and at <= low_bits(layout.key_bits) {
-      result.0.has(layout, code) or result.1.has(layout, code)
-    }
+    is_below = code & layout.axis_mask(axis) < at & layout.axis_mask(axis)
+    result.0.has(layout, code) == (@has(layout, code) and is_below)
+      and result.1.has(layout, code) == (@has(layout, code) and not is_below)
   } by {
-    cut_loses_nothing(self, layout, axis, at, code)
+    cut_parts_the_points(self, layout, axis, at, code)
   }
 
   mask = layout.axis_mask(axis)

@@ -67,3 +67,33 @@ pub proof fn fitting_is_masking(word: u64, count: Size) {
   claim (word <= below(count)) == (word & below(count) == word) by bits
   claim (word <= below(count)) == (word & ~below(count) == 0) by bits
 }
+
+pub proof fn top_is_highest(a: u64, b: u64, bit: Size) {
+  require bit < 64, has_bit(a, bit) != has_bit(b, bit)
+  claim a != b and bit <= top_bit(a ^ b)
+}
+
+// Two words are the same in every bit that's higher than this one.
+pub spec fn agree_above(a: u64, b: u64, bit: Int) -> Bool {
+  a & ~below(bit + 1) == b & ~below(bit + 1)
+}
+
+pub proof fn agreeing_bit(a: u64, b: u64, bit: Size, other: Size) {
+  require bit < 128, other <= 64, agree_above(a, b, bit)
+  claim other <= bit or has_bit(a, other) == has_bit(b, other) by bits
+}
+
+pub proof fn still_agree_above(a: u64, b: u64, bit: Size, higher: Size) {
+  require bit <= higher < 128, agree_above(a, b, bit)
+  claim agree_above(a, b, higher) by bits
+}
+
+// The words that agree above a bit make a block. This word starts the upper half of its block.
+pub spec fn is_middle(word: u64, bit: Int) -> Bool { has_bit(word, bit) and word & below(bit) == 0 }
+
+pub proof fn around_the_middle(middle: u64, bit: Size, other: Size) {
+  require bit < 64, other <= 64, is_middle(middle, bit)
+  claim middle > 0 and agree_above(middle -% 1, middle, bit) by bits
+  claim if other <= bit { has_bit(middle, other) == (other == bit) } by bits
+  claim has_bit(middle -% 1, other) == (has_bit(middle, other) != (other <= bit)) by bits
+}

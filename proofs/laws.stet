@@ -45,14 +45,39 @@ pub proof fn a_query_finds_just_the_box(grid: Grid, bounds: Bounds, limit: Int, 
   }
 }
 
+// Each range starts and ends at a point that's in the box. So none goes past the last key, and a
+// box that misses the grid has no ranges.
+pub proof fn ranges_end_in_the_box(grid: Grid, bounds: Bounds, limit: Int, index: Size) {
+  claim if grid.ranges(bounds, limit) returns found and found.get(index) is some(range) {
+    range.last <= grid.last_key()
+      and bounds.has(grid.decode(range.first))
+      and bounds.has(grid.decode(range.last))
+  }
+
+  if grid.ranges(bounds, limit) returns found and found.get(index) is some(range) {
+    key_is_in_box(grid, bounds, grid.decode(range.first), range.first)
+    key_is_in_box(grid, bounds, grid.decode(range.last), range.last)
+  }
+}
+
+pub proof fn a_box_off_the_grid_has_no_ranges(grid: Grid, bounds: Bounds, limit: Int, axis: Size) {
+  require axis < grid.origin.size, bounds.low.size == grid.origin.size
+  require bounds.high[axis] < grid.origin[axis]
+    or bounds.low[axis] >= grid.origin[axis] + (1 << grid.bits())
+  claim if grid.ranges(bounds, limit) returns found { found.is_empty() }
+
+  if grid.ranges(bounds, limit) returns found and found.first() is some(range) {
+    morton.spread_undoes_gather(grid.layout, axis, grid.curve.plain_code(grid.layout, range.first))
+  }
+}
+
+// The claims on `ranges` and `has` mean the same by "in the box".
 proof fn key_is_in_box(grid: Grid, bounds: Bounds, point: [Int], key: u64) {
   require key <= grid.last_key(), grid.is_key_of(key, point), bounds.low.size == point.size
-  require every axis in 0..point.size { bounds.low[axis] <= point[axis] <= bounds.high[axis] }
+  claim grid.is_inside(bounds, key)
+    == every axis in 0..point.size { bounds.low[axis] <= point[axis] <= bounds.high[axis] }
 
-  spec code = grid.curve.plain_code(grid.layout, key)
-  claim grid.is_in_box(code, bounds) and grid.curve.plain_key(grid.layout, code) == key
-
-  curves.round_trip(grid.curve, grid.layout, key)
+  code = grid.curve.plain_code(grid.layout, key)
   prove every axis, start in grid.origin {
     start + grid.layout.gather(axis, code) == point[axis]
   } by {
@@ -60,20 +85,61 @@ proof fn key_is_in_box(grid: Grid, bounds: Bounds, point: [Int], key: u64) {
   }
 }
 
-proof fn side_is_ordered(grid: Grid, bounds: Bounds, code: u64, axis: Size) {
-  require axis < grid.origin.size, grid.is_in_box(code, bounds)
+// On this axis, the region's sides are those of the box, cut to the grid.
+spec fn Grid.has_sides_of(self, region: Region, bounds: Bounds, axis: Size) -> Bool {
+  require axis < @origin.size, bounds.low.size == @origin.size
+
+  low = max(bounds.low[axis] - @origin[axis], 0)
+  high = min(bounds.high[axis] - @origin[axis], low_bits(@layout.bits))
+  low <= high
+    and region.low & @layout.axis_mask(axis) == @layout.spread(axis, u64(low))
+    and region.high & @layout.axis_mask(axis) == @layout.spread(axis, u64(high))
+}
+
+proof fn side_is_the_box(grid: Grid, bounds: Bounds, region: Region, code: u64, axis: Size) {
+  require axis < grid.origin.size, bounds.low.size == grid.origin.size
+  require max(max(region.low, region.high), code) <= grid.last_key()
+  require grid.has_sides_of(region, bounds, axis)
 
   spec layout = grid.layout
-  spec low = max(bounds.low[axis] - grid.origin[axis], 0)
-  spec high = min(bounds.high[axis] - grid.origin[axis], low_bits(layout.bits))
-  claim low <= high
-  claim layout.spread(axis, u64(low))
-    <= code & layout.axis_mask(axis)
-    <= layout.spread(axis, u64(high))
+  spec mask = layout.axis_mask(axis)
+  claim region.low & mask <= region.high & mask
+  claim (region.low & mask <= code & mask <= region.high & mask)
+    == (bounds.low[axis] <= grid.origin[axis] + layout.gather(axis, code) <= bounds.high[axis])
 
+  low = max(bounds.low[axis] - grid.origin[axis], 0)
+  high = min(bounds.high[axis] - grid.origin[axis], low_bits(layout.bits))
+  morton.gather_undoes_spread(layout, axis, u64(low), region.low)
+  morton.gather_undoes_spread(layout, axis, u64(high), region.high)
   morton.spread_undoes_gather(layout, axis, code)
-  morton.spread_keeps_order(layout, axis, u64(low), layout.gather(axis, code))
-  morton.spread_keeps_order(layout, axis, layout.gather(axis, code), u64(high))
+  morton.masking_is_gathering(layout, axis, region.low, region.high)
+  morton.masking_is_gathering(layout, axis, region.low, code)
+  morton.masking_is_gathering(layout, axis, code, region.high)
+}
+
+proof fn region_is_the_box(grid: Grid, bounds: Bounds, region: Region) {
+  require bounds.low.size == grid.origin.size, max(region.low, region.high) <= grid.last_key()
+  require every axis in 0..grid.origin.size { grid.has_sides_of(region, bounds, axis) }
+  claim region.is_valid(grid.layout)
+  claim every code: u64 {
+    grid.is_in_box(code, bounds) == region.has(grid.layout, code)
+  } by {
+    if code <= grid.last_key() {
+      prove every axis, start in grid.origin {
+        mask = grid.layout.axis_mask(axis)
+        (region.low & mask <= code & mask <= region.high & mask)
+          == (bounds.low[axis] <= start + grid.layout.gather(axis, code) <= bounds.high[axis])
+      } by {
+        side_is_the_box(grid, bounds, region, code, axis)
+      }
+    }
+  }
+
+  prove every axis in 0..grid.origin.size {
+    region.low & grid.layout.axis_mask(axis) <= region.high & grid.layout.axis_mask(axis)
+  } by {
+    side_is_the_box(grid, bounds, region, 0, axis)
+  }
 }
 
 proof fn one_point_per_key(grid: Grid, key: u64, a: [Int], b: [Int]) {

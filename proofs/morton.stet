@@ -185,6 +185,25 @@ pub proof fn spread_keeps_order(layout: Layout, axis: Size, a: u64, b: u64) {
   }
 }
 
+// Two codes, masked down to one axis, are ordered as their coordinates are.
+pub proof fn masking_is_gathering(layout: Layout, axis: Size, a: u64, b: u64) {
+  require axis < layout.dimensions, max(a, b) <= low_bits(layout.key_bits)
+  claim (a & layout.axis_mask(axis) <= b & layout.axis_mask(axis))
+    == (layout.gather(axis, a) <= layout.gather(axis, b))
+
+  (x, y) = (layout.gather(axis, a), layout.gather(axis, b))
+  spread_undoes_gather(layout, axis, a)
+  spread_undoes_gather(layout, axis, b)
+  if x <= y {
+    spread_keeps_order(layout, axis, x, y)
+  } else {
+    spread_keeps_order(layout, axis, y, x)
+    if a & layout.axis_mask(axis) == b & layout.axis_mask(axis) {
+      gather_undoes_spread(layout, axis, x, b)
+    }
+  }
+}
+
 // Setting an axis's bits, where there were none, leaves the other axes alone.
 pub proof fn adding_an_axis(layout: Layout, code: u64, axis: Size, coordinate: u64) {
   require axis < layout.dimensions, coordinate <= low_bits(layout.bits)

@@ -54,25 +54,19 @@ proof fn with_bits_moves_one_axis(layout: Layout, code: u64, axis: Size, from: u
 
 proof fn below_or_not(code: u64, at: u64, mask: u64) {
   require at & mask != 0
-  claim code & mask <= ((at & mask) - 1) & mask or at & mask <= code & mask by bits
+  claim (code & mask <= ((at & mask) - 1) & mask) == (code & mask < at & mask) by bits
 }
 
-proof fn cut_loses_nothing(region: Region, layout: Layout, axis: Size, at: u64, code: u64) {
-  require axis < layout.dimensions, at & layout.axis_mask(axis) != 0
+proof fn cut_parts_the_points(region: Region, layout: Layout, axis: Size, at: u64, code: u64) {
+  require axis < layout.dimensions, region.is_crossed_by(layout, axis, at)
 
   spec mask = layout.axis_mask(axis)
   spec lower = Region { low: region.low, high: with_bits(region.high, mask, (at & mask) - 1) }
   spec upper = Region { low: with_bits(region.low, mask, at), high: region.high }
-  claim if region.has(layout, code) and at <= low_bits(layout.key_bits) {
-    lower.has(layout, code) or upper.has(layout, code)
-  }
+  claim lower.has(layout, code) == (region.has(layout, code) and code & mask < at & mask)
+  claim upper.has(layout, code) == (region.has(layout, code) and code & mask >= at & mask)
 
-  if region.has(layout, code) and at <= low_bits(layout.key_bits) {
-    below_or_not(code, at, mask)
-    if at & mask <= code & mask {
-      with_bits_moves_one_axis(layout, region.low, axis, at)
-    } else {
-      with_bits_moves_one_axis(layout, region.high, axis, (at & mask) - 1)
-    }
-  }
+  below_or_not(code, at, mask)
+  with_bits_moves_one_axis(layout, region.low, axis, at)
+  with_bits_moves_one_axis(layout, region.high, axis, (at & mask) - 1)
 }

@@ -1,0 +1,115 @@
+// Why cutting a region across one axis parts its early keys from its late ones.
+
+part of curves
+
+import ./bits {
+  agree_above, agreeing_bit, around_the_middle, below, bit_of_below, bit_of_both, differing_bit,
+  is_middle, top_bit, top_is_highest,
+}
+
+// The keys of a span are in one aligned block, and the middle of that is in the span.
+proof fn span_is_in_a_block(span: KeyRange, key: u64) {
+  require span.first < span.last
+
+  spec bit = top_bit(span.first ^ span.last)
+  spec middle = middle_of(span)
+  claim is_middle(middle, bit) and span.first < middle <= span.last
+  claim if span.first <= key <= span.last {
+    agree_above(key, middle, bit) and has_bit(key, bit) == (key >= middle)
+  }
+
+  between_is_in_the_block(span.first, span.last, key, bit)
+}
+
+proof fn between_is_in_the_block(first: u64, last: u64, key: u64, bit: Size) {
+  require first < last, bit == top_bit(first ^ last)
+
+  spec middle = last >> bit <<% bit
+  claim is_middle(middle, bit) by bits
+  claim first < middle <= last by bits
+  claim if first <= key <= last { agree_above(key, middle, bit) } by bits
+  claim if first <= key <= last { has_bit(key, bit) == (key >= middle) } by bits
+}
+
+// On either curve, one bit of a code says which half of a block its key is in. The higher bits of
+// that axis are the same all over the block.
+proof fn half_decides_side(curve: Curve, layout: Layout, key: u64, middle: u64, bit: Size) {
+  require bit < layout.key_bits, is_middle(middle, bit), agree_above(key, middle, bit)
+
+  spec code = curve.plain_code(layout, key)
+  spec before = curve.plain_code(layout, middle - 1)
+  spec after = curve.plain_code(layout, middle)
+  claim before != after
+
+  spec side = (before ^ after).bit_width() - 1
+  claim (has_bit(code, side) == has_bit(after, side)) == has_bit(key, bit)
+  claim agree_above(code, after, side + layout.dimensions - 1)
+
+  if curve is :hilbert {
+    hilbert.crossing_flips_the_side(layout, middle, bit)
+    hilbert.half_decides_side(layout, key, middle, bit)
+  } else {
+    prove top_bit((middle - 1) ^ middle) == bit by bits
+    bits.still_agree_above(key, middle, bit, bit + layout.dimensions - 1)
+  }
+}
+
+// An axis's next bit is a whole digit higher.
+proof fn axis_agrees_above(layout: Layout, a: u64, b: u64, side: Size) {
+  require side < 64, agree_above(a, b, side + layout.dimensions - 1)
+
+  spec mask = layout.axis_mask(side % layout.dimensions)
+  claim has_bit(mask, side) and agree_above(a & mask, b & mask, side)
+
+  morton.mask_has_bit(layout, side % layout.dimensions, side)
+  (top_a, top_b) = (a & mask & ~below(side + 1), b & mask & ~below(side + 1))
+  if top_a != top_b {
+    bit = differing_bit(top_a, top_b)
+    bit_of_both(a & mask, below(side + 1), bit)
+    bit_of_both(b & mask, below(side + 1), bit)
+    bit_of_both(a, mask, bit)
+    bit_of_both(b, mask, bit)
+    bit_of_below(side + 1, bit)
+    morton.mask_has_bit(layout, side % layout.dimensions, bit)
+    prove bit >= side + layout.dimensions
+    agreeing_bit(a, b, side + layout.dimensions - 1, bit)
+  }
+}
+
+proof fn side_is_an_order(code: u64, before: u64, after: u64, mask: u64, side: Size) {
+  require before != after, side == top_bit(before ^ after), has_bit(mask, side)
+  require agree_above(code & mask, after & mask, side)
+
+  spec at = max(before, after) >> side <<% side
+  claim has_bit(after, side) == (before < after) by bits
+  claim (at & mask <= code & mask) == has_bit(code, side) by bits
+  claim at & mask != 0 and at <= max(before, after) by bits
+}
+
+// The plane that `halve` cuts along has the span's early keys on one side, and the rest on the
+// other.
+proof fn plane_parts_the_span(curve: Curve, layout: Layout, span: KeyRange, key: u64) {
+  require span.first < span.last <= low_bits(layout.key_bits), span.first <= key <= span.last
+
+  spec middle = middle_of(span)
+  claim span.first < middle <= span.last
+
+  spec before = curve.plain_code(layout, middle -% 1)
+  spec after = curve.plain_code(layout, middle)
+  claim before != after
+
+  spec side = max((before ^ after).bit_width() - 1, 0)
+  spec mask = layout.axis_mask(side % layout.dimensions)
+  spec at = max(before, after) >> side <<% side
+  claim at & mask != 0 and at <= low_bits(layout.key_bits)
+  claim (at & mask <= curve.plain_code(layout, key) & mask) == ((key >= middle) == (before < after))
+
+  (bit, code) = (top_bit(span.first ^ span.last), curve.plain_code(layout, key))
+  span_is_in_a_block(span, key)
+  if bit >= layout.key_bits { bits.no_bit_above(middle, layout.key_bits, bit) }
+  half_decides_side(curve, layout, key, middle, bit)
+  axis_agrees_above(layout, code, after, side)
+  side_is_an_order(code, before, after, mask, side)
+  round_trip(curve, layout, middle - 1)
+  round_trip(curve, layout, middle)
+}
