@@ -19,21 +19,28 @@ fn gaps_to_seek(limit: Int) -> i128 { 2 * i128(limit) + 4 }
 // `waste` counts the keys of the span that aren't the region's.
 type Piece { region: Region, span: KeyRange, waste: u64 }
 
-fn Piece.new(layout: Layout, region: Region, first: u64, last: u64) -> Piece {
-  claim result.region == region and result.span.first == first and result.span.last == last
+fn Piece.new(layout: Layout, region: Region, span: KeyRange) -> Piece {
+  spec waste = span.last - span.first + 1 - region.volume(layout, layout.dimensions)
 
-  waste = u64(i128(last) - first + 1 - region.point_count(layout))
-  Piece { region, span: KeyRange { first, last }, waste }
+  proved require region.is_valid(layout) and waste >= 0
+  claim result.region == region and result.span == span
+  claim result.waste == waste and waste <= span.last - span.first
+  claim never panics
+
+  Piece { region, span, waste: u64(i128(span.last) - span.first + 1 - region.point_count(layout)) }
 }
 
 // The piece has just those keys of the whole region that are in its span, which is no longer than
 // it needs to be.
 spec fn Piece.is_part_of(self, curve: Curve, layout: Layout, whole: Region) -> Bool {
-  curve.is_span_of(layout, @region, @span) and every key: u64 {
-    if @span.first <= key <= @span.last {
-      curve.is_inside(layout, @region, key) == curve.is_inside(layout, whole, key)
+  curve.is_span_of(layout, @region, @span)
+    and @waste <= @span.last - @span.first
+    and @waste == @span.last - @span.first + 1 - curve.count_inside(layout, @region, @span)
+    and every key: u64 {
+      if @span.first <= key <= @span.last {
+        curve.is_inside(layout, @region, key) == curve.is_inside(layout, whole, key)
+      }
     }
-  }
 }
 
 fn wastes_more(a: Piece, b: Piece) -> Bool { a.waste > b.waste }
@@ -55,12 +62,15 @@ fn Piece.halves(self, curve: Curve, layout: Layout) -> (Piece, Piece) {
     }
   }
 
+  claim never panics
+
   (early, late) = curve.halve(layout, @region, @span)
   prove curve.is_inside(layout, early, @span.first) and curve.is_inside(layout, late, @span.last)
-  (
-    Piece.new(layout, early, @span.first, curve.end_key(layout, early, :last)),
-    Piece.new(layout, late, curve.end_key(layout, late, :first), @span.last),
-  )
+  before = KeyRange { first: @span.first, last: curve.end_key(layout, early, :last) }
+  after = KeyRange { first: curve.end_key(layout, late, :first), last: @span.last }
+  proof curves.volume_counts_keys(curve, layout, early, before)
+  proof curves.volume_counts_keys(curve, layout, late, after)
+  (Piece.new(layout, early, before), Piece.new(layout, late, after))
 }
 
 internal fn cover(curve: Curve, layout: Layout, region: Region, limit: Int) -> List<KeyRange> {
@@ -75,13 +85,17 @@ internal fn cover(curve: Curve, layout: Layout, region: Region, limit: Int) -> L
     curve.is_inside(layout, region, range.first) and curve.is_inside(layout, region, range.last)
   }
 
+  claim never panics
+
   // The work depends on the limit and the key's size, and not on the region.
   claim terminates
   claim Piece.halves.calls.size <= (limit - 1) * layout.key_bits
 
   (first, last) = (curve.end_key(layout, region, :first), curve.end_key(layout, region, :last))
+  span = KeyRange { first, last }
+  proof curves.volume_counts_keys(curve, layout, region, span)
   var pieces = Heap<Piece>()
-  pieces.push(Piece.new(layout, region, first, last), wastes_more)
+  pieces.push(Piece.new(layout, region, span), wastes_more)
 
   // A piece with waste has a gap in it, and no gap is more than `key_bits` cuts deep. So if the
   // limit allows the exact ranges, there are enough cuts to find them all.

@@ -2,6 +2,9 @@
 
 pub module
 
+// A panic would stop a user's query, so every guard here and in the other modules has to be proved.
+must not panic
+
 part proofs/laws
 
 import ./cover { cover }
@@ -203,6 +206,7 @@ pub fn Grid.ranges(self, bounds: Bounds, limit: Int) -> List<KeyRange> fails Ref
     }
   }
 
+  claim never panics
   claim terminates
 
   if bounds.low.size != @dimensions() { fail :wrong_dimensions(@dimensions(), bounds.low.size) }

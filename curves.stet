@@ -5,7 +5,7 @@ part proofs/curves
 import ./hilbert { End }
 import ./morton { Layout, low_bits }
 import ./ranges { KeyRange }
-import ./regions { Region }
+import ./regions { Region, parting_bit, plane_between }
 
 pub type Curve = hilbert | morton
 
@@ -35,6 +35,9 @@ internal fn Curve.end_key(self, layout: Layout, region: Region, end: End) -> u64
     if @is_inside(layout, region, key) { end.is_no_further(result, key) }
   }
 
+  claim never panics
+  claim terminates
+
   prove every key: u64 {
     if @is_inside(layout, region, key) { @plain_key(layout, @plain_code(layout, key)) == key }
   } by {
@@ -59,24 +62,15 @@ internal fn Curve.end_key(self, layout: Layout, region: Region, end: End) -> u64
 internal fn Curve.halve(self, layout: Layout, region: Region, span: KeyRange) -> (Region, Region) {
   require span.first < span.last
   proved require @is_span_of(layout, region, span)
-  claim every key: u64 {
-    is_early = key < middle_of(span)
-    @is_inside(layout, result.0, key) == (@is_inside(layout, region, key) and is_early)
-      and @is_inside(layout, result.1, key) == (@is_inside(layout, region, key) and not is_early)
-  } by {
-    if @is_inside(layout, region, key) { plane_parts_the_span(self, layout, span, key) }
-  }
+  claim @are_halves(layout, region, middle_of(span), result.0, result.1)
+  claim never panics
+  claim terminates
 
   // The keys on each side of the middle are on each side of the cut, so their points show where
   // it is.
   middle = middle_of(span)
-  proof plane_parts_the_span(self, layout, span, span.first)
-  proof plane_parts_the_span(self, layout, span, span.last)
-  (before, after) = (@code_of(layout, middle - 1), @code_of(layout, middle))
-  side = (before ^ after).bit_width() - 1
-  at = max(before, after) >> side <<% side
-  (below, above) = region.cut(layout, axis: side % layout.dimensions, at)
-  if before < after { (below, above) } else { (above, below) }
+  proof cut_parts_the_keys(self, layout, region, span)
+  region.cut_between(layout, @code_of(layout, middle - 1), @code_of(layout, middle))
 }
 
 // Where the highest bit that changes within a span goes from 0 to 1.
@@ -84,9 +78,13 @@ internal fn middle_of(span: KeyRange) -> u64 {
   require span.first < span.last
   claim span.first < result <= span.last
 
-  bit = (span.first ^ span.last).bit_width() - 1
-  proof between_is_in_the_block(span.first, span.last, span.first, bit)
-  span.last >> bit <<% bit
+  proof between_is_in_the_block(
+    span.first,
+    span.last,
+    span.first,
+    parting_bit(span.first, span.last),
+  )
+  plane_between(span.first, span.last)
 }
 
 // Whether a key is that of a point in the region.
@@ -102,6 +100,25 @@ internal spec fn Curve.is_span_of(self, layout: Layout, region: Region, span: Ke
     and @is_inside(layout, region, span.last)
     and every key: u64 {
       if @is_inside(layout, region, key) { span.first <= key <= span.last }
+    }
+}
+
+// Whether `early` has just the region's keys below `middle`, and `late` has the rest.
+internal spec fn Curve.are_halves(
+  self,
+  layout: Layout,
+  region: Region,
+  middle: u64,
+  early: Region,
+  late: Region,
+) -> Bool {
+  early.is_valid(layout)
+    and late.is_valid(layout)
+    and early.volume(layout, layout.dimensions) + late.volume(layout, layout.dimensions)
+      == region.volume(layout, layout.dimensions)
+    and every key: u64 {
+      @is_inside(layout, early, key) == (@is_inside(layout, region, key) and key < middle)
+        and @is_inside(layout, late, key) == (@is_inside(layout, region, key) and key >= middle)
     }
 }
 

@@ -37,6 +37,8 @@ internal fn merge(take spans: List<KeyRange>, limit: Int) -> List<KeyRange> {
     if covers(old spans, key) { covers(result, key) }
   }
 
+  claim never panics
+
   spans.sort_by(span => span.first)
   ranges = join_touching(spans)
   if ranges.size <= limit { return ranges }
@@ -70,6 +72,7 @@ fn join_touching(spans: [KeyRange]) -> List<KeyRange> {
 // Says for each range whether the gap before it is one of the `count` widest.
 fn widest_gaps(ranges: [KeyRange], count: Size) -> List<Bool> {
   require count < ranges.size
+  proved require are_apart(ranges)
   claim result.size == ranges.size and result.count_of(true) <= count
 
   var gaps = List.filled_by(ranges.size - 1, i => (ranges[i + 1].first - ranges[i].last, i + 1))

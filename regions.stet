@@ -20,9 +20,30 @@ pub spec fn Region.has(self, layout: Layout, code: u64) -> Bool {
 // The corners are on the grid and in order, so the region has at least one point.
 pub spec fn Region.is_valid(self, layout: Layout) -> Bool { @has(layout, @low) }
 
+// How many coordinates the region has on an axis.
+pub spec fn Region.width(self, layout: Layout, axis: Size) -> Int {
+  require axis < layout.dimensions
+
+  layout.gather(axis, @high) - layout.gather(axis, @low) + 1
+}
+
+// The product of the region's widths on its first few axes.
+pub spec fn Region.volume(self, layout: Layout, axes: Size) -> Int {
+  require axes <= layout.dimensions
+
+  if axes == 0 { 1 } else { @volume(layout, axes - 1) * @width(layout, axes - 1) }
+}
+
 pub fn Region.point_count(self, layout: Layout) -> i128 {
+  proved require @is_valid(layout)
+  claim result == @volume(layout, layout.dimensions) and 1 <= result <= 1 << 64
+  claim never panics
+
   var count = i128(1)
   for axis in 0..layout.dimensions {
+    invariant count == @volume(layout, axis) and 1 <= count <= 1 << 64
+
+    proof volume_fits(self, layout, axis + 1)
     count *= i128(layout.gather(axis, @high)) - layout.gather(axis, @low) + 1
   }
 
@@ -49,11 +70,45 @@ pub fn Region.cut(self, layout: Layout, axis: Size, at: u64) -> (Region, Region)
     cut_parts_the_points(self, layout, axis, at, code)
   }
 
+  claim result.0.volume(layout, layout.dimensions) + result.1.volume(layout, layout.dimensions)
+      == @volume(layout, layout.dimensions) by {
+    cut_parts_the_volume(self, layout, axis, at, layout.dimensions)
+  }
+
   mask = layout.axis_mask(axis)
   (
     Region { low: @low, high: with_bits(@high, mask, from: (at & mask) - 1) },
     Region { low: with_bits(@low, mask, from: at), high: @high },
   )
+}
+
+// Cuts the region between two points, at the highest bit in which their codes differ. Returns the
+// half on the side of `before`, and then the other.
+pub fn Region.cut_between(self, layout: Layout, before: u64, after: u64) -> (Region, Region) {
+  proved require before != after
+    and @is_crossed_by(
+      layout,
+      parting_bit(before, after) % layout.dimensions,
+      plane_between(before, after),
+    )
+
+  axis = parting_bit(before, after) % layout.dimensions
+  (below, above) = @cut(layout, axis, at: plane_between(before, after))
+  if before < after { (below, above) } else { (above, below) }
+}
+
+pub fn parting_bit(a: u64, b: u64) -> Size {
+  require a != b
+  claim result < 64
+
+  (a ^ b).bit_width() - 1
+}
+
+// The lowest code that agrees with the greater of two, down to the bit in which they part.
+pub fn plane_between(a: u64, b: u64) -> u64 {
+  require a != b
+
+  max(a, b) >> parting_bit(a, b) <<% parting_bit(a, b)
 }
 
 fn with_bits(code: u64, mask: u64, from: u64) -> u64 { (code & ~mask) | (from & mask) }

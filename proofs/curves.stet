@@ -98,9 +98,9 @@ proof fn plane_parts_the_span(curve: Curve, layout: Layout, span: KeyRange, key:
   spec after = curve.plain_code(layout, middle)
   claim before != after
 
-  spec side = max((before ^ after).bit_width() - 1, 0)
+  spec side = parting_bit(before, after)
   spec mask = layout.axis_mask(side % layout.dimensions)
-  spec at = max(before, after) >> side <<% side
+  spec at = plane_between(before, after)
   claim at & mask != 0 and at <= low_bits(layout.key_bits)
   claim (at & mask <= curve.plain_code(layout, key) & mask) == ((key >= middle) == (before < after))
 
@@ -112,4 +112,107 @@ proof fn plane_parts_the_span(curve: Curve, layout: Layout, span: KeyRange, key:
   side_is_an_order(code, before, after, mask, side)
   round_trip(curve, layout, middle - 1)
   round_trip(curve, layout, middle)
+}
+
+proof fn cut_parts_the_keys(curve: Curve, layout: Layout, region: Region, span: KeyRange) {
+  require span.first < span.last, curve.is_span_of(layout, region, span)
+
+  spec middle = middle_of(span)
+  spec before = curve.plain_code(layout, middle - 1)
+  spec after = curve.plain_code(layout, middle)
+  claim before != after
+    and region.is_crossed_by(
+      layout,
+      parting_bit(before, after) % layout.dimensions,
+      plane_between(before, after),
+    )
+  claim curve.are_halves(
+    layout,
+    region,
+    middle,
+    region.cut_between(layout, before, after).0,
+    region.cut_between(layout, before, after).1,
+  )
+
+  plane_parts_the_span(curve, layout, span, span.first)
+  plane_parts_the_span(curve, layout, span, span.last)
+  prove region.is_crossed_by(
+    layout,
+    parting_bit(before, after) % layout.dimensions,
+    plane_between(before, after),
+  )
+  (early, late) = region.cut_between(layout, before, after)
+  prove every key: u64 {
+    curve.is_inside(layout, early, key) == (curve.is_inside(layout, region, key) and key < middle)
+      and curve.is_inside(layout, late, key)
+        == (curve.is_inside(layout, region, key) and key >= middle)
+  } by {
+    if curve.is_inside(layout, region, key) { plane_parts_the_span(curve, layout, span, key) }
+  }
+
+  prove curve.is_inside(layout, early, span.first) and curve.is_inside(layout, late, span.last)
+  regions.corners_are_inside(early, layout, curve.plain_code(layout, span.first))
+  regions.corners_are_inside(late, layout, curve.plain_code(layout, span.last))
+}
+
+// How many of a span's keys are the region's.
+internal spec fn Curve.count_inside(self, layout: Layout, region: Region, span: KeyRange) -> Int {
+  range_list(span.first, span.last + 1).count(key => @is_inside(layout, region, key))
+}
+
+// A region has as many keys as the product of its widths. The proof trims the span to the region's
+// end keys and halves it, down to single points.
+internal proof fn volume_counts_keys(curve: Curve, layout: Layout, region: Region, span: KeyRange) {
+  require region.is_valid(layout)
+  require every key: u64 {
+    if curve.is_inside(layout, region, key) { span.first <= key <= span.last }
+  }
+
+  decreases span.last - span.first
+  claim region.volume(layout, layout.dimensions) == curve.count_inside(layout, region, span)
+
+  (first, last) = (span.first, span.last)
+  corner_keys_are_inside(curve, layout, region)
+  if first == last {
+    prove region.low == region.high
+    regions.one_point_has_volume_one(region, layout, layout.dimensions)
+  } else if not curve.is_inside(layout, region, first) {
+    volume_counts_keys(curve, layout, region, KeyRange { first: first + 1, last })
+  } else if not curve.is_inside(layout, region, last) {
+    volume_counts_keys(curve, layout, region, KeyRange { first, last: last - 1 })
+  } else {
+    middle = middle_of(span)
+    cut_parts_the_keys(curve, layout, region, span)
+    (early, late) = region.cut_between(
+      layout,
+      curve.plain_code(layout, middle - 1),
+      curve.plain_code(layout, middle),
+    )
+    (before, after) = (KeyRange { first, last: middle - 1 }, KeyRange { first: middle, last })
+    volume_counts_keys(curve, layout, early, before)
+    volume_counts_keys(curve, layout, late, after)
+    same_keys_same_count(curve, layout, early, region, before)
+    same_keys_same_count(curve, layout, late, region, after)
+  }
+}
+
+proof fn corner_keys_are_inside(curve: Curve, layout: Layout, region: Region) {
+  require region.is_valid(layout)
+
+  spec low = curve.plain_key(layout, region.low)
+  spec high = curve.plain_key(layout, region.high)
+  claim curve.is_inside(layout, region, low) and curve.is_inside(layout, region, high)
+  claim (low == high) == (region.low == region.high)
+
+  regions.corners_are_inside(region, layout, region.low)
+  round_trip(curve, layout, region.low)
+  round_trip(curve, layout, region.high)
+}
+
+proof fn same_keys_same_count(curve: Curve, layout: Layout, a: Region, b: Region, span: KeyRange) {
+  require every key in span.first..=span.last {
+    curve.is_inside(layout, a, key) == curve.is_inside(layout, b, key)
+  }
+
+  claim curve.count_inside(layout, a, span) == curve.count_inside(layout, b, span)
 }

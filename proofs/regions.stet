@@ -70,3 +70,105 @@ proof fn cut_parts_the_points(region: Region, layout: Layout, axis: Size, at: u6
   with_bits_moves_one_axis(layout, region.low, axis, at)
   with_bits_moves_one_axis(layout, region.high, axis, (at & mask) - 1)
 }
+
+proof fn volume_fits(region: Region, layout: Layout, axes: Size) {
+  require region.is_valid(layout), axes <= layout.dimensions
+  decreases axes
+  claim axes * layout.bits <= 64
+  claim 1 <= region.volume(layout, axes) <= 1 << (axes * layout.bits)
+  claim region.volume(layout, axes) <= 1 << 64
+
+  if axes > 0 {
+    axis = axes - 1
+    volume_fits(region, layout, axis)
+    morton.masking_is_gathering(layout, axis, region.low, region.high)
+    morton.spread_undoes_gather(layout, axis, region.high)
+    product_fits(
+      region.volume(layout, axis),
+      axis * layout.bits,
+      region.width(layout, axis),
+      layout.bits,
+    )
+  }
+}
+
+proof fn product_fits(a: Int, a_bits: Size, b: Int, b_bits: Size) {
+  require a_bits + b_bits <= 64, 1 <= a <= 1 << a_bits, 1 <= b <= 1 << b_bits
+  claim 1 <= a * b <= 1 << (a_bits + b_bits)
+}
+
+// Codes that have the same bits on an axis have the same coordinate.
+proof fn same_bits_same_coordinate(layout: Layout, axis: Size, a: u64, b: u64) {
+  require axis < layout.dimensions, max(a, b) <= low_bits(layout.key_bits)
+  require a & layout.axis_mask(axis) == b & layout.axis_mask(axis)
+  claim layout.gather(axis, a) == layout.gather(axis, b)
+
+  morton.masking_is_gathering(layout, axis, a, b)
+  morton.masking_is_gathering(layout, axis, b, a)
+}
+
+// Taking 1 from a masked code takes 1 from its coordinate.
+proof fn one_less_on_axis(layout: Layout, axis: Size, at: u64, before: u64) {
+  require axis < layout.dimensions, max(at, before) <= low_bits(layout.key_bits)
+
+  spec mask = layout.axis_mask(axis)
+
+  require at & mask != 0, before & mask == ((at & mask) - 1) & mask
+
+  claim layout.gather(axis, before) == layout.gather(axis, at) - 1
+
+  below_or_not(before, at, mask)
+  morton.masking_is_gathering(layout, axis, at, before)
+  morton.spread_undoes_gather(layout, axis, at)
+  coordinate = layout.gather(axis, at) - 1
+  code = layout.spread(axis, coordinate)
+  morton.adding_an_axis(layout, 0, axis, coordinate)
+  morton.gather_undoes_spread(layout, axis, coordinate, code)
+  morton.masking_is_gathering(layout, axis, at, code)
+  below_or_not(code, at, mask)
+  morton.masking_is_gathering(layout, axis, code, before)
+}
+
+proof fn cut_parts_the_volume(region: Region, layout: Layout, axis: Size, at: u64, axes: Size) {
+  require axis < layout.dimensions, region.is_crossed_by(layout, axis, at)
+  require axes <= layout.dimensions
+  decreases axes
+
+  spec mask = layout.axis_mask(axis)
+  spec lower = Region { low: region.low, high: with_bits(region.high, mask, (at & mask) - 1) }
+  spec upper = Region { low: with_bits(region.low, mask, at), high: region.high }
+  spec whole = region.volume(layout, axes)
+  claim if axes <= axis {
+    lower.volume(layout, axes) == whole and upper.volume(layout, axes) == whole
+  } else {
+    lower.volume(layout, axes) + upper.volume(layout, axes) == whole
+  }
+
+  if axes > 0 {
+    last = axes - 1
+    cut_parts_the_volume(region, layout, axis, at, last)
+    with_bits_moves_one_axis(layout, region.low, axis, at)
+    with_bits_moves_one_axis(layout, region.high, axis, (at & mask) - 1)
+    if last == axis {
+      same_bits_same_coordinate(layout, axis, upper.low, at)
+      one_less_on_axis(layout, axis, at, lower.high)
+      prove lower.width(layout, last) + upper.width(layout, last) == region.width(layout, last)
+    } else {
+      same_bits_same_coordinate(layout, last, upper.low, region.low)
+      same_bits_same_coordinate(layout, last, lower.high, region.high)
+      prove lower.width(layout, last) == region.width(layout, last)
+      prove upper.width(layout, last) == region.width(layout, last)
+    }
+  }
+}
+
+pub proof fn one_point_has_volume_one(region: Region, layout: Layout, axes: Size) {
+  require region.low == region.high, axes <= layout.dimensions
+  claim region.volume(layout, axes) == 1
+}
+
+// A region has its own corners.
+pub proof fn corners_are_inside(region: Region, layout: Layout, code: u64) {
+  require region.has(layout, code)
+  claim region.is_valid(layout) and region.has(layout, region.high)
+}
