@@ -7,6 +7,8 @@
 // A cut makes two pieces, and not one for each of a cell's 2^dimensions children, so many
 // dimensions cost no more than a few.
 
+part proofs/cover
+
 import ./curves { Curve }
 import ./morton { Layout, low_bits }
 import ./ranges { KeyRange }
@@ -73,6 +75,11 @@ fn Piece.halves(self, curve: Curve, layout: Layout) -> (Piece, Piece) {
   (Piece.new(layout, early, before), Piece.new(layout, late, after))
 }
 
+// How many unbroken runs a region's keys make, which is how many exact ranges it has.
+internal spec fn run_count(curve: Curve, layout: Layout, region: Region) -> Int {
+  run_ends(curve, layout, region, 0, 1 << 64)
+}
+
 internal fn cover(curve: Curve, layout: Layout, region: Region, limit: Int) -> List<KeyRange> {
   require limit >= 1
   proved require region.is_valid(layout)
@@ -85,23 +92,41 @@ internal fn cover(curve: Curve, layout: Layout, region: Region, limit: Int) -> L
     curve.is_inside(layout, region, range.first) and curve.is_inside(layout, region, range.last)
   }
 
+  claim if run_count(curve, layout, region) <= limit {
+    every key: u64 {
+      ranges.covers(result, key) == curve.is_inside(layout, region, key)
+    }
+  }
+
   claim never panics
 
   // The work depends on the limit and the key's size, and not on the region.
   claim terminates
   claim Piece.halves.calls.size <= (limit - 1) * layout.key_bits
+  claim Piece.halves.calls.size <= (run_count(curve, layout, region) - 1) * layout.key_bits
 
   (first, last) = (curve.end_key(layout, region, :first), curve.end_key(layout, region, :last))
   span = KeyRange { first, last }
   proof curves.volume_counts_keys(curve, layout, region, span)
   var pieces = Heap<Piece>()
   pieces.push(Piece.new(layout, region, span), wastes_more)
+  proof first_piece_has_every_gap(pieces.items()[0], curve, layout)
 
   // A piece with waste has a gap in it, and no gap is more than `key_bits` cuts deep. So if the
   // limit allows the exact ranges, there are enough cuts to find them all.
   var cuts_left = i128(limit - 1) * layout.key_bits
   var gaps_left = gaps_to_seek(limit)
   while cuts_left > 0 and gaps_left > 0 and pieces.peek() is some(worst) and worst.waste > 0 {
+    spec gaps = run_count(curve, layout, region) - 1
+    spec cuts = (limit - 1) * layout.key_bits - cuts_left
+
+    invariant is_heap(pieces.items(), wastes_more) and cuts == Piece.halves.calls.size
+    invariant gaps_to_seek(limit)
+        - gaps_left
+        + pieces.items().sum(piece => piece.gaps(curve, layout, region))
+      == gaps
+    invariant cuts + pieces.items().sum(piece => piece.cuts_to_go(curve, layout, region))
+      <= gaps * layout.key_bits
     invariant every piece in pieces.items() { piece.is_part_of(curve, layout, region) }
     invariant every key: u64 {
       if curve.is_inside(layout, region, key) {
@@ -109,11 +134,19 @@ internal fn cover(curve: Curve, layout: Layout, region: Region, limit: Int) -> L
       }
     }
 
+    proof waste_means_a_gap(worst, curve, layout, region)
+    prove cuts < gaps * layout.key_bits
     (early, late) = worst.halves(curve, layout)
+    proof a_cut_makes_progress(worst, early, late, curve, layout, region)
     pieces.replace_first(early, wastes_more)
     pieces.push(late, wastes_more)
     cuts_left -= 1
     if late.span.first - early.span.last > 1 { gaps_left -= 1 }
+  }
+
+  proof if run_count(curve, layout, region) <= limit {
+    no_waste_is_left(pieces.items(), curve, layout, region)
+    spans_are_exact(pieces.items(), curve, layout, region)
   }
 
   ranges.merge(pieces.unordered().map(piece => piece.span), limit)

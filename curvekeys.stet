@@ -7,7 +7,7 @@ must not panic
 
 part proofs/laws
 
-import ./cover { cover }
+import ./cover { cover, run_count }
 import ./curves
 import ./morton { Layout, low_bits, max_key_bits }
 import ./ranges
@@ -206,6 +206,10 @@ pub fn Grid.ranges(self, bounds: Bounds, limit: Int) -> List<KeyRange> fails Ref
     }
   }
 
+  claim if succeeds and @exact_count(bounds) <= limit {
+    every key: u64 { ranges.covers(result, key) == @is_inside(bounds, key) }
+  }
+
   claim never panics
   claim terminates
 
@@ -213,6 +217,7 @@ pub fn Grid.ranges(self, bounds: Bounds, limit: Int) -> List<KeyRange> fails Ref
   if limit < 1 { fail :bad_limit(limit) }
 
   region = @region_of(bounds) else return []
+  proof region_has_the_same_runs(self, bounds, region)
   cover(@curve, @layout, region, limit)
 }
 
@@ -295,4 +300,9 @@ spec fn Grid.is_in_box(self, code: u64, bounds: Bounds) -> Bool {
 // Whether a key is that of a point on the grid and in the box.
 pub spec fn Grid.is_inside(self, bounds: Bounds, key: Int) -> Bool {
   0 <= key <= @last_key() and @is_in_box(@curve.plain_code(@layout, u64(key)), bounds)
+}
+
+// How many ranges it takes to have the box's keys and no others: one for each unbroken run.
+pub spec fn Grid.exact_count(self, bounds: Bounds) -> Int {
+  range_list(0, 1 << 64).count(key => @is_inside(bounds, key) and not @is_inside(bounds, key + 1))
 }

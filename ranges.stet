@@ -1,5 +1,7 @@
 // Ranges of keys, and how to make do with fewer of them.
 
+part proofs/ranges
+
 // The keys from `first` to `last`, including both.
 pub data KeyRange { first: u64, last: u64 } where first <= last
 
@@ -16,8 +18,13 @@ pub spec fn are_apart(ranges: [KeyRange]) -> Bool {
   }
 }
 
-pub spec fn covers(ranges: [KeyRange], key: u64) -> Bool {
+pub spec fn covers(ranges: [KeyRange], key: Int) -> Bool {
   any range in ranges { range.first <= key <= range.last }
+}
+
+// How many unbroken runs the ranges' keys make.
+pub spec fn run_count(ranges: [KeyRange]) -> Int {
+  range_list(0, 1 << 64).count(key => covers(ranges, key) and not covers(ranges, key + 1))
 }
 
 // Each range starts where one of the spans does, and ends where one does.
@@ -37,10 +44,16 @@ internal fn merge(take spans: List<KeyRange>, limit: Int) -> List<KeyRange> {
     if covers(old spans, key) { covers(result, key) }
   }
 
+  claim if run_count(old spans) <= limit {
+    every key: u64 { covers(result, key) == covers(old spans, key) }
+  }
+
   claim never panics
 
   spans.sort_by(span => span.first)
   ranges = join_touching(spans)
+  proof same_keys_same_runs(ranges, old spans)
+  proof one_run_each(ranges)
   if ranges.size <= limit { return ranges }
   join_except(ranges, widest_gaps(ranges, limit - 1))
 }
@@ -51,9 +64,7 @@ fn join_touching(spans: [KeyRange]) -> List<KeyRange> {
   }
 
   claim are_apart(result) and have_ends_of(result, spans)
-  claim every key: u64 {
-    if covers(spans, key) { covers(result, key) }
-  }
+  claim every key: u64 { covers(result, key) == covers(spans, key) }
 
   var ranges = List<KeyRange>()
   for at, span in spans {

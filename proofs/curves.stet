@@ -21,7 +21,7 @@ proof fn span_is_in_a_block(span: KeyRange, key: u64) {
   between_is_in_the_block(span.first, span.last, key, bit)
 }
 
-proof fn between_is_in_the_block(first: u64, last: u64, key: u64, bit: Size) {
+internal proof fn between_is_in_the_block(first: u64, last: u64, key: u64, bit: Size) {
   require first < last, bit == top_bit(first ^ last)
 
   spec middle = last >> bit <<% bit

@@ -71,6 +71,28 @@ pub proof fn a_box_off_the_grid_has_no_ranges(grid: Grid, bounds: Bounds, limit:
   }
 }
 
+// If some list of ranges has just the box's keys and is within the limit, no outside point gets in.
+pub proof fn ranges_are_exact_if_they_can_be(
+  grid: Grid,
+  bounds: Bounds,
+  limit: Int,
+  exact: [KeyRange],
+  key: u64,
+) {
+  require ranges.are_apart(exact), exact.size <= limit
+  require every other: u64 { ranges.covers(exact, other) == grid.is_inside(bounds, other) }
+  claim if grid.ranges(bounds, limit) returns found and ranges.covers(found, key) {
+    key <= grid.last_key() and bounds.has(grid.decode(key))
+  }
+
+  ranges.one_run_each(exact)
+  prove every other in 0..=1 << 64 { ranges.covers(exact, other) == grid.is_inside(bounds, other) }
+  prove grid.exact_count(bounds) == exact.size
+  if grid.is_inside(bounds, key) and grid.decode(key) returns point {
+    key_is_in_box(grid, bounds, point, key)
+  }
+}
+
 // The claims on `ranges` and `has` mean the same by "in the box".
 proof fn key_is_in_box(grid: Grid, bounds: Bounds, point: [Int], key: u64) {
   require key <= grid.last_key(), grid.is_key_of(key, point), bounds.low.size == point.size
@@ -139,6 +161,18 @@ proof fn region_is_the_box(grid: Grid, bounds: Bounds, region: Region) {
     region.low & grid.layout.axis_mask(axis) <= region.high & grid.layout.axis_mask(axis)
   } by {
     side_is_the_box(grid, bounds, region, 0, axis)
+  }
+}
+
+proof fn region_has_the_same_runs(grid: Grid, bounds: Bounds, region: Region) {
+  require every code: u64 {
+    grid.is_in_box(code, bounds) == region.has(grid.layout, code)
+  }
+
+  claim run_count(grid.curve, grid.layout, region) == grid.exact_count(bounds)
+
+  prove every key in 0..=1 << 64 {
+    grid.is_inside(bounds, key) == grid.curve.is_inside(grid.layout, region, key)
   }
 }
 

@@ -1,0 +1,227 @@
+// Why the search finds every gap if the limit allows, and makes few cuts for each.
+//
+// A cut is only made in a piece that has a gap, and it leaves each of that piece's gaps either
+// found or in a half whose keys differ in fewer bits. So each gap accounts for at most `key_bits`
+// cuts.
+
+part of cover
+
+import ./bits { agree_above, below, top_bit }
+
+// How many runs of the region's keys end at a key from `from` up to, but not including, `to`.
+spec fn run_ends(curve: Curve, layout: Layout, region: Region, from: Int, to: Int) -> Int {
+  range_list(from, to).count(
+    key => curve.is_inside(layout, region, key) and not curve.is_inside(layout, region, key + 1)
+  )
+}
+
+// The gaps in a piece's span, which are still to be found.
+spec fn Piece.gaps(self, curve: Curve, layout: Layout, whole: Region) -> Int {
+  opaque
+
+  claim result >= 0
+
+  run_ends(curve, layout, whole, @span.first, @span.last)
+}
+
+// The most cuts that it could take to reach one of them.
+spec fn Piece.depth(self) -> Int { (@span.first ^ @span.last).bit_width() }
+
+// The most cuts that it could take to find them all.
+spec fn Piece.cuts_to_go(self, curve: Curve, layout: Layout, whole: Region) -> Int {
+  opaque
+
+  claim result >= 0
+
+  @gaps(curve, layout, whole) * @depth()
+}
+
+// Keys that start inside the region stay inside it until a run ends.
+proof fn no_end_no_gap(curve: Curve, layout: Layout, region: Region, first: Int, last: Int) {
+  require first <= last, curve.is_inside(layout, region, first)
+  decreases last - first
+  claim (run_ends(curve, layout, region, first, last) == 0)
+    == every key in first..=last { curve.is_inside(layout, region, key) }
+
+  if first < last { no_end_no_gap(curve, layout, region, first, last - 1) }
+}
+
+proof fn waste_means_a_gap(piece: Piece, curve: Curve, layout: Layout, whole: Region) {
+  require piece.is_part_of(curve, layout, whole)
+  claim (piece.waste > 0) == (piece.gaps(curve, layout, whole) > 0)
+  claim (piece.waste > 0) == (piece.cuts_to_go(curve, layout, whole) > 0)
+  claim if piece.waste == 0 {
+    every key in piece.span.first..=piece.span.last { curve.is_inside(layout, whole, key) }
+  }
+
+  no_end_no_gap(curve, layout, whole, piece.span.first, piece.span.last)
+  full_count_means_all(curve, layout, piece.region, piece.span)
+  prove (piece.waste == 0)
+    == every key in piece.span.first..=piece.span.last { curve.is_inside(layout, whole, key) }
+  prove if piece.waste > 0 { piece.depth() > 0 }
+}
+
+proof fn full_count_means_all(curve: Curve, layout: Layout, region: Region, span: KeyRange) {
+  decreases span.last - span.first
+  claim (curve.count_inside(layout, region, span) == span.last - span.first + 1)
+    == every key in span.first..=span.last { curve.is_inside(layout, region, key) }
+
+  if span.first < span.last {
+    full_count_means_all(curve, layout, region, KeyRange { first: span.first, last: span.last - 1 })
+  }
+}
+
+// The first piece has all of the region's gaps.
+proof fn first_piece_has_every_gap(piece: Piece, curve: Curve, layout: Layout) {
+  require curve.is_span_of(layout, piece.region, piece.span)
+
+  spec gaps = run_count(curve, layout, piece.region) - 1
+  claim piece.gaps(curve, layout, piece.region) == gaps
+  claim piece.cuts_to_go(curve, layout, piece.region) <= gaps * layout.key_bits
+
+  (region, first, last) = (piece.region, piece.span.first, piece.span.last)
+  no_keys_no_ends(curve, layout, region, 0, first)
+  no_keys_no_ends(curve, layout, region, last + 1, 1 << 64)
+  prove not curve.is_inside(layout, region, last + 1)
+  prove run_ends(curve, layout, region, last, last + 1) == 1
+  ends_add_up(curve, layout, region, 0, first, last, last + 1, 1 << 64)
+  depth_fits(first, last, layout.key_bits)
+}
+
+proof fn depth_fits(first: u64, last: u64, key_bits: morton.Width) {
+  require first <= last <= low_bits(key_bits)
+  claim (first ^ last).bit_width() <= key_bits by bits
+}
+
+proof fn no_keys_no_ends(curve: Curve, layout: Layout, region: Region, from: Int, to: Int) {
+  require every key in from..to { not curve.is_inside(layout, region, key) }
+  claim run_ends(curve, layout, region, from, to) == 0
+}
+
+proof fn ends_add_up(
+  curve: Curve,
+  layout: Layout,
+  region: Region,
+  a: Int,
+  b: Int,
+  c: Int,
+  d: Int,
+  e: Int,
+) {
+  require a <= b <= c <= d <= e
+  claim run_ends(curve, layout, region, a, e)
+    == run_ends(curve, layout, region, a, b)
+      + run_ends(curve, layout, region, b, c)
+      + run_ends(curve, layout, region, c, d)
+      + run_ends(curve, layout, region, d, e)
+}
+
+proof fn halves_are_shallower(first: u64, before: u64, after: u64, last: u64, bit: Size) {
+  require first < last, bit == top_bit(first ^ last)
+  require first <= before < (last >> bit <<% bit) <= after <= last
+  claim (first ^ before).bit_width() <= bit and (after ^ last).bit_width() <= bit
+
+  middle = last >> bit <<% bit
+  curves.between_is_in_the_block(first, last, first, bit)
+  curves.between_is_in_the_block(first, last, before, bit)
+  curves.between_is_in_the_block(first, last, after, bit)
+  curves.between_is_in_the_block(first, last, last, bit)
+  same_half_same_top(first, before, middle, bit)
+  same_half_same_top(after, last, middle, bit)
+}
+
+proof fn same_half_same_top(a: u64, b: u64, middle: u64, bit: Size) {
+  require bit < 64,
+    agree_above(a, middle, bit),
+    agree_above(b, middle, bit),
+    has_bit(a, bit) == has_bit(b, bit)
+  claim (a ^ b).bit_width() <= bit
+
+  prove a ^ b <= below(bit) by bits
+}
+
+proof fn a_cut_makes_progress(
+  piece: Piece,
+  early: Piece,
+  late: Piece,
+  curve: Curve,
+  layout: Layout,
+  whole: Region,
+) {
+  require piece.is_part_of(curve, layout, whole), piece.waste > 0
+  require early.is_part_of(curve, layout, whole), late.is_part_of(curve, layout, whole)
+  require early.span.first == piece.span.first, late.span.last == piece.span.last
+  require early.span.last < curves.middle_of(piece.span) <= late.span.first
+  require every key: u64 {
+    if early.span.last < key < late.span.first { not curve.is_inside(layout, piece.region, key) }
+  }
+
+  spec found = if late.span.first - early.span.last > 1 { 1 } else { 0 }
+  claim early.gaps(curve, layout, whole) + found + late.gaps(curve, layout, whole)
+    == piece.gaps(curve, layout, whole)
+  claim early.cuts_to_go(curve, layout, whole) + late.cuts_to_go(curve, layout, whole)
+    < piece.cuts_to_go(curve, layout, whole)
+
+  (first, before, after, last) =
+    (piece.span.first, early.span.last, late.span.first, piece.span.last)
+  waste_means_a_gap(piece, curve, layout, whole)
+  no_keys_no_ends(curve, layout, whole, before + 1, after)
+  prove curve.is_inside(layout, whole, before) and curve.is_inside(layout, whole, after)
+  prove run_ends(curve, layout, whole, before, before + 1) == found
+  ends_add_up(curve, layout, whole, first, before, before + 1, after, last)
+  halves_are_shallower(first, before, after, last, top_bit(first ^ last))
+  shallower_is_less(
+    early.gaps(curve, layout, whole),
+    early.depth(),
+    late.gaps(curve, layout, whole),
+    late.depth(),
+    piece.gaps(curve, layout, whole),
+    piece.depth(),
+  )
+}
+
+proof fn shallower_is_less(a: Int, a_depth: Int, b: Int, b_depth: Int, gaps: Int, depth: Int) {
+  require a >= 0, b >= 0, a + b <= gaps, gaps > 0, 0 <= a_depth < depth, 0 <= b_depth < depth
+  claim a * a_depth + b * b_depth < gaps * depth
+}
+
+// Pieces with no waste have just the region's keys.
+proof fn spans_are_exact(pieces: [Piece], curve: Curve, layout: Layout, whole: Region) {
+  require every piece in pieces { piece.is_part_of(curve, layout, whole) and piece.waste == 0 }
+
+  spec spans = pieces.map(piece => piece.span)
+
+  require every key: u64 {
+    if curve.is_inside(layout, whole, key) { ranges.covers(spans, key) }
+  }
+
+  claim every key: u64 {
+    ranges.covers(spans, key) == curve.is_inside(layout, whole, key)
+  }
+
+  claim ranges.run_count(spans) == run_count(curve, layout, whole)
+
+  prove every piece in pieces {
+    every key in piece.span.first..=piece.span.last { curve.is_inside(layout, whole, key) }
+  } by {
+    waste_means_a_gap(piece, curve, layout, whole)
+  }
+
+  prove every key in 0..=1 << 64 {
+    ranges.covers(spans, key) == curve.is_inside(layout, whole, key)
+  }
+}
+
+// The search can stop when the worst piece has no waste, or when no cuts are left to make.
+proof fn no_waste_is_left(pieces: [Piece], curve: Curve, layout: Layout, whole: Region) {
+  require is_heap(pieces, wastes_more),
+    every piece in pieces { piece.is_part_of(curve, layout, whole) }
+  require pieces.size == 0
+    or pieces[0].waste == 0
+    or pieces.sum(piece => piece.cuts_to_go(curve, layout, whole)) <= 0
+  claim every piece in pieces { piece.waste == 0 } by {
+    waste_means_a_gap(piece, curve, layout, whole)
+  }
+
+  heap_root_is_minimum(pieces, wastes_more)
+}
