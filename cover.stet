@@ -9,6 +9,7 @@
 
 part proofs/cover
 
+import cost
 import ./curves { Curve }
 import ./morton { Layout, low_bits }
 import ./ranges { KeyRange }
@@ -35,6 +36,8 @@ fn Piece.new(layout: Layout, region: Region, span: KeyRange) -> Piece {
 // The piece has just those keys of the whole region that are in its span, which is no longer than
 // it needs to be.
 spec fn Piece.is_part_of(self, curve: Curve, layout: Layout, whole: Region) -> Bool {
+  opaque
+
   curve.is_span_of(layout, @region, @span)
     and @waste <= @span.last - @span.first
     and @waste == @span.last - @span.first + 1 - curve.count_inside(layout, @region, @span)
@@ -45,6 +48,39 @@ spec fn Piece.is_part_of(self, curve: Curve, layout: Layout, whole: Region) -> B
     }
 }
 
+// The halves are on each side of the piece's middle, and what's left between them is a gap.
+spec fn Piece.is_cut_into(
+  self,
+  early: Piece,
+  late: Piece,
+  curve: Curve,
+  layout: Layout,
+  whole: Region,
+) -> Bool {
+  opaque
+
+  early.is_part_of(curve, layout, whole)
+    and late.is_part_of(curve, layout, whole)
+    and early.span.first == @span.first
+    and late.span.last == @span.last
+    and @span.first < @span.last
+    and early.span.last < curves.middle_of(@span) <= late.span.first
+    and every key: u64 {
+      if early.span.last < key < late.span.first { not curve.is_inside(layout, whole, key) }
+    }
+}
+
+// The pieces are parts of the whole region, and together have all of its keys.
+spec fn make_up(pieces: [Piece], curve: Curve, layout: Layout, whole: Region) -> Bool {
+  opaque
+
+  (every piece in pieces { piece.is_part_of(curve, layout, whole) }) and every key: u64 {
+    if curve.is_inside(layout, whole, key) {
+      any piece in pieces { piece.span.first <= key <= piece.span.last }
+    }
+  }
+}
+
 fn wastes_more(a: Piece, b: Piece) -> Bool { a.waste > b.waste }
 
 // Cuts a piece at the highest bit in which its keys differ. Returns the halves in the curve's
@@ -52,19 +88,12 @@ fn wastes_more(a: Piece, b: Piece) -> Bool { a.waste > b.waste }
 fn Piece.halves(self, curve: Curve, layout: Layout) -> (Piece, Piece) {
   require @span.first < @span.last
   proved require curve.is_span_of(layout, @region, @span)
-  claim result.0.span.first == @span.first and result.1.span.last == @span.last
-  claim result.0.span.last < curves.middle_of(@span) <= result.1.span.first
-  claim every key: u64 {
-    if result.0.span.last < key < result.1.span.first { not curve.is_inside(layout, @region, key) }
-  }
-
   claim every whole: Region {
-    if @is_part_of(curve, layout, whole) {
-      result.0.is_part_of(curve, layout, whole) and result.1.is_part_of(curve, layout, whole)
-    }
+    if @is_part_of(curve, layout, whole) { @is_cut_into(result.0, result.1, curve, layout, whole) }
   }
 
   claim never panics
+  claim cost.steps() <= 5000
 
   (early, late) = curve.halve(layout, @region, @span)
   prove curve.is_inside(layout, early, @span.first) and curve.is_inside(layout, late, @span.last)
@@ -77,7 +106,17 @@ fn Piece.halves(self, curve: Curve, layout: Layout) -> (Piece, Piece) {
 
 // How many unbroken runs a region's keys make, which is how many exact ranges it has.
 internal spec fn run_count(curve: Curve, layout: Layout, region: Region) -> Int {
+  opaque
+
   run_ends(curve, layout, region, 0, 1 << 64)
+}
+
+// A limit on the steps of a search that makes this many cuts. A cut and its share of the merge take
+// a fixed number. The square is for the heap, whose updates the prover takes to visit every piece.
+internal spec fn most_steps(cuts: Int) -> Int {
+  opaque
+
+  (cuts + 2) * (cuts + 8000)
 }
 
 internal fn cover(curve: Curve, layout: Layout, region: Region, limit: Int) -> List<KeyRange> {
@@ -100,54 +139,88 @@ internal fn cover(curve: Curve, layout: Layout, region: Region, limit: Int) -> L
 
   claim never panics
 
-  // The work depends on the limit and the key's size, and not on the region.
+  // The work depends on the limit and the key's size, and not on the region's. A limit that's more
+  // than the region needs costs nothing.
+  spec most_cuts = (min(limit, run_count(curve, layout, region)) - 1) * layout.key_bits
   claim terminates
-  claim Piece.halves.calls.size <= (limit - 1) * layout.key_bits
-  claim Piece.halves.calls.size <= (run_count(curve, layout, region) - 1) * layout.key_bits
+  claim Piece.halves.calls.size <= most_cuts
+  claim cost.steps() <= most_steps(most_cuts)
+
+  pieces = split(curve, layout, region, limit)
+  proof if run_count(curve, layout, region) <= limit {
+    spans_are_exact(pieces, curve, layout, region)
+  }
+
+  proof spans_end_inside(pieces, curve, layout, region)
+  proof steps_add_up(pieces.size - 1, most_cuts)
+  ranges.merge(pieces.map(piece => piece.span), limit)
+}
+
+// Cuts a region into pieces, until they have no waste or the limit leaves no use for more.
+fn split(curve: Curve, layout: Layout, region: Region, limit: Int) -> List<Piece> {
+  spec gaps = run_count(curve, layout, region) - 1
+
+  require limit >= 1
+  proved require region.is_valid(layout)
+  claim make_up(result, curve, layout, region)
+  claim if gaps < limit {
+    every piece in result { piece.waste == 0 }
+  }
+
+  claim never panics
+  claim terminates
+  claim Piece.halves.calls.size <= min(limit - 1, gaps) * layout.key_bits
+  claim 0 <= result.size - 1 <= min(limit - 1, gaps) * layout.key_bits
+  claim cost.steps() <= search_steps(result.size - 1)
 
   (first, last) = (curve.end_key(layout, region, :first), curve.end_key(layout, region, :last))
   span = KeyRange { first, last }
   proof curves.volume_counts_keys(curve, layout, region, span)
+  whole = Piece.new(layout, region, span)
+  proof first_piece_has_every_gap(whole, curve, layout)
+  prove whole.is_part_of(curve, layout, region) and search_steps(0) == 3000
   var pieces = Heap<Piece>()
-  pieces.push(Piece.new(layout, region, span), wastes_more)
-  proof first_piece_has_every_gap(pieces.items()[0], curve, layout)
+  pieces.push(whole, wastes_more)
+  prove pieces.items() == [whole]
 
   // A piece with waste has a gap in it, and no gap is more than `key_bits` cuts deep. So if the
   // limit allows the exact ranges, there are enough cuts to find them all.
   var cuts_left = i128(limit - 1) * layout.key_bits
   var gaps_left = gaps_to_seek(limit)
   while cuts_left > 0 and gaps_left > 0 and pieces.peek() is some(worst) and worst.waste > 0 {
-    spec gaps = run_count(curve, layout, region) - 1
-    spec cuts = (limit - 1) * layout.key_bits - cuts_left
+    spec cuts = pieces.size - 1
+    spec gaps_found = gaps_to_seek(limit) - gaps_left
 
-    invariant is_heap(pieces.items(), wastes_more) and cuts == Piece.halves.calls.size
-    invariant gaps_to_seek(limit)
-        - gaps_left
-        + pieces.items().sum(piece => piece.gaps(curve, layout, region))
-      == gaps
-    invariant cuts + pieces.items().sum(piece => piece.cuts_to_go(curve, layout, region))
-      <= gaps * layout.key_bits
-    invariant every piece in pieces.items() { piece.is_part_of(curve, layout, region) }
-    invariant every key: u64 {
-      if curve.is_inside(layout, region, key) {
-        any piece in pieces.items() { piece.span.first <= key <= piece.span.last }
-      }
-    }
+    invariant make_up(pieces.items(), curve, layout, region)
+      and is_heap(pieces.items(), wastes_more)
+    invariant gaps_found + gaps_in(pieces.items(), curve, layout, region) == gaps
+    invariant cuts + cuts_to_finish(pieces.items(), curve, layout, region) <= gaps * layout.key_bits
+    invariant cuts >= 0
+      and cuts == Piece.halves.calls.size
+      and cuts + cuts_left == (limit - 1) * layout.key_bits
+    invariant cost.steps() <= search_steps(cuts)
 
-    proof waste_means_a_gap(worst, curve, layout, region)
-    prove cuts < gaps * layout.key_bits
+    spec before = pieces.items()
+    proof worst_can_be_cut(before, curve, layout, region)
     (early, late) = worst.halves(curve, layout)
-    proof a_cut_makes_progress(worst, early, late, curve, layout, region)
     pieces.replace_first(early, wastes_more)
+    spec between = pieces.items()
     pieces.push(late, wastes_more)
+    proof halves_replace_the_worst(
+      before,
+      between,
+      pieces.items(),
+      early,
+      late,
+      curve,
+      layout,
+      region,
+    )
+    proof one_more_cut(cuts)
     cuts_left -= 1
     if late.span.first - early.span.last > 1 { gaps_left -= 1 }
   }
 
-  proof if run_count(curve, layout, region) <= limit {
-    no_waste_is_left(pieces.items(), curve, layout, region)
-    spans_are_exact(pieces.items(), curve, layout, region)
-  }
-
-  ranges.merge(pieces.unordered().map(piece => piece.span), limit)
+  proof if gaps < limit { no_waste_is_left(pieces.items(), curve, layout, region) }
+  pieces.into_list()
 }

@@ -2,6 +2,8 @@
 
 part proofs/ranges
 
+import cost
+
 // The keys from `first` to `last`, including both.
 pub data KeyRange { first: u64, last: u64 } where first <= last
 
@@ -49,6 +51,7 @@ internal fn merge(take spans: List<KeyRange>, limit: Int) -> List<KeyRange> {
   }
 
   claim never panics
+  claim cost.steps() <= 2100 * (old spans.size + 1)
 
   spans.sort_by(span => span.first)
   ranges = join_touching(spans)
@@ -63,7 +66,7 @@ fn join_touching(spans: [KeyRange]) -> List<KeyRange> {
     every i in 0..j { spans[i].first <= spans[j].first }
   }
 
-  claim are_apart(result) and have_ends_of(result, spans)
+  claim are_apart(result) and have_ends_of(result, spans) and result.size <= spans.size
   claim every key: u64 { covers(result, key) == covers(spans, key) }
 
   var ranges = List<KeyRange>()

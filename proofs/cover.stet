@@ -36,6 +36,22 @@ spec fn Piece.cuts_to_go(self, curve: Curve, layout: Layout, whole: Region) -> I
   @gaps(curve, layout, whole) * @depth()
 }
 
+spec fn gaps_in(pieces: [Piece], curve: Curve, layout: Layout, whole: Region) -> Int {
+  opaque
+
+  claim result >= 0
+
+  pieces.sum(piece => piece.gaps(curve, layout, whole))
+}
+
+spec fn cuts_to_finish(pieces: [Piece], curve: Curve, layout: Layout, whole: Region) -> Int {
+  opaque
+
+  claim result >= 0
+
+  pieces.sum(piece => piece.cuts_to_go(curve, layout, whole))
+}
+
 // Keys that start inside the region stay inside it until a run ends.
 proof fn no_end_no_gap(curve: Curve, layout: Layout, region: Region, first: Int, last: Int) {
   require first <= last, curve.is_inside(layout, region, first)
@@ -76,8 +92,8 @@ proof fn first_piece_has_every_gap(piece: Piece, curve: Curve, layout: Layout) {
   require curve.is_span_of(layout, piece.region, piece.span)
 
   spec gaps = run_count(curve, layout, piece.region) - 1
-  claim piece.gaps(curve, layout, piece.region) == gaps
-  claim piece.cuts_to_go(curve, layout, piece.region) <= gaps * layout.key_bits
+  claim gaps_in([piece], curve, layout, piece.region) == gaps
+  claim cuts_to_finish([piece], curve, layout, piece.region) <= gaps * layout.key_bits
 
   (region, first, last) = (piece.region, piece.span.first, piece.span.last)
   no_keys_no_ends(curve, layout, region, 0, first)
@@ -86,6 +102,8 @@ proof fn first_piece_has_every_gap(piece: Piece, curve: Curve, layout: Layout) {
   prove run_ends(curve, layout, region, last, last + 1) == 1
   ends_add_up(curve, layout, region, 0, first, last, last + 1, 1 << 64)
   depth_fits(first, last, layout.key_bits)
+  prove piece.gaps(curve, layout, region) == gaps
+  prove piece.cuts_to_go(curve, layout, region) <= gaps * layout.key_bits
 }
 
 proof fn depth_fits(first: u64, last: u64, key_bits: morton.Width) {
@@ -149,12 +167,7 @@ proof fn a_cut_makes_progress(
   whole: Region,
 ) {
   require piece.is_part_of(curve, layout, whole), piece.waste > 0
-  require early.is_part_of(curve, layout, whole), late.is_part_of(curve, layout, whole)
-  require early.span.first == piece.span.first, late.span.last == piece.span.last
-  require early.span.last < curves.middle_of(piece.span) <= late.span.first
-  require every key: u64 {
-    if early.span.last < key < late.span.first { not curve.is_inside(layout, piece.region, key) }
-  }
+  require piece.is_cut_into(early, late, curve, layout, whole)
 
   spec found = if late.span.first - early.span.last > 1 { 1 } else { 0 }
   claim early.gaps(curve, layout, whole) + found + late.gaps(curve, layout, whole)
@@ -185,16 +198,59 @@ proof fn shallower_is_less(a: Int, a_depth: Int, b: Int, b_depth: Int, gaps: Int
   claim a * a_depth + b * b_depth < gaps * depth
 }
 
-// Pieces with no waste have just the region's keys.
-proof fn spans_are_exact(pieces: [Piece], curve: Curve, layout: Layout, whole: Region) {
-  require every piece in pieces { piece.is_part_of(curve, layout, whole) and piece.waste == 0 }
+proof fn worst_can_be_cut(pieces: [Piece], curve: Curve, layout: Layout, whole: Region) {
+  require make_up(pieces, curve, layout, whole), pieces.size > 0, pieces[0].waste > 0
+
+  spec worst = pieces[0]
+  claim worst.is_part_of(curve, layout, whole)
+    and curve.is_span_of(layout, worst.region, worst.span)
+  claim worst.span.first < worst.span.last and cuts_to_finish(pieces, curve, layout, whole) > 0
+
+  waste_means_a_gap(worst, curve, layout, whole)
+}
+
+// `between` is the heap after one half has replaced the worst piece, and `after` has the other too.
+proof fn halves_replace_the_worst(
+  before: [Piece],
+  between: [Piece],
+  after: [Piece],
+  early: Piece,
+  late: Piece,
+  curve: Curve,
+  layout: Layout,
+  whole: Region,
+) {
+  require make_up(before, curve, layout, whole), before.size > 0, before[0].waste > 0
+  require before[0].is_cut_into(early, late, curve, layout, whole)
+  require is_permutation(between, before.with_item_at(0, early)),
+    is_permutation(after, between + [late])
+
+  spec found = if late.span.first - early.span.last > 1 { 1 } else { 0 }
+  claim make_up(after, curve, layout, whole) and early.span.last < late.span.first
+  claim gaps_in(after, curve, layout, whole) + found == gaps_in(before, curve, layout, whole)
+  claim cuts_to_finish(after, curve, layout, whole) < cuts_to_finish(before, curve, layout, whole)
+
+  a_cut_makes_progress(before[0], early, late, curve, layout, whole)
+}
+
+proof fn spans_end_inside(pieces: [Piece], curve: Curve, layout: Layout, whole: Region) {
+  require make_up(pieces, curve, layout, whole)
 
   spec spans = pieces.map(piece => piece.span)
-
-  require every key: u64 {
+  claim every key: u64 {
     if curve.is_inside(layout, whole, key) { ranges.covers(spans, key) }
   }
 
+  claim every span in spans {
+    curve.is_inside(layout, whole, span.first) and curve.is_inside(layout, whole, span.last)
+  }
+}
+
+// Pieces with no waste have just the region's keys.
+proof fn spans_are_exact(pieces: [Piece], curve: Curve, layout: Layout, whole: Region) {
+  require make_up(pieces, curve, layout, whole), every piece in pieces { piece.waste == 0 }
+
+  spec spans = pieces.map(piece => piece.span)
   claim every key: u64 {
     ranges.covers(spans, key) == curve.is_inside(layout, whole, key)
   }
@@ -214,14 +270,29 @@ proof fn spans_are_exact(pieces: [Piece], curve: Curve, layout: Layout, whole: R
 
 // The search can stop when the worst piece has no waste, or when no cuts are left to make.
 proof fn no_waste_is_left(pieces: [Piece], curve: Curve, layout: Layout, whole: Region) {
-  require is_heap(pieces, wastes_more),
-    every piece in pieces { piece.is_part_of(curve, layout, whole) }
-  require pieces.size == 0
-    or pieces[0].waste == 0
-    or pieces.sum(piece => piece.cuts_to_go(curve, layout, whole)) <= 0
+  require is_heap(pieces, wastes_more), make_up(pieces, curve, layout, whole), pieces.size > 0
+  require pieces[0].waste == 0 or cuts_to_finish(pieces, curve, layout, whole) == 0
   claim every piece in pieces { piece.waste == 0 } by {
     waste_means_a_gap(piece, curve, layout, whole)
   }
 
   heap_root_is_minimum(pieces, wastes_more)
+}
+
+// A limit on the steps that the search has taken after this many cuts.
+spec fn search_steps(cuts: Int) -> Int {
+  opaque
+
+  3000 + cuts * (cuts + 5100)
+}
+
+proof fn one_more_cut(cuts: Int) {
+  require cuts >= 0
+  claim search_steps(cuts) + cuts + 5100 <= search_steps(cuts + 1)
+}
+
+// That leaves enough to merge the pieces.
+proof fn steps_add_up(cuts: Int, most_cuts: Int) {
+  require 0 <= cuts <= most_cuts
+  claim search_steps(cuts) + 2200 * (cuts + 2) <= most_steps(most_cuts)
 }
