@@ -2,6 +2,10 @@
 import curvekeys { Bounds, Curve, Grid }
 import random
 
+// The proved limit on steps would allow work that grows with the square of the limit. At half a
+// million ranges that would take many minutes, where a split takes a few seconds at most.
+const time_limit = 60s
+
 // Scanning the ranges and filtering finds as many points as looking at them all does.
 fn search_a_million_points(curve: Curve) {
   var rng = random.new(7)
@@ -31,13 +35,16 @@ fn split_a_huge_box(curve: Curve, dimensions: Int, limit: Int) {
   bounds = Bounds(List.filled(dimensions, 1), List.filled(dimensions, (1 << bits) - 2))
   start = Clock.monotonic()
   count = grid.ranges(bounds, limit).size
-  Console.print("{curve.name} {dimensions}x{bits}: {count} ranges in {Clock.monotonic() - start}")
+  time = Clock.monotonic() - start
+  Console.print("{curve.name} {dimensions}x{bits}: {count} ranges in {time}")
   if count != limit { panic("expected {limit} ranges") }
+  if time > time_limit { panic("took more than {time_limit}") }
 }
 
 fn main() {
   for curve in Curve.all {
     search_a_million_points(curve)
     for dimensions in [2, 3, 4, 8, 16, 32] { split_a_huge_box(curve, dimensions, limit: 20_000) }
+    split_a_huge_box(curve, dimensions: 2, limit: 500_000)
   }
 }

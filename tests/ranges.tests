@@ -218,3 +218,21 @@ test "tight limits scan within 2% of the fewest keys possible, over many boxes" 
 
   expect scanned * 100 <= fewest * 102
 }
+
+// The gaps differ hugely in width here, so each query counts the same, however many keys it scans.
+test "tight limits average within 2% of the fewest keys possible, on wide keys" {
+  var rng = random.new(1)
+  (dimensions, bits) = each((2, 31), (3, 20), (4, 15))
+  grid = Grid.unsigned(each(Curve.all), dimensions, bits)
+  var ratios = List<F64>()
+  for _ in 0..40 {
+    scale = rng.below(bits)
+    (bounds, corners) = any_box_of_cells(edit rng, grid, scale)
+    exact = ranges_of_cells(grid, corners, scale)
+    for limit in [2, 5] {
+      ratios.push(F64(key_count(grid.ranges(bounds, limit))) / F64(fewest_keys(exact, limit)))
+    }
+  }
+
+  expect ratios.sum() / F64(ratios.size) <= 1.02
+}
