@@ -143,7 +143,11 @@ pub fn Grid.dimensions(self) -> Size { @layout.dimensions }
 pub fn Grid.bits(self) -> Size { @layout.bits }
 
 // Every key from 0 to this one belongs to exactly one point.
-pub fn Grid.last_key(self) -> u64 { low_bits(@layout.key_bits) }
+pub fn Grid.last_key(self) -> u64 {
+  claim result == (1 << (@dimensions() * @bits())) - 1
+
+  low_bits(@layout.key_bits)
+}
 
 // Returns a point's key, or fails if the point isn't on the grid.
 pub fn Grid.encode(self, point: [Int]) -> u64 fails Refusal {

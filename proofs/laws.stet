@@ -20,6 +20,18 @@ pub proof fn encode_undoes_decode(grid: Grid, key: u64) {
   one_key_per_point(grid, point, grid.encode(point), key)
 }
 
+// A Morton key interleaves the bits of a point's distances from the origin, with the first axis
+// lowest. That fixes every bit of it, so no later version can give a point another key.
+pub proof fn morton_keys_interleave(grid: Grid, point: [Int], axis: Size, level: Size) {
+  require grid.curve is :morton, grid.fits(point), axis < point.size, level < grid.bits()
+  claim has_bit(grid.encode(point), level * point.size + axis)
+    == has_bit(u64(point[axis] - grid.origin[axis]), level)
+
+  key = grid.encode(point)
+  morton.gather_undoes_spread(grid.layout, axis, u64(point[axis] - grid.origin[axis]), key)
+  morton.gather_has_bit(grid.layout, axis, key, level)
+}
+
 // Every point that has a key and is in the box has that key in one of the ranges.
 pub proof fn ranges_miss_no_point(grid: Grid, bounds: Bounds, limit: Int, point: [Int]) {
   require bounds.low.size == point.size

@@ -89,7 +89,7 @@ proof fn gather_in_has_bit(dimensions: Width, code: u64, level: Size) {
     == (level * dimensions < 64 and has_bit(code, level * dimensions)) by bits
 }
 
-proof fn gather_has_bit(layout: Layout, axis: Size, code: u64, level: Size) {
+pub proof fn gather_has_bit(layout: Layout, axis: Size, code: u64, level: Size) {
   require axis < layout.dimensions, level < 64
   claim has_bit(layout.gather(axis, code), level) == has_bit(code, level * layout.dimensions + axis)
 
