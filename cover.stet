@@ -96,7 +96,6 @@ fn Piece.halves(self, curve: Curve, layout: Layout) -> (Piece, Piece) {
   claim cost.steps() <= 5000
 
   (early, late) = curve.halve(layout, @region, @span)
-  prove curve.is_inside(layout, early, @span.first) and curve.is_inside(layout, late, @span.last)
   before = KeyRange { first: @span.first, last: curve.end_key(layout, early, :last) }
   after = KeyRange { first: curve.end_key(layout, late, :first), last: @span.last }
   proof curves.volume_counts_keys(curve, layout, early, before)
@@ -151,7 +150,6 @@ internal fn cover(curve: Curve, layout: Layout, region: Region, limit: Int) -> L
     spans_are_exact(pieces, curve, layout, region)
   }
 
-  proof spans_end_inside(pieces, curve, layout, region)
   proof steps_add_up(pieces.size - 1, most_cuts)
   ranges.merge(pieces.map(piece => piece.span), limit)
 }

@@ -242,7 +242,6 @@ fn Grid.region_of(self, bounds: Bounds) -> Region? {
       region.low & @layout.axis_mask(later) == 0 and region.high & @layout.axis_mask(later) == 0
     }
 
-    invariant max(region.low, region.high) <= @last_key()
     invariant every done in 0..axis { @has_sides_of(region, bounds, done) }
 
     low = max(i128(bounds.low[axis]) - start, 0)

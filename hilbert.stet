@@ -237,9 +237,10 @@ inline fn Walk.by_chunks(self, dimensions: Few, table: Table, input: u64, stop: 
   while shift - width >= stop {
     spec walk = Walk { output, pose: Pose.unpacked(dimensions, item), shift }
 
-    // Going on a level at a time from here would end where it would have from the start.
     invariant shift <= max_key_bits and item < table_size(dimensions)
     invariant walk.is_valid(dimensions)
+
+    // Going on a level at a time from here would end where it would have from the start.
     invariant walk.down_to(dimensions, table.direction, input, stop)
       == @down_to(dimensions, table.direction, input, stop)
 

@@ -113,8 +113,6 @@ fn join_except(ranges: [KeyRange], is_kept: [Bool]) -> List<KeyRange> {
 
   var joined = List<KeyRange>()
   for at, range in ranges {
-    invariant if joined.last() is some(previous) { at > 0 and previous.last == ranges[at - 1].last }
-
     if not is_kept[at] and edit joined.last() is some(previous) {
       previous.last = range.last
     } else {

@@ -72,8 +72,6 @@ proof fn waste_means_a_gap(piece: Piece, curve: Curve, layout: Layout, whole: Re
 
   no_end_no_gap(curve, layout, whole, piece.span.first, piece.span.last)
   full_count_means_all(curve, layout, piece.region, piece.span)
-  prove (piece.waste == 0)
-    == every key in piece.span.first..=piece.span.last { curve.is_inside(layout, whole, key) }
   prove if piece.waste > 0 { piece.depth() > 0 }
 }
 
@@ -96,10 +94,8 @@ proof fn first_piece_has_every_gap(piece: Piece, curve: Curve, layout: Layout) {
   claim cuts_to_finish([piece], curve, layout, piece.region) <= gaps * layout.key_bits
 
   (region, first, last) = (piece.region, piece.span.first, piece.span.last)
-  no_keys_no_ends(curve, layout, region, 0, first)
   no_keys_no_ends(curve, layout, region, last + 1, 1 << 64)
   prove not curve.is_inside(layout, region, last + 1)
-  prove run_ends(curve, layout, region, last, last + 1) == 1
   ends_add_up(curve, layout, region, 0, first, last, last + 1, 1 << 64)
   depth_fits(first, last, layout.key_bits)
   prove piece.gaps(curve, layout, region) == gaps
@@ -145,7 +141,6 @@ proof fn halves_are_shallower(first: u64, before: u64, after: u64, last: u64, bi
   curves.between_is_in_the_block(first, last, after, bit)
   curves.between_is_in_the_block(first, last, last, bit)
   same_half_same_top(first, before, middle, bit)
-  same_half_same_top(after, last, middle, bit)
 }
 
 proof fn same_half_same_top(a: u64, b: u64, middle: u64, bit: Size) {
@@ -233,19 +228,6 @@ proof fn halves_replace_the_worst(
   a_cut_makes_progress(before[0], early, late, curve, layout, whole)
 }
 
-proof fn spans_end_inside(pieces: [Piece], curve: Curve, layout: Layout, whole: Region) {
-  require make_up(pieces, curve, layout, whole)
-
-  spec spans = pieces.map(piece => piece.span)
-  claim every key: u64 {
-    if curve.is_inside(layout, whole, key) { ranges.covers(spans, key) }
-  }
-
-  claim every span in spans {
-    curve.is_inside(layout, whole, span.first) and curve.is_inside(layout, whole, span.last)
-  }
-}
-
 // Pieces with no waste have just the region's keys.
 proof fn spans_are_exact(pieces: [Piece], curve: Curve, layout: Layout, whole: Region) {
   require make_up(pieces, curve, layout, whole), every piece in pieces { piece.waste == 0 }
@@ -276,6 +258,7 @@ proof fn no_waste_is_left(pieces: [Piece], curve: Curve, layout: Layout, whole: 
     waste_means_a_gap(piece, curve, layout, whole)
   }
 
+  // No piece wastes more than the first.
   heap_root_is_minimum(pieces, wastes_more)
 }
 

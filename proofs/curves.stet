@@ -70,8 +70,6 @@ proof fn axis_agrees_above(layout: Layout, a: u64, b: u64, side: Size) {
     bit_of_both(a, mask, bit)
     bit_of_both(b, mask, bit)
     bit_of_below(side + 1, bit)
-    morton.mask_has_bit(layout, side % layout.dimensions, bit)
-    prove bit >= side + layout.dimensions
     agreeing_bit(a, b, side + layout.dimensions - 1, bit)
   }
 }
@@ -136,11 +134,6 @@ proof fn cut_parts_the_keys(curve: Curve, layout: Layout, region: Region, span: 
 
   plane_parts_the_span(curve, layout, span, span.first)
   plane_parts_the_span(curve, layout, span, span.last)
-  prove region.is_crossed_by(
-    layout,
-    parting_bit(before, after) % layout.dimensions,
-    plane_between(before, after),
-  )
   (early, late) = region.cut_between(layout, before, after)
   prove every key: u64 {
     curve.is_inside(layout, early, key) == (curve.is_inside(layout, region, key) and key < middle)
@@ -150,9 +143,7 @@ proof fn cut_parts_the_keys(curve: Curve, layout: Layout, region: Region, span: 
     if curve.is_inside(layout, region, key) { plane_parts_the_span(curve, layout, span, key) }
   }
 
-  prove curve.is_inside(layout, early, span.first) and curve.is_inside(layout, late, span.last)
   regions.corners_are_inside(early, layout, curve.plain_code(layout, span.first))
-  regions.corners_are_inside(late, layout, curve.plain_code(layout, span.last))
 }
 
 // How many of a span's keys are the region's.
@@ -174,7 +165,6 @@ internal proof fn volume_counts_keys(curve: Curve, layout: Layout, region: Regio
   (first, last) = (span.first, span.last)
   corner_keys_are_inside(curve, layout, region)
   if first == last {
-    prove region.low == region.high
     regions.one_point_has_volume_one(region, layout, layout.dimensions)
   } else if not curve.is_inside(layout, region, first) {
     volume_counts_keys(curve, layout, region, KeyRange { first: first + 1, last })
@@ -204,7 +194,6 @@ proof fn corner_keys_are_inside(curve: Curve, layout: Layout, region: Region) {
   claim curve.is_inside(layout, region, low) and curve.is_inside(layout, region, high)
   claim (low == high) == (region.low == region.high)
 
-  regions.corners_are_inside(region, layout, region.low)
   round_trip(curve, layout, region.low)
   round_trip(curve, layout, region.high)
 }

@@ -13,7 +13,6 @@ proof fn bit_of_gray_code(word: u64, shift: Size, dimensions: Width, bit: Size) 
   bit_of_both(rank, rank >> 1, bit)
   bit_of_shift(rank, 1, bit)
   bit_of_digit(word, shift, dimensions, bit)
-  if bit < 63 { bit_of_digit(word, shift, dimensions, bit + 1) }
 }
 
 // Which bit of a rank's Gray code a pose puts on this axis.
@@ -87,7 +86,6 @@ pub proof fn half_decides_side(layout: Layout, key: u64, middle: u64, bit: Size)
 
   shift = digit_top(layout, bit)
   block_is_in_one_cell(layout, key, middle, bit)
-  code_is_in_its_cell(layout, middle, shift)
   bit_of_code(layout, key, shift, side - (shift - layout.dimensions))
   bit_of_code(layout, middle, shift, side - (shift - layout.dimensions))
   agreeing_bit(key, middle, bit, bit + 1)
@@ -107,7 +105,6 @@ pub proof fn crossing_flips_the_side(layout: Layout, middle: u64, bit: Size) {
   around_the_middle(middle, bit, bit)
   half_decides_side(layout, middle - 1, middle, bit)
   block_is_in_one_cell(layout, middle - 1, middle, bit)
-  code_is_in_its_cell(layout, middle, shift)
   top = differing_bit(before, after)
   top_is_highest(before, after, side)
   agreeing_bit(before, after, shift - 1, top)

@@ -25,8 +25,6 @@ proof fn unrotating_keeps_a_match(width: Width, a: u64, b: u64, free: u64, count
       bit_of_rotate_right(width, a, count, bit)
       bit_of_rotate_right(width, b, count, bit)
       bit_of_rotate_right(width, free, count, bit)
-      bit_of_both(turned_a ^ turned_b, turned_free, bit)
-      bit_of_both(turned_a, turned_b, bit)
     }
   }
 }
@@ -103,12 +101,7 @@ proof fn chosen_on_axis(
   top_bit_comes_first(region.low, region.high, mask, rest, rest + axis)
   top_bit_settles_order(region.low, code, mask, rest, rest + axis)
   top_bit_settles_order(code, region.high, mask, rest, rest + axis)
-  bit_of_digit(code, shift, dimensions, axis)
   sides_on_axis(descent, dimensions, region, axis)
-  bit_of_both(child ^ least, least ^ most, axis)
-  bit_of_both(child, least, axis)
-  bit_of_both(child, most, axis)
-  bit_of_both(least, most, axis)
   bit_of_both(descent.on_low, child ^ least, axis)
   bit_of_both(descent.on_high, child ^ most, axis)
 }
@@ -121,13 +114,6 @@ proof fn sides_on_axis(descent: Descent, dimensions: Width, region: Region, axis
     == (has_bit(descent.on_low, axis) and has_bit(region.low, rest + axis))
   claim has_bit(descent.most(dimensions, region), axis)
     == (not has_bit(descent.on_high, axis) or has_bit(region.high, rest + axis))
-
-  bit_of_digit(region.low, descent.walk.shift, dimensions, axis)
-  bit_of_both(digit_below(region.low, descent.walk.shift, dimensions), descent.on_low, axis)
-  bit_of_shift(region.high, rest, axis)
-  bit_of_below(dimensions, axis)
-  bit_of_both(region.high >> rest, ~descent.on_high, axis)
-  bit_of_both((region.high >> rest) | ~descent.on_high, low_bits(dimensions), axis)
 }
 
 // The code whose key the descent finds is in the region, as far as the current cell can tell.
@@ -155,14 +141,10 @@ proof fn descent_finds_a_point(
     next = descent.step(dimensions, region, end)
     first_digit_stays(walk, dimensions, :to_key, code)
     chosen_digit_stays(descent, dimensions, region, end)
-    prove walk.pose.rank_of(dimensions, child) == descent.rank(dimensions, region, end)
     digits_are_closed(dimensions, least, most)
     end_rank_is_a_choice(walk.pose, dimensions, least, least ^ most, end, child)
     child_at_undoes_rank_of(walk.pose, dimensions, child)
     descent_is_valid(descent, dimensions, region, end)
-    prove next.walk == walk.step(dimensions, :to_key, code)
-    prove next.on_low == descent.on_low & ~(child ^ least)
-    prove next.on_high == descent.on_high & ~(child ^ most)
     prove every axis in 0..dimensions { next.has_room_on(layout, region, axis) } by {
       chosen_on_axis(descent, next, layout, region, code, axis)
     }
@@ -272,8 +254,6 @@ proof fn end_key_is_inside(layout: Layout, region: Region, end: End) {
     mask = layout.axis_mask(axis)
     region.low & mask <= code & mask <= region.high & mask
   } by {
-    prove descent.admits_on(layout, region, code, axis)
-    bit_of_below(layout.dimensions, axis)
     the_rest_settles_order(region.low, code, shift, layout.axis_mask(axis))
     the_rest_settles_order(code, region.high, shift, layout.axis_mask(axis))
   }

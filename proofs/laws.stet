@@ -68,7 +68,6 @@ pub proof fn ranges_end_in_the_box(grid: Grid, bounds: Bounds, limit: Int, index
 
   if grid.ranges(bounds, limit) returns found and found.get(index) is some(range) {
     key_is_in_box(grid, bounds, grid.decode(range.first), range.first)
-    key_is_in_box(grid, bounds, grid.decode(range.last), range.last)
   }
 }
 

@@ -24,21 +24,14 @@ proof fn runs_end_with_ranges(ranges: [KeyRange], count: Int, end: Int) {
   if end > 0 {
     key = end - 1
     if count > 0 and ranges[count - 1].last == key {
-      prove covers(ranges, key) and not covers(ranges, key + 1)
       runs_end_with_ranges(ranges, count - 1, key)
     } else {
-      prove every range in ranges { range.last != key }
-      prove if covers(ranges, key) { covers(ranges, key + 1) }
       runs_end_with_ranges(ranges, count, key)
     }
-  } else if count > 0 {
-    prove ranges[0].last >= 0
   }
 }
 
 proof fn same_keys_same_runs(a: [KeyRange], b: [KeyRange]) {
   require every key: u64 { covers(a, key) == covers(b, key) }
   claim run_count(a) == run_count(b)
-
-  prove every key in 0..=1 << 64 { covers(a, key) == covers(b, key) }
 }

@@ -117,7 +117,6 @@ proof fn one_less_on_axis(layout: Layout, axis: Size, at: u64, before: u64) {
 
   claim layout.gather(axis, before) == layout.gather(axis, at) - 1
 
-  below_or_not(before, at, mask)
   morton.masking_is_gathering(layout, axis, at, before)
   morton.spread_undoes_gather(layout, axis, at)
   coordinate = layout.gather(axis, at) - 1
@@ -157,7 +156,6 @@ proof fn cut_parts_the_volume(region: Region, layout: Layout, axis: Size, at: u6
       same_bits_same_coordinate(layout, last, upper.low, region.low)
       same_bits_same_coordinate(layout, last, lower.high, region.high)
       prove lower.width(layout, last) == region.width(layout, last)
-      prove upper.width(layout, last) == region.width(layout, last)
     }
   }
 }
