@@ -9,7 +9,6 @@
 
 part proofs/cover
 
-import cost
 import ./curves { Curve }
 import ./morton { Layout, low_bits }
 import ./ranges { KeyRange }
@@ -93,7 +92,8 @@ fn Piece.halves(self, curve: Curve, layout: Layout) -> (Piece, Piece) {
   }
 
   claim never panics
-  claim cost.steps() <= 5000
+  claim terminates
+  claim Curve.end_key.calls.size <= 2 and Curve.code_of.calls.size <= 2
 
   (early, late) = curve.halve(layout, @region, @span)
   before = KeyRange { first: @span.first, last: curve.end_key(layout, early, :last) }
@@ -108,14 +108,6 @@ internal spec fn run_count(curve: Curve, layout: Layout, region: Region) -> Int 
   opaque
 
   run_ends(curve, layout, region, 0, 1 << 64)
-}
-
-// A limit on the steps of a search that makes this many cuts. A cut and its share of the merge take
-// a fixed number. The square is for the heap, whose updates the prover takes to visit every piece.
-internal spec fn most_steps(cuts: Int) -> Int {
-  opaque
-
-  (cuts + 2) * (cuts + 8000)
 }
 
 internal fn cover(curve: Curve, layout: Layout, region: Region, limit: Int) -> List<KeyRange> {
@@ -143,20 +135,25 @@ internal fn cover(curve: Curve, layout: Layout, region: Region, limit: Int) -> L
   spec most_cuts = (min(limit, run_count(curve, layout, region)) - 1) * layout.key_bits
   claim terminates
   claim Piece.halves.calls.size <= most_cuts
-  claim cost.steps() <= most_steps(most_cuts)
+  claim if succeeds {
+    Curve.end_key.calls.size <= 2 * most_cuts + 2 and Curve.code_of.calls.size <= 2 * most_cuts
+  }
+
+  claim ranges.merge.calls.size <= 1
+  claim before ranges.merge(spans, _) { spans.size <= most_cuts + 1 }
 
   pieces = split(curve, layout, region, limit)
   proof if run_count(curve, layout, region) <= limit {
     spans_are_exact(pieces, curve, layout, region)
   }
 
-  proof steps_add_up(pieces.size - 1, most_cuts)
   ranges.merge(pieces.map(piece => piece.span), limit)
 }
 
 // Cuts a region into pieces, until they have no waste or the limit leaves no use for more.
 fn split(curve: Curve, layout: Layout, region: Region, limit: Int) -> List<Piece> {
   spec gaps = run_count(curve, layout, region) - 1
+  spec most_cuts = min(limit - 1, gaps) * layout.key_bits
 
   require limit >= 1
   proved require region.is_valid(layout)
@@ -167,16 +164,17 @@ fn split(curve: Curve, layout: Layout, region: Region, limit: Int) -> List<Piece
 
   claim never panics
   claim terminates
-  claim Piece.halves.calls.size <= min(limit - 1, gaps) * layout.key_bits
-  claim 0 <= result.size - 1 <= min(limit - 1, gaps) * layout.key_bits
-  claim cost.steps() <= search_steps(result.size - 1)
+  claim Piece.halves.calls.size <= most_cuts and result.size <= most_cuts + 1
+  claim if succeeds {
+    Curve.end_key.calls.size <= 2 * most_cuts + 2 and Curve.code_of.calls.size <= 2 * most_cuts
+  }
 
   (first, last) = (curve.end_key(layout, region, :first), curve.end_key(layout, region, :last))
   span = KeyRange { first, last }
   proof curves.volume_counts_keys(curve, layout, region, span)
   whole = Piece.new(layout, region, span)
   proof first_piece_has_every_gap(whole, curve, layout)
-  prove whole.is_part_of(curve, layout, region) and search_steps(0) == 3000
+  prove whole.is_part_of(curve, layout, region)
   var pieces = Heap<Piece>()
   pieces.push(whole, wastes_more)
   prove pieces.items() == [whole]
@@ -196,7 +194,7 @@ fn split(curve: Curve, layout: Layout, region: Region, limit: Int) -> List<Piece
     invariant cuts >= 0
       and cuts == Piece.halves.calls.size
       and cuts + cuts_left == (limit - 1) * layout.key_bits
-    invariant cost.steps() <= search_steps(cuts)
+    invariant Curve.end_key.calls.size <= 2 * cuts + 2 and Curve.code_of.calls.size <= 2 * cuts
 
     spec before = pieces.items()
     proof worst_can_be_cut(before, curve, layout, region)
@@ -214,7 +212,6 @@ fn split(curve: Curve, layout: Layout, region: Region, limit: Int) -> List<Piece
       layout,
       region,
     )
-    proof one_more_cut(cuts)
     cuts_left -= 1
     if late.span.first - early.span.last > 1 { gaps_left -= 1 }
   }

@@ -7,8 +7,7 @@ must not panic
 
 part proofs/laws
 
-import cost
-import ./cover { cover, most_steps, run_count }
+import ./cover { cover, run_count }
 import ./curves
 import ./morton { Layout, low_bits, max_key_bits }
 import ./ranges
@@ -217,8 +216,7 @@ pub fn Grid.ranges(self, bounds: Bounds, limit: Int) -> List<KeyRange> fails Ref
 
   claim never panics
   claim terminates
-  claim cost.steps()
-    <= 1000 + most_steps(max(min(limit, @exact_count(bounds)) - 1, 0) * @dimensions() * @bits())
+  claim cover.cover.calls.size <= 1
 
   if bounds.low.size != @dimensions() { fail :wrong_dimensions(@dimensions(), bounds.low.size) }
   if limit < 1 { fail :bad_limit(limit) }

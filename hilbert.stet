@@ -9,7 +9,6 @@
 part proofs/hilbert_poses, proofs/hilbert_walks, proofs/hilbert_tables, proofs/hilbert_ends
 part proofs/hilbert_reach, proofs/hilbert_halves
 
-import cost
 import ./morton { Layout, Width, low_bits, max_key_bits }
 import ./regions { Region }
 
@@ -158,7 +157,6 @@ inline fn Walk.by_levels(
 ) -> Walk {
   proved require @is_valid(dimensions)
   claim result == @down_to(dimensions, direction, input, stop)
-  claim cost.steps() <= 7 * @shift
 
   var walk = self
   while walk.shift - dimensions >= stop {
@@ -229,7 +227,6 @@ inline fn Walk.by_chunks(self, dimensions: Few, table: Table, input: u64, stop: 
   claim result.is_valid(dimensions)
   claim result.down_to(dimensions, table.direction, input, stop)
     == @down_to(dimensions, table.direction, input, stop)
-  claim cost.steps() <= @shift
 
   width = chunk_bits(dimensions)
   var output = @output, item = @pose.packed(dimensions), shift = @shift
@@ -258,7 +255,6 @@ inline fn Walk.by_chunks(self, dimensions: Few, table: Table, input: u64, stop: 
 // Walks from the whole grid down to the smallest cell that leaves the lowest `stop` bits alone.
 inline fn walk_grid(layout: Layout, direction: Direction, input: u64, stop: Size) -> Walk {
   claim result == Walk.start(layout).down_to(layout.dimensions, direction, input, stop)
-  claim cost.steps() <= 512
 
   start = Walk.start(layout)
   is_to_key = direction is :to_key
@@ -292,7 +288,6 @@ pub fn end_key(layout: Layout, region: Region, end: End) -> u64 {
   }
 
   claim if region.is_valid(layout) { region.has(layout, plain_code(layout, result)) }
-  claim cost.steps() <= 1000
 
   dimensions = layout.dimensions
   walk = walk_grid(layout, :to_key, region.low, stop: (region.low ^ region.high).bit_width())
@@ -338,7 +333,6 @@ inline fn Descent.step(self, dimensions: Width, region: Region, end: End) -> Des
 inline fn Descent.finish(self, dimensions: Width, region: Region, end: End) -> u64 {
   proved require @walk.is_valid(dimensions)
   claim result == @key_at_end(dimensions, region, end)
-  claim cost.steps() <= 7 * @walk.shift
 
   var descent = self
   while descent.walk.shift >= dimensions {

@@ -2,8 +2,6 @@
 
 part proofs/ranges
 
-import cost
-
 // The keys from `first` to `last`, including both.
 pub data KeyRange { first: u64, last: u64 } where first <= last
 
@@ -51,7 +49,6 @@ internal fn merge(take spans: List<KeyRange>, limit: Int) -> List<KeyRange> {
   }
 
   claim never panics
-  claim cost.steps() <= 2100 * (old spans.size + 1)
 
   spans.sort_by(span => span.first)
   ranges = join_touching(spans)

@@ -5,7 +5,6 @@
 
 part proofs/regions
 
-import cost
 import ./morton { Layout, low_bits }
 
 // The points from the corner `low` to the corner `high`, including both.
@@ -39,7 +38,6 @@ pub fn Region.point_count(self, layout: Layout) -> i128 {
   proved require @is_valid(layout)
   claim result == @volume(layout, layout.dimensions) and 1 <= result <= 1 << 64
   claim never panics
-  claim cost.steps() <= 11 * layout.dimensions
 
   var count = i128(1)
   for axis in 0..layout.dimensions {

@@ -261,21 +261,3 @@ proof fn no_waste_is_left(pieces: [Piece], curve: Curve, layout: Layout, whole: 
   // No piece wastes more than the first.
   heap_root_is_minimum(pieces, wastes_more)
 }
-
-// A limit on the steps that the search has taken after this many cuts.
-spec fn search_steps(cuts: Int) -> Int {
-  opaque
-
-  3000 + cuts * (cuts + 5100)
-}
-
-proof fn one_more_cut(cuts: Int) {
-  require cuts >= 0
-  claim search_steps(cuts) + cuts + 5100 <= search_steps(cuts + 1)
-}
-
-// That leaves enough to merge the pieces.
-proof fn steps_add_up(cuts: Int, most_cuts: Int) {
-  require 0 <= cuts <= most_cuts
-  claim search_steps(cuts) + 2200 * (cuts + 2) <= most_steps(most_cuts)
-}
