@@ -9,9 +9,12 @@
 2. A point that doesn't fit is refused, and every point that does fit gets a key.
 3. I never miss a point: each one in my box has its key in one of the ranges.
 4. The ranges are sorted and disjoint, and there are no more than I said I'd accept.
-5. A huge box doesn't stall me: the work of splitting depends on the limit and the key's size.
+5. A huge box doesn't stall me: the work of splitting depends on the limit and the key's size. Nor does a huge limit, if my box has few exact ranges.
 6. If my limit is enough for the box's exact ranges, no outside point gets in.
 7. The keys that I've stored stay good: a grid gives a point the same key in every version.
+8. Each range starts and ends at a point in my box.
+9. `bounds.has` keeps just the points in my box, edges included.
+10. No call panics, whatever I give it.
 
 ## Other rules
 - A box that misses the grid altogether has no ranges, and isn't refused.

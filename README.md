@@ -44,7 +44,7 @@ A call that's given something that doesn't fit fails with a `Refusal`, which say
 - **A key is a `u64`,** so dimensions times bits is at most 64: 2 x 32, 3 x 21, 4 x 16 and so on. If your store's integers are signed, use at most 63 bits, or store `key.be_bytes()`.
 - **A key means something only on its own grid.** Keep the curve, the origin and the bits for as long as you keep the keys.
 - **`:hilbert` usually needs fewer ranges, and `:morton` is quicker to compute.** Morton keys have the first axis in their lowest bit. Hilbert keys follow Hamilton's "Compact Hilbert Indices", which in two dimensions is the textbook curve.
-- **The range with the most outside keys is refined first,** and the widest gaps that turn up are kept. If the limit is enough for the exact ranges, you get those. The limit is all that bounds time and memory, so don't let a stranger choose it.
+- **The range with the most outside keys is refined first,** and the widest gaps that turn up are kept. If the limit is enough for the exact ranges, you get those. For a large box, the limit is all that bounds time and memory, so don't let a stranger choose it.
 - **A box may reach past the grid,** so `Int.min_value()` and `Int.max_value()` make open ends. It can't wrap around: query a viewport that crosses the date line as two boxes.
 
 ## Speed
@@ -60,12 +60,17 @@ These are from bench/main.stet, on one core of a Xeon server, with boxes between
 ## What's proved
 These hold for both curves and every grid. proofs/laws.stet and the claims in curvekeys.stet and cover.stet state them.
 - Decoding a key gives back exactly the point that was encoded, and every key up to the last has a point.
-- `encode` refuses exactly the points that aren't on the grid, and `decode` the keys past the last. Neither can panic.
+- `encode` refuses exactly the points that aren't on the grid, and `decode` the keys past the last. `ranges` refuses only a limit below 1, or a box with the wrong number of dimensions.
 - The ranges that you get are sorted, disjoint and within the limit, and every point that's in the box and on the grid has its key in one of them.
-- Splitting always ends, and makes at most (limit - 1) x dimensions x bits cuts, however large the box is.
+- Each range starts and ends at a point in the box. So none goes past `last_key()`, and a box that misses the grid has none.
+- If the limit is enough for the box's exact ranges, no outside point gets in.
+- `bounds.has` is true of just the points in the box. So scanning the ranges and filtering finds a stored point exactly when it's in the box. The scan itself is your code.
+- No call panics, short of running out of memory.
+- Splitting always ends, and makes at most (n - 1) x dimensions x bits cuts, however large the box is. Here n is the limit, or the number of exact ranges if that's less. If that bound is c, it walks down the curve at most 4c + 2 times, and merges at most c + 1 pieces.
+- A Morton key has the bits of the point's distances from the origin, interleaved with the first axis lowest.
 
 ## What's only tested
-- That the keys follow the true Hilbert and Morton curves, and stay the same between versions. They're compared with plain versions at every shape of grid.
-- That the ranges are tight: each starts and ends inside the box, they're exact if the limit allows, and otherwise they average within 2% of the fewest keys possible. That is checked key by key on small grids.
-- That `bounds.has` is right. The time that a cut takes is only measured.
-- That `ranges` never panics. It checks its own arithmetic as it runs, such as that a piece's range has at least as many keys as the piece has points.
+- That Hilbert keys follow the true Hilbert curve, and stay the same between versions. The proofs would hold for some other curves too. Keys are compared with a plain version, and with pinned values, at every shape of grid.
+- How good the ranges are when the limit is too tight to be exact. The proofs would allow one range from the box's first key to its last. In tests they average within 2% of the fewest keys possible, for any boxes on small grids and for boxes of a few dozen cells on keys of about 60 bits.
+- The work inside a walk, and in the heap and the sorts. test/work.sh counts all of the work and memory on a 2 x 32 grid. They grow about in step with the limit, and a huge limit costs no more than one that's enough. Times are only measured.
+- Which `Refusal` a refused call gives.
