@@ -234,8 +234,8 @@ inline fn Walk.by_chunks(self, dimensions: Few, table: Table, input: u64, stop: 
   while shift - width >= stop {
     spec walk = Walk { output, pose: Pose.unpacked(dimensions, item), shift }
 
-    invariant shift <= max_key_bits and item < table_size(dimensions)
-    invariant walk.is_valid(dimensions)
+    // The packed state is always that of a valid walk.
+    invariant shift <= max_key_bits and item < table_size(dimensions) and walk.is_valid(dimensions)
 
     // Going on a level at a time from here would end where it would have from the start.
     invariant walk.down_to(dimensions, table.direction, input, stop)

@@ -103,7 +103,7 @@ proof fn chosen_on_axis(
   top_bit_settles_order(code, region.high, mask, rest, rest + axis)
   sides_on_axis(descent, dimensions, region, axis)
   bit_of_both(descent.on_low, child ^ least, axis)
-  bit_of_both(descent.on_high, child ^ most, axis)
+  bit_of_both(descent.on_high, child ^ most, axis)  // The high side mirrors the low one.
 }
 
 proof fn sides_on_axis(descent: Descent, dimensions: Width, region: Region, axis: Size) {
