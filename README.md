@@ -61,6 +61,7 @@ These are from bench/main.stet, on one core of a Xeon server, with boxes between
 These hold for both curves and every grid. proofs/laws.stet and the claims in curvekeys.stet and cover.stet state them.
 - Decoding a key gives back exactly the point that was encoded, and every key up to the last has a point.
 - `encode` refuses exactly the points that aren't on the grid, and `decode` the keys past the last. `ranges` refuses only a limit below 1, or a box with the wrong number of dimensions.
+- A `Refusal` names something that really was wrong with the call, such as the axis and the coordinate that's off the grid.
 - The ranges that you get are sorted, disjoint and within the limit, and every point that's in the box and on the grid has its key in one of them.
 - Each range starts and ends at a point in the box. So none goes past `last_key()`, and a box that misses the grid has none.
 - If the limit is enough for the box's exact ranges, no outside point gets in.
@@ -73,4 +74,4 @@ These hold for both curves and every grid. proofs/laws.stet and the claims in cu
 - That Hilbert keys follow the true Hilbert curve, and stay the same between versions. The proofs would hold for some other curves too. Keys are compared with a plain version, and with pinned values, at every shape of grid.
 - How good the ranges are when the limit is too tight to be exact. The proofs would allow one range from the box's first key to its last. In tests they average within 2% of the fewest keys possible, for any boxes on small grids and for boxes of a few dozen cells on keys of about 60 bits.
 - The work inside a walk, and in the heap and the sorts. test/work.sh counts all of the work and memory on a 2 x 32 grid. They grow about in step with the limit, and a huge limit costs no more than one that's enough. Times are only measured.
-- Which `Refusal` a refused call gives.
+- The wording of each `Refusal`.

@@ -54,6 +54,11 @@ pub fn Bounds.new(low: [Int], high: [Int]) -> Bounds fails Refusal {
   claim succeeds
     == (low.size == high.size and every axis in 0..low.size { low[axis] <= high[axis] })
   claim if succeeds { result.low == low and result.high == high }
+  claim if fails Refusal(why) {
+    why.is_for_size(low.size, high.size)
+      or (why is :inside_out(axis) and axis < min(low.size, high.size) and low[axis] > high[axis])
+  }
+
   claim never panics
 
   if high.size != low.size { fail :wrong_dimensions(low.size, high.size) }
@@ -72,6 +77,7 @@ pub fn Bounds.has(self, point: [Int]) -> Bool fails Refusal {
       == not any axis, coordinate in point { coordinate < @low[axis] or coordinate > @high[axis] }
   }
 
+  claim if fails Refusal(why) { why.is_for_size(@low.size, point.size) }
   claim never panics
 
   if point.size != @low.size { fail :wrong_dimensions(@low.size, point.size) }
@@ -90,6 +96,10 @@ pub fn Grid.unsigned(curve: Curve, dimensions: Int, bits: Int) -> Grid fails Ref
     result.is_of(curve, dimensions, bits) and every start in result.origin { start == 0 }
   }
 
+  claim if fails Refusal(why) {
+    why.is_for_shape(dimensions, bits) or (why is :axis_overflows(0) and bits == 64)
+  }
+
   claim never panics
 
   layout = layout_for(dimensions, bits)
@@ -104,6 +114,7 @@ pub fn Grid.signed(curve: Curve, dimensions: Int, bits: Int) -> Grid fails Refus
       and every start in result.origin { start == -(1 << (bits - 1)) }
   }
 
+  claim if fails Refusal(why) { why.is_for_shape(dimensions, bits) }
   claim never panics
 
   layout = layout_for(dimensions, bits)
@@ -117,6 +128,14 @@ pub fn Grid.starting_at(curve: Curve, origin: [Int], bits: Int) -> Grid fails Re
       and every start in origin { start + (1 << bits) - 1 <= Int.max_value() })
   claim if succeeds {
     result.is_of(curve, origin.size, bits) and result.origin == origin
+  }
+
+  claim if fails Refusal(why) {
+    why.is_for_shape(origin.size, bits)
+      or (why is :axis_overflows(axis)
+        and is_shape(origin.size, bits)
+        and axis < origin.size
+        and origin[axis] + (1 << bits) - 1 > Int.max_value())
   }
 
   claim never panics
@@ -152,6 +171,14 @@ pub fn Grid.last_key(self) -> u64 {
 pub fn Grid.encode(self, point: [Int]) -> u64 fails Refusal {
   claim succeeds == @fits(point)
   claim if succeeds { result <= @last_key() and @is_key_of(result, point) }
+  claim if fails Refusal(why) {
+    why.is_for_size(@dimensions(), point.size)
+      or (why is :point_off_grid(axis, coordinate)
+        and axis < @dimensions()
+        and point.get(axis) == coordinate
+        and not (0 <= coordinate - @origin[axis] < 1 << @bits()))
+  }
+
   claim never panics
   claim terminates
 
@@ -175,6 +202,7 @@ pub fn Grid.encode(self, point: [Int]) -> u64 fails Refusal {
 pub fn Grid.decode(self, key: u64) -> List<Int> fails Refusal {
   claim succeeds == (key <= @last_key())
   claim if succeeds { @fits(result) and @is_key_of(key, result) }
+  claim if fails Refusal(why) { why == :key_off_grid(key) }
   claim never panics
   claim terminates
 
@@ -197,6 +225,10 @@ pub fn Grid.decode(self, key: u64) -> List<Int> fails Refusal {
 // may reach past the grid, and has no ranges if it misses the grid altogether.
 pub fn Grid.ranges(self, bounds: Bounds, limit: Int) -> List<KeyRange> fails Refusal {
   claim fails == (bounds.low.size != @origin.size or limit < 1)
+  claim if fails Refusal(why) {
+    why.is_for_size(@dimensions(), bounds.low.size) or (why == :bad_limit(limit) and limit < 1)
+  }
+
   claim if succeeds { ranges.are_apart(result) and result.size <= limit }
   claim if succeeds {
     every key: u64 {
@@ -265,6 +297,16 @@ fn Grid.region_of(self, bounds: Bounds) -> Region? {
 
 pub spec fn is_shape(dimensions: Int, bits: Int) -> Bool {
   dimensions >= 1 and bits >= 1 and dimensions * bits <= 64
+}
+
+// The shape is a bad one, and the refusal names it.
+pub spec fn Refusal.is_for_shape(self, dimensions: Int, bits: Int) -> Bool {
+  not is_shape(dimensions, bits) and self is :bad_shape(d, b) and d == dimensions and b == bits
+}
+
+// The sizes differ, and the refusal names them.
+pub spec fn Refusal.is_for_size(self, expected: Int, found: Int) -> Bool {
+  expected != found and self is :wrong_dimensions(e, f) and e == expected and f == found
 }
 
 pub spec fn Grid.is_of(self, curve: Curve, dimensions: Int, bits: Int) -> Bool {

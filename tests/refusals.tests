@@ -1,0 +1,11 @@
+import curvekeys { Refusal }
+
+test "each refusal says what was wrong" {
+  expect "{Refusal.bad_shape(3, 22)}" == "3 dimensions of 22 bits don't make a key of 1 to 64 bits"
+  expect "{Refusal.axis_overflows(1)}" == "axis 1 would end past the largest Int"
+  expect "{Refusal.wrong_dimensions(2, 3)}" == "expected 2 coordinates, but found 3"
+  expect "{Refusal.point_off_grid(1, -7)}" == "-7 is off the grid on axis 1"
+  expect "{Refusal.key_off_grid(256)}" == "no point on the grid has the key 256"
+  expect "{Refusal.inside_out(2)}" == "the box's low corner is above its high corner on axis 2"
+  expect "{Refusal.bad_limit(-4)}" == "the limit must be at least 1 range, but is -4"
+}
