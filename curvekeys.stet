@@ -248,7 +248,14 @@ pub fn Grid.ranges(self, bounds: Bounds, limit: Int) -> List<KeyRange> fails Ref
 
   claim never panics
   claim terminates
+
+  // `cover` bounds its work by its own limit and its region's runs, so those have to be the user's.
   claim cover.cover.calls.size <= 1
+  claim before cover.cover(curve, layout, on_grid, most) {
+    most == limit
+      and layout.key_bits == @dimensions() * @bits()
+      and run_count(curve, layout, on_grid) == @exact_count(bounds)
+  }
 
   if bounds.low.size != @dimensions() { fail :wrong_dimensions(@dimensions(), bounds.low.size) }
   if limit < 1 { fail :bad_limit(limit) }
