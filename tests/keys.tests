@@ -135,9 +135,12 @@ test "a point's Hilbert key is the same in every version" {
   expect Grid.unsigned(:hilbert, 5, 10).encode([1, 2, 3, 500, 1000]) == 0x1e687a015de88
 }
 
+const odd = u64(0x9e3779b97f4a7c15)
+
+fn mixed(digest: u64, word: u64) -> u64 { (digest ^ (digest >> 32) ^ word) *% odd }
+
 // Folds the keys of some scattered points, on a grid of each shape, into one number.
 fn digest_of_keys(curve: Curve) -> u64 {
-  odd = u64(0x9e3779b97f4a7c15)
   var digest = u64(0), noise = u64(0)
   for (dimensions, bits) in shapes(64) {
     grid = Grid.signed(curve, dimensions, bits)
@@ -148,7 +151,7 @@ fn digest_of_keys(curve: Curve) -> u64 {
         offsets.push(noise >> (64 - bits))
       }
 
-      digest = (digest ^ (digest >> 32) ^ grid.encode(point_at(grid, offsets))) *% odd
+      digest = mixed(digest, grid.encode(point_at(grid, offsets)))
     }
   }
 
@@ -158,4 +161,38 @@ fn digest_of_keys(curve: Curve) -> u64 {
 test "the keys on a grid of any shape are the same in every version" {
   expect digest_of_keys(:hilbert) == 0x6dd82a64eb8e27cf
   expect digest_of_keys(:morton) == 0x5781b92c18e7ac25
+}
+
+// How the curve turns depends on the run of equal bits that a digit ends in, and scattered points
+// hardly ever have a long one. These keys have a run of each length, at each level.
+fn keys_with_every_turn(dimensions: Int, bits: Int) -> List<u64> {
+  last_digit = last_offset(dimensions)
+  var keys = List<u64>(), noise = u64(0)
+  for level in 0..bits {
+    shift = level * dimensions
+    for run in 0..=dimensions {
+      for digit in [last_offset(run), (last_offset(run) +% 1) & last_digit] {
+        noise = noise *% odd +% 1
+        others = (noise >> (64 - dimensions * bits)) & ~(last_digit << shift)
+        keys.push(others | (digit << shift))
+      }
+    }
+  }
+
+  keys
+}
+
+test "at every kind of turn, Hilbert keys match the plain version and those of every version" {
+  var digest = u64(0)
+  for (dimensions, bits) in shapes(64) {
+    grid = Grid.signed(:hilbert, dimensions, bits)
+    for key in keys_with_every_turn(dimensions, bits) {
+      point = grid.decode(key)
+      offsets = List.filled_by(dimensions, axis => u64(i128(point[axis]) - grid.origin[axis]))
+      expect plain.key(:hilbert, offsets, bits) == key
+      for offset in offsets { digest = mixed(digest, offset) }
+    }
+  }
+
+  expect digest == 0xee12eb2138654ad9
 }
