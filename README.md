@@ -57,6 +57,8 @@ These are from bench/main.stet, on one core of a Xeon server, with boxes between
 | Hilbert, 8 x 8 | 70 to 115 ns | 18 µs | 1.0 ms |
 | Morton, 2 x 32 | 14 ns | 5 µs | 0.4 ms |
 
+The worst boxes take about 15 times as long. A Hilbert 2 x 32 box that lacks only the grid's top row makes every cut that the limit allows, finds no gap, and gets one range. That takes about 60 µs and 4 KB for each range allowed, so a limit of 500,000 costs 20 s and 1.7 GB.
+
 ## What's proved
 These hold for both curves and every grid. proofs/laws.stet and the claims in curvekeys.stet and cover.stet state them.
 - Decoding a key gives back exactly the point that was encoded, and every key up to the last has a point.
@@ -73,5 +75,5 @@ These hold for both curves and every grid. proofs/laws.stet and the claims in cu
 ## What's only tested
 - That Hilbert keys follow the true Hilbert curve, and stay the same between versions. The proofs would hold for some other curves too. Keys are compared with a plain version, and with pinned values, at every shape of grid.
 - How good the ranges are when the limit is too tight to be exact. The proofs would allow one range from the box's first key to its last. In tests they average within 2% of the fewest keys possible, for any boxes on small grids and for boxes of a few dozen cells on keys of about 60 bits.
-- The work inside a walk, and in the heap and the sorts. test/work.sh counts all of the work and memory on a 2 x 32 grid. They grow about in step with the limit, and a huge limit costs no more than one that's enough. Times are only measured.
+- The work inside a walk, and in the heap and the sorts. test/work.sh counts all of the work and memory on a 2 x 32 grid, for a few boxes that include the worst. They grow about in step with the limit, and a huge limit costs no more than one that's enough. Times are only measured.
 - The wording of each `Refusal`.

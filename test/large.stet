@@ -2,8 +2,8 @@
 import curvekeys { Bounds, Curve, Grid }
 import random
 
-// A split takes a few seconds at most. If its work grew with the square of the limit, half a
-// million ranges would take many minutes.
+// Each split here takes a few seconds at most. If its work grew with the square of the limit, half
+// a million ranges would take many minutes.
 const time_limit = 60s
 
 // Scanning the ranges and filtering finds as many points as looking at them all does.

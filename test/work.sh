@@ -3,10 +3,10 @@
 # are counts and not times, so a slow or busy machine gives the same ones.
 set -eu
 
-# Splits a square box on a 2 x 32 grid. Leaves the counts in $work and $bytes.
+# Splits a box on a 2 x 32 grid. Leaves the counts in $work and $bytes.
 measure() {
   curve=$1 low=$2 high=$3 limit=$4
-  call="Grid.unsigned(:$curve, 2, 32).ranges(Bounds([$low, $low], [$high, $high]), $limit).size"
+  call="Grid.unsigned(:$curve, 2, 32).ranges(Bounds([$low], [$high]), $limit).size"
   report=$(stet eval curvekeys.stet --cost "$call")
   work=$(echo "$report" | sed -n 's/.* \([0-9][0-9]*\) units of work.*/\1/p')
   bytes=$(echo "$report" | sed -n 's/.* \([0-9][0-9]*\) bytes of heap.*/\1/p')
@@ -21,7 +21,10 @@ expect() {
 
 for curve in hilbert morton; do
   # Each box has fewer than 100 exact ranges. The second has 2^62 points.
-  for box in "2147483645 2147483650" "1073741824 3221225471"; do
+  for box in \
+    "2147483645,2147483645 2147483650,2147483650" \
+    "1073741824,1073741824 3221225471,3221225471"
+  do
     measure $curve $box 100
     enough_work=$work enough_bytes=$bytes
     measure $curve $box 9223372036854775807
@@ -30,10 +33,20 @@ for curve in hilbert morton; do
   done
 
   # This box is the whole grid but for a rim, so its gaps are tiny, and lie deep.
-  measure $curve 1 4294967294 100
+  measure $curve 1,1 4294967294,4294967294 100
   small_work=$work small_bytes=$bytes
   expect "a huge box takes little work for each range" "$work" -le $((100 * 100000))
-  measure $curve 1 4294967294 10000
+  measure $curve 1,1 4294967294,4294967294 10000
   expect "100 times the limit takes under 200 times the work" "$work" -le $((200 * small_work))
   expect "100 times the limit takes under 200 times the memory" "$bytes" -le $((200 * small_bytes))
 done
+
+# This is the worst case. The box lacks only the grid's top row, which the Hilbert curve doesn't
+# touch at any cut but the deepest. So no gap turns up, and every cut that the limit allows is made.
+measure hilbert 0,0 4294967295,4294967294 100
+small_work=$work small_bytes=$bytes
+expect "the worst box takes bounded work for each range" "$work" -le $((100 * 500000))
+expect "the worst box takes bounded memory for each range" "$bytes" -le $((100 * 6000))
+measure hilbert 0,0 4294967295,4294967294 10000
+expect "100 times the limit takes under 200 times the work" "$work" -le $((200 * small_work))
+expect "100 times the limit takes under 200 times the memory" "$bytes" -le $((200 * small_bytes))
