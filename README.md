@@ -74,6 +74,6 @@ These hold for both curves and every grid. proofs/laws.stet and the claims in cu
 
 ## What's only tested
 - That Hilbert keys follow the true Hilbert curve, and stay the same between versions. The proofs would hold for some other curves too. Keys are compared with a plain version, and with pinned values, at every shape of grid.
-- How good the ranges are when the limit is too tight to be exact. The proofs would allow one range from the box's first key to its last. In tests they average within 2% of the fewest keys possible, for any boxes on small grids and for boxes of a few dozen cells on keys of about 60 bits.
+- How good the ranges are when the limit is too tight to be exact. The proofs would allow one range from the box's first key to its last. In tests on 2 to 4 dimensions they average within 2% of the fewest keys possible, for any boxes on small grids and for boxes of a few dozen cells on keys of about 60 bits. Large boxes, in up to 15 dimensions, average within 5% of the best that a far longer search finds. One query can do worse: on the Hilbert curve, 1.25 times as many keys has been seen in 2 dimensions, and twice as many in 16.
 - The work inside a walk, and in the heap and the sorts. test/work.sh counts all of the work and memory on a 2 x 32 grid, for a few boxes that include the worst. They grow about in step with the limit, and a huge limit costs no more than one that's enough. Times are only measured.
 - The wording of each `Refusal`.

@@ -236,3 +236,20 @@ test "tight limits average within 2% of the fewest keys possible, on wide keys" 
 
   expect ratios.sum() / F64(ratios.size) <= 1.02
 }
+
+// These boxes have too many exact ranges to list, so a far longer search stands in for them.
+test "on large boxes, tight limits average within 5% of the best that a long search finds" {
+  var rng = random.new(1)
+  (dimensions, bits) = each((2, 31), (3, 20), (8, 7), (15, 4))
+  grid = Grid.unsigned(each(Curve.all), dimensions, bits)
+  var ratios = List<F64>()
+  for _ in 0..20 {
+    bounds = any_bounds(edit rng, grid)
+    finer = grid.ranges(bounds, limit: 500)
+    for limit in [4, 16] {
+      ratios.push(F64(key_count(grid.ranges(bounds, limit))) / F64(fewest_keys(finer, limit)))
+    }
+  }
+
+  expect ratios.sum() / F64(ratios.size) <= 1.05
+}
