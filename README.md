@@ -60,7 +60,7 @@ These are from bench/main.stet, on one core of a Xeon server, with boxes between
 The worst boxes take about 15 times as long. A Hilbert 2 x 32 box that lacks only the grid's top row makes every cut that the limit allows, finds no gap, and gets one range. That takes about 60 µs and 4 KB for each range allowed, so a limit of 500,000 costs 20 s and 1.7 GB.
 
 ## What's proved
-These hold for both curves and every grid. proofs/laws.stet and the claims in curvekeys.stet and cover.stet state them.
+These hold for every grid, and for both curves unless they name one. proofs/laws.stet and the claims in curvekeys.stet and cover.stet state them.
 - Decoding a key gives back exactly the point that was encoded, and every key up to the last has a point.
 - `encode` refuses exactly the points that aren't on the grid, and `decode` the keys past the last. `ranges` refuses only a limit below 1, or a box with the wrong number of dimensions.
 - A `Refusal` names something that really was wrong with the call, such as the axis and the coordinate that's off the grid.
@@ -71,9 +71,10 @@ These hold for both curves and every grid. proofs/laws.stet and the claims in cu
 - No call panics, short of running out of memory.
 - Splitting always ends, and makes at most (n - 1) x dimensions x bits cuts, however large the box is. Here n is the limit, or the number of exact ranges if that's less. If that bound is c, it walks down the curve at most 4c + 2 times, and merges at most c + 1 pieces.
 - A Morton key has the bits of the point's distances from the origin, interleaved with the first axis lowest.
+- The Hilbert curve never jumps: from one key to the next, a point moves by 1 along just one axis.
 
 ## What's only tested
-- That Hilbert keys follow the true Hilbert curve, and stay the same between versions. The proofs would hold for some other curves too. Keys are compared with a plain version, and with pinned values, at every shape of grid.
+- That Hilbert keys follow Hamilton's curve, and stay the same between versions. The claims would also hold for some other curves that never jump, such as its mirror image. Keys are compared with a plain version, and with pinned values, at every shape of grid and every kind of turn.
 - How good the ranges are when the limit is too tight to be exact. The proofs would allow one range from the box's first key to its last. In tests on 2 to 4 dimensions they average within 2% of the fewest keys possible, for any boxes on small grids and for boxes of a few dozen cells on keys of about 60 bits. Large boxes, in up to 15 dimensions, average within 5% of the best that a far longer search finds. One query can do worse: on the Hilbert curve, 1.25 times as many keys has been seen in 2 dimensions, and twice as many in 16.
 - The work inside a walk, and in the heap and the sorts. test/work.sh counts all of the work and memory on a 2 x 32 grid, for a few boxes that include the worst. They grow about in step with the limit, and a huge limit costs no more than one that's enough. Times are only measured.
 - The wording of each `Refusal`.

@@ -9,6 +9,7 @@ part proofs/laws
 
 import ./cover { cover, run_count }
 import ./curves
+import ./hilbert
 import ./morton { Layout, low_bits, max_key_bits }
 import ./ranges
 import ./regions { Region }

@@ -7,7 +7,7 @@
 // Hilbert Indices" (2006).
 
 part proofs/hilbert_poses, proofs/hilbert_walks, proofs/hilbert_tables, proofs/hilbert_ends
-part proofs/hilbert_reach, proofs/hilbert_halves
+part proofs/hilbert_reach, proofs/hilbert_halves, proofs/hilbert_steps
 
 import ./morton { Layout, Width, low_bits, max_key_bits }
 import ./regions { Region }

@@ -32,6 +32,39 @@ pub proof fn morton_keys_interleave(grid: Grid, point: [Int], axis: Size, level:
   morton.gather_has_bit(grid.layout, axis, key, level)
 }
 
+// The Hilbert curve never jumps. From one key to the next, a point moves by 1 along just one axis.
+pub proof fn hilbert_keys_in_a_row_are_neighbors(grid: Grid, key: u64) {
+  require grid.curve is :hilbert, 0 < key <= grid.last_key()
+  claim if grid.decode(key - 1) returns from and grid.decode(key) returns to {
+    any moved in 0..grid.dimensions() {
+      every axis in 0..grid.dimensions() {
+        (to[axis] - from[axis]).abs() == if axis == moved { 1 } else { 0 }
+      }
+    }
+  }
+
+  (from, to, layout) = (grid.decode(key - 1), grid.decode(key), grid.layout)
+  moved = hilbert.axis_into(layout, key)
+  prove every axis in 0..grid.dimensions() {
+    (to[axis] - from[axis]).abs() == if axis == moved { 1 } else { 0 }
+  } by {
+    start = grid.origin[axis]
+    hilbert.never_jumps(layout, key, axis)
+    morton.gather_undoes_spread(
+      layout,
+      axis,
+      u64(from[axis] - start),
+      hilbert.plain_code(layout, key - 1),
+    )
+    morton.gather_undoes_spread(
+      layout,
+      axis,
+      u64(to[axis] - start),
+      hilbert.plain_code(layout, key),
+    )
+  }
+}
+
 // Every point that has a key and is in the box has that key in one of the ranges.
 pub proof fn ranges_miss_no_point(grid: Grid, bounds: Bounds, limit: Int, point: [Int]) {
   require bounds.low.size == point.size
