@@ -61,11 +61,8 @@ proof fn next_rank_faces_back(dimensions: Width, rank: u64, moved: Size, bit: Si
     prove entry_of(rank - 1) == entry_of(rank)
   } else if pair_end > 0 {
     prove moved == 0 and pair_end == rank - 1
-    lowest_bit_is_a_middle(pair_end, dimensions)
     gray_code_steps(pair_end, pair_end.trailing_zeros(), bit)
-    prove is_middle(pair_end - 1, 0)
     gray_code_steps(pair_end - 1, 0, bit)
-    prove entry_of(rank) == gray_code(pair_end) and entry_of(rank - 1) == gray_code(pair_end - 2)
   }
 }
 
@@ -74,7 +71,6 @@ proof fn bit_of_child(pose: Pose, dimensions: Width, rank: u64, axis: Size) {
   claim has_bit(pose.child_at(dimensions, rank), axis)
     == (has_bit(pose.entry, axis) != has_bit(gray_code(rank), pose.source_of(dimensions, axis)))
 
-  gray_codes_undo(dimensions, rank)
   bit_of_both(rotate_left(dimensions, gray_code(rank), pose.turn), pose.entry, axis)
   bit_of_rotate_left(dimensions, gray_code(rank), pose.turn, axis)
 }
@@ -138,12 +134,9 @@ proof fn end_stays_in_its_corner(walk: Walk, dimensions: Width, key: u64, end: E
     == has_bit(walk.pose.corner(dimensions, end), at % dimensions)
 
   axis = at % dimensions
-  prove dimensions <= walk.shift
   tail_is_all_alike(end, key, walk.shift, dimensions)
   bit_of_step(walk, dimensions, key, axis)
-  if at >= walk.shift - dimensions {
-    axis_of_bit(dimensions, walk.shift, at)
-  } else {
+  if at < walk.shift - dimensions {
     end_stays_in_its_corner(walk.step(dimensions, :to_code, key), dimensions, key, end, at)
     bit_of_corner(walk.pose, dimensions, end.rank(dimensions), end, axis)
     bit_of_child(walk.pose, dimensions, end.rank(dimensions), axis)
@@ -177,7 +170,6 @@ proof fn bit_of_next_code(layout: Layout, middle: u64, bit: Size, at: Size) {
 
   shift = digit_top(layout, bit)
   (rest, axis) = (shift - dimensions, at % dimensions)
-  around_the_middle(middle, bit, bit)
   block_is_in_one_cell(layout, middle -% 1, middle, bit)
   code_is_in_its_cell(layout, middle, shift)
   code_is_in_its_cell(layout, middle -% 1, shift)
@@ -223,13 +215,6 @@ proof fn bit_of_next_coordinate(layout: Layout, middle: u64, bit: Size, axis: Si
   at = level * layout.dimensions + axis
   half_decides_side(layout, middle, middle, bit)
   morton.gather_has_bit(layout, axis, plain_code(layout, middle -% 1), level)
-  morton.gather_has_bit(layout, axis, plain_code(layout, middle), level)
-  morton.gather_has_bit(layout, axis, plain_code(layout, middle), top)
-  prove at % layout.dimensions == axis
-  prove if axis == side % layout.dimensions {
-    (at <= side) == (level <= top) and (at == side) == (level == top)
-  }
-
   if at < 64 { bit_of_next_code(layout, middle, bit, at) }
 }
 
@@ -269,7 +254,6 @@ pub proof fn never_jumps(layout: Layout, key: u64, axis: Size) {
     before == after
   }
 
-  lowest_bit_is_a_middle(key, layout.key_bits)
   bit = key.trailing_zeros()
   if axis == axis_into(layout, key) {
     half_decides_side(layout, key, key, bit)
