@@ -3,6 +3,7 @@
 ## Open questions about the spec
 - **Does "bits per coordinate" allow a different number for each axis?** It's read as one number for all of them. An axis that needs fewer bits leaves part of the grid unused.
 - **What about a box that isn't all on the grid, or is inside out?** The spec refuses points that don't fit, but says nothing of boxes. One that hangs over the edge is cut to the grid, since viewports do that. One whose low corner is above its high corner is refused, since an empty answer would hide the mistake.
+- **Is the worst box's work small enough?** The spec says that it should stay small, and gives no figure. A search that finds no gaps goes on until it has used every cut that the limit allows, which takes about 15 times as long as a usual box (README.md has the figures). It could give up once the exact ranges are known not to fit, but then other boxes might get looser ranges.
 
 ## Rules that must always hold
 1. Decoding a key gives me back exactly the point that I encoded.
