@@ -10,7 +10,7 @@ part proofs/laws
 import ./cover { cover, run_count }
 import ./curves
 import ./hilbert
-import ./morton { Layout, low_bits, max_key_bits }
+import ./morton { Layout, Width, low_bits, max_key_bits }
 import ./ranges
 import ./regions { Region }
 
@@ -103,8 +103,8 @@ pub fn Grid.unsigned(curve: Curve, dimensions: Int, bits: Int) -> Grid fails Ref
 
   claim never panics
 
-  layout = layout_for(dimensions, bits)
-  Grid.starting_at(curve, List.filled(layout.dimensions, 0), bits)
+  check_shape(dimensions, bits)
+  Grid.starting_at(curve, List.filled(dimensions, 0), bits)
 }
 
 // A grid whose coordinates run from -2^(bits - 1) to 2^(bits - 1) - 1.
@@ -118,8 +118,8 @@ pub fn Grid.signed(curve: Curve, dimensions: Int, bits: Int) -> Grid fails Refus
   claim if fails Refusal(why) { why.is_for_shape(dimensions, bits) }
   claim never panics
 
-  layout = layout_for(dimensions, bits)
-  Grid.starting_at(curve, List.filled(layout.dimensions, -1 << (layout.bits - 1)), bits)
+  check_shape(dimensions, bits)
+  Grid.starting_at(curve, List.filled(dimensions, -1 << (bits - 1)), bits)
 }
 
 // A grid whose lowest corner is `origin`, which has a coordinate for each dimension.
@@ -141,7 +141,8 @@ pub fn Grid.starting_at(curve: Curve, origin: [Int], bits: Int) -> Grid fails Re
 
   claim never panics
 
-  layout = layout_for(origin.size, bits)
+  check_shape(origin.size, bits)
+  layout = Layout.new(List<Width>.filled(origin.size, bits))
   for axis, start in origin {
     if i128(start) + low_bits(layout.bits) > Int.max_value() { fail :axis_overflows(axis) }
   }
@@ -149,12 +150,15 @@ pub fn Grid.starting_at(curve: Curve, origin: [Int], bits: Int) -> Grid fails Re
   Grid { curve, origin, layout }
 }
 
-fn layout_for(dimensions: Int, bits: Int) -> Layout fails Refusal {
+fn check_shape(dimensions: Int, bits: Int) fails Refusal {
+  claim succeeds == is_shape(dimensions, bits)
+  claim if succeeds {
+    1 <= dimensions <= max_key_bits and 1 <= bits <= max_key_bits
+  }
+
   if dimensions < 1 or bits < 1 or i128(dimensions) * bits > max_key_bits {
     fail :bad_shape(dimensions, bits)
   }
-
-  Layout.new(dimensions, bits)
 }
 
 pub fn Grid.dimensions(self) -> Size { @layout.dimensions }

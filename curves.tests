@@ -22,7 +22,7 @@ test "a region's end keys are the least and the greatest of its points' keys" (s
   var rng = random.new(seed)
   curve = each(Curve.all)
   for dimensions in 1..=64 {
-    layout = Layout.new(dimensions, rng.between(1, 64 / dimensions))
+    layout = Layout.new(List<morton.Width>.filled(dimensions, rng.between(1, 64 / dimensions)))
     (region, codes) = any_region(edit rng, layout)
     keys = codes.map(code => curve.key_of(layout, code))
     expect curve.end_key(layout, region, :first) == keys.min()

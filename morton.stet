@@ -1,9 +1,12 @@
 // Morton codes: a point's coordinates, with their bits interleaved in one word.
 //
-// Bit `level` of the coordinate on `axis` is bit `level * dimensions + axis` of the code. So a code
-// is a row of digits, one for each level, and a digit has one bit for each axis.
+// A code is a row of digits, one for each level. A digit has that level's bit of each coordinate,
+// with the first axis lowest. An axis drops out once its bits are used up, so the digits above the
+// narrowest axis are short. A cube, whose axes all have the same bits, has only full digits.
 
 part proofs/morton
+
+import ./packing { deposit, extract }
 
 pub const max_key_bits = 64
 
@@ -22,25 +25,58 @@ pub fn low_bits(count: Width) -> u64 {
 const rounds = 5
 
 pub type Layout {
+  pub readonly axis_bits: List<Width>,
   pub readonly dimensions: Width,
+  // The bits of the narrowest axis, of the widest, and of all of them.
+  pub readonly full_levels: Width,
   pub readonly bits: Width,
   pub readonly key_bits: Width,
-  // Where a coordinate's bits are while they're in runs of 1, 2, 4, 8, 16 and 32.
+  // In a cube, where a coordinate's bits are while they're in runs of 1, 2, 4, 8, 16 and 32.
   masks: [u64; rounds + 1],
-  // How far a run of 1, 2, 4, 8 or 16 bits moves.
+  // In a cube, how far a run of 1, 2, 4, 8 or 16 bits moves.
   shifts: [u8; rounds],
-} where key_bits == dimensions * bits
+  // Where each axis's bits are. A cube's are evenly spaced, so it leaves this empty.
+  axis_masks: List<u64>,
+} where axis_bits.size == dimensions and (full_levels == bits or axis_masks.size == dimensions)
   claim every round in 0..rounds + 1 { @masks[round] == run_mask(@dimensions, 1 << round) }
   claim every round in 0..rounds { @shifts[round] == run_shift(@dimensions, 1 << round) }
 
-pub fn Layout.new(dimensions: Width, bits: Width) -> Layout {
-  require dimensions * bits <= max_key_bits
-  claim result.dimensions == dimensions and result.bits == bits
+pub fn Layout.new(take axis_bits: List<Width>) -> Layout {
+  require 1 <= axis_bits.size <= axis_bits.sum() <= max_key_bits
+  claim result.axis_bits == old axis_bits
+
+  (dimensions, key_bits) = (axis_bits.size, axis_bits.sum())
+  full_levels = axis_bits.min() else never
+  bits = axis_bits.max() else never
 
   var masks = [u64(0); rounds + 1], shifts = [u8(0); rounds]
   for round in 0..rounds + 1 { masks[round] = run_mask(dimensions, 1 << round) }
   for round in 0..rounds { shifts[round] = run_shift(dimensions, 1 << round) }
-  Layout { dimensions, bits, key_bits: dimensions * bits, masks, shifts }
+
+  mask_count = if full_levels == bits { 0 } else { dimensions }
+  axis_masks = List.filled_by(mask_count, axis => mask_for(axis_bits, axis))
+  Layout { axis_bits, dimensions, full_levels, bits, key_bits, masks, shifts, axis_masks }
+}
+
+pub inline fn Layout.is_cube(self) -> Bool { @full_levels == @bits }
+
+// Where a coordinate's bit goes in a code: above all the lower levels, and above the earlier axes
+// at its own level.
+fn place_for(axis_bits: [Width], axis: Size, level: Size) -> Int {
+  var place = 0
+  for other, bits in axis_bits {
+    place += min(bits, if other < axis { level + 1 } else { level })
+  }
+
+  place
+}
+
+fn mask_for(axis_bits: [Width], axis: Size) -> u64 {
+  require axis < axis_bits.size
+
+  var mask = u64(0)
+  for level in 0..axis_bits[axis] { mask |= u64(1) << place_for(axis_bits, axis, level) }
+  mask
 }
 
 // Has `run` bits set at the start of every `run * dimensions`.
@@ -63,13 +99,22 @@ fn run_shift(dimensions: Width, run: Width) -> u8 {
 pub fn Layout.axis_mask(self, axis: Size) -> u64 {
   require axis < @dimensions
 
-  @masks[0] <<% axis
+  if @is_cube() { @masks[0] <<% axis } else { @axis_masks[axis] }
+}
+
+// The axis that a bit of a code belongs to.
+pub fn Layout.axis_of(self, bit: Size) -> Size {
+  proved require bit < @key_bits
+
+  if @is_cube() { return bit % @dimensions }
+  @axis_masks.find_where(mask => (mask >> bit) & 1 == 1) else never
 }
 
 // Returns the bits that a coordinate contributes to a code.
 pub fn Layout.spread(self, axis: Size, coordinate: u64) -> u64 {
   require axis < @dimensions
 
+  if not @is_cube() { return deposit(coordinate, @axis_masks[axis]) }
   var word = coordinate
   for round in reverse 0..rounds { word = (word | (word <<% @shifts[round])) & @masks[round] }
   word <<% axis
@@ -79,6 +124,7 @@ pub fn Layout.spread(self, axis: Size, coordinate: u64) -> u64 {
 pub fn Layout.gather(self, axis: Size, code: u64) -> u64 {
   require axis < @dimensions
 
+  if not @is_cube() { return extract(code, @axis_masks[axis]) }
   var word = (code >> axis) & @masks[0]
   for round in 0..rounds { word = (word | (word >> @shifts[round])) & @masks[round + 1] }
   word

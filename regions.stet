@@ -86,13 +86,14 @@ pub fn Region.cut(self, layout: Layout, axis: Size, at: u64) -> (Region, Region)
 // half on the side of `before`, and then the other.
 pub fn Region.cut_between(self, layout: Layout, before: u64, after: u64) -> (Region, Region) {
   proved require before != after
+    and parting_bit(before, after) < layout.key_bits
     and @is_crossed_by(
       layout,
-      parting_bit(before, after) % layout.dimensions,
+      layout.axis_of(parting_bit(before, after)),
       plane_between(before, after),
     )
 
-  axis = parting_bit(before, after) % layout.dimensions
+  axis = layout.axis_of(parting_bit(before, after))
   (below, above) = @cut(layout, axis, at: plane_between(before, after))
   if before < after { (below, above) } else { (above, below) }
 }
