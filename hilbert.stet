@@ -5,11 +5,16 @@
 // turned and reflected so that each one ends beside the start of the next. A key's digits are the
 // children's ranks in that order. This is Butz's curve, as Hamilton describes it in "Compact
 // Hilbert Indices" (2006).
+//
+// If the axes' bits differ, the curve is still that of the cube round the grid. At a level with a
+// short digit, only some of a cell's children are on the grid, and the key's digit counts just
+// those. That's Hamilton's compact index.
 
 part proofs/hilbert_poses, proofs/hilbert_walks, proofs/hilbert_tables, proofs/hilbert_ends
 part proofs/hilbert_reach, proofs/hilbert_halves, proofs/hilbert_steps
 
-import ./morton { Layout, Width, low_bits, max_key_bits }
+import ./morton { Digit, Layout, Width, low_bits, max_key_bits }
+import ./packing { deposit, extract }
 import ./regions { Region }
 
 pub type End = first | last
@@ -35,7 +40,24 @@ inline fn Pose.end_rank(self, dimensions: Width, child: u64, free: u64, end: End
   require @turn < dimensions
 
   gray = rotate_right(dimensions, child ^ @entry, @turn)
-  from_partial_gray_code(dimensions, gray, rotate_right(dimensions, free, @turn), end)
+  chosen = if end is :first { 0 } else { u64.max_value() }
+  from_partial_gray_code(dimensions, gray, rotate_right(dimensions, free, @turn), chosen)
+}
+
+// The grid's children are those that have no bits but on these axes. Given the rank of one, this is
+// how many of the others come before it.
+inline fn Pose.short_rank(self, dimensions: Width, axes: u64, rank: u64) -> u64 {
+  require @turn < dimensions
+
+  extract(rank, rotate_right(dimensions, axes, @turn))
+}
+
+// Undoes `short_rank`.
+inline fn Pose.full_rank(self, dimensions: Width, axes: u64, short: u64) -> u64 {
+  require @turn < dimensions
+
+  (gray, free) = (rotate_right(dimensions, @entry, @turn), rotate_right(dimensions, axes, @turn))
+  from_partial_gray_code(dimensions, gray, free, chosen: deposit(short, free))
 }
 
 // Which child the curve visits at this rank.
@@ -78,16 +100,16 @@ inline fn from_gray_code(width: Width, gray: u64) -> u64 {
   rank
 }
 
-// The first rank, or the last, whose Gray code matches `gray` in all but the `free` bits. In a free
-// bit, the rank can have whatever we like. In any other it has the Gray code's bit, flipped if its
-// own next higher bit is set.
-inline fn from_partial_gray_code(width: Width, gray: u64, free: u64, end: End) -> u64 {
+// A rank whose Gray code matches `gray` in all but the `free` bits. In a free bit, the rank can
+// have whatever we like, so it has that of `chosen`. In any other it has the Gray code's bit,
+// flipped if its own next higher bit is set.
+inline fn from_partial_gray_code(width: Width, gray: u64, free: u64, chosen: u64) -> u64 {
   claim if gray <= low_bits(width) and free <= low_bits(width) {
-    result <= low_bits(width) and is_end_match(result, gray, free, end)
+    result <= low_bits(width) and is_match(result, gray, free, chosen)
   }
 
-  proof doubling_matches(width, gray, free, end)
-  var rank = if end is :first { gray & ~free } else { gray | free }
+  proof doubling_matches(width, gray, free, chosen)
+  var rank = (gray & ~free) | (chosen & free)
   var follows = ~free
   for round in 0..6 {
     shift = 1 << round
@@ -119,7 +141,7 @@ type Direction = to_key | to_code
 type Walk { output: u64, pose: Pose, shift: Size } where shift <= max_key_bits
 
 inline fn Walk.start(layout: Layout) -> Walk {
-  claim result.is_valid(layout.dimensions)
+  claim if layout.is_cube() { result.is_valid(layout.dimensions) }
 
   pose = Pose { entry: 0, turn: if layout.dimensions == 1 { 0 } else { 1 } }
   Walk { output: 0, pose, shift: layout.key_bits }
@@ -145,6 +167,53 @@ inline fn Walk.into_child(self, dimensions: Width, rank: u64, digit: u64) -> Wal
 
   shift = @shift - dimensions
   Walk { output: @output | (digit <<% shift), pose: @pose.inside(dimensions, rank), shift }
+}
+
+// Like `step`, for a digit that needn't have every axis.
+inline fn Walk.short_step(
+  self,
+  dimensions: Width,
+  digit: Digit,
+  direction: Direction,
+  input: u64,
+) -> Walk {
+  require @pose.turn < dimensions
+
+  rank = match direction {
+    :to_key => @pose.rank_of(dimensions, digit.child_of(input))
+    :to_code => @pose.full_rank(dimensions, digit.axes, input >> digit.shift)
+  }
+
+  @into_short_child(dimensions, digit, direction, rank)
+}
+
+// Moves into the child that has this rank, and adds its short digit to the output.
+inline fn Walk.into_short_child(
+  self,
+  dimensions: Width,
+  digit: Digit,
+  direction: Direction,
+  rank: u64,
+) -> Walk {
+  require @pose.turn < dimensions
+
+  added = match direction {
+    :to_key => @pose.short_rank(dimensions, digit.axes, rank)
+    :to_code => extract(@pose.child_at(dimensions, rank), digit.axes)
+  }
+
+  shift = digit.shift
+  Walk { output: @output | (added <<% shift), pose: @pose.inside(dimensions, rank), shift }
+}
+
+// Walks from the whole grid down through all of its short digits.
+fn walk_short_digits(layout: Layout, direction: Direction, input: u64) -> Walk {
+  var walk = Walk.start(layout)
+  for level in reverse layout.full_levels..layout.bits {
+    walk = walk.short_step(layout.dimensions, layout.short_digit(level), direction, input)
+  }
+
+  walk
 }
 
 // Goes on a level at a time, for as long as that leaves the lowest `stop` bits alone.
@@ -252,11 +321,17 @@ inline fn Walk.by_chunks(self, dimensions: Few, table: Table, input: u64, stop: 
   Walk { output, pose: Pose.unpacked(dimensions, item), shift }
 }
 
-// Walks from the whole grid down to the smallest cell that leaves the lowest `stop` bits alone.
+// Walks from the whole grid through any short digits, and then on to the smallest cell that leaves
+// the lowest `stop` bits alone.
 inline fn walk_grid(layout: Layout, direction: Direction, input: u64, stop: Size) -> Walk {
   claim result == Walk.start(layout).down_to(layout.dimensions, direction, input, stop)
 
-  start = Walk.start(layout)
+  start = if layout.is_cube() {
+    Walk.start(layout)
+  } else {
+    walk_short_digits(layout, direction, input)
+  }
+
   is_to_key = direction is :to_key
   most = match layout.dimensions {
     2 => start.by_chunks(2, if is_to_key { keys_2d } else { codes_2d }, input, stop)

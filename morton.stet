@@ -24,6 +24,13 @@ pub fn low_bits(count: Width) -> u64 {
 // take 32 bits down to single ones, and a longer coordinate has the code to itself.
 const rounds = 5
 
+// One level of a code. It starts at the bit `shift`, and has a bit for each axis in the set `axes`.
+pub data Digit { axes: u64, shift: Size } where shift < max_key_bits
+
+// Which child of its cell a point is in. That has a bit for every axis, which is 0 if the digit
+// leaves the axis out.
+pub inline fn Digit.child_of(self, code: u64) -> u64 { deposit(code >> @shift, @axes) }
+
 pub type Layout {
   pub readonly axis_bits: List<Width>,
   pub readonly dimensions: Width,
@@ -35,9 +42,13 @@ pub type Layout {
   masks: [u64; rounds + 1],
   // In a cube, how far a run of 1, 2, 4, 8 or 16 bits moves.
   shifts: [u8; rounds],
-  // Where each axis's bits are. A cube's are evenly spaced, so it leaves this empty.
+  // Where each axis's bits are, and each level's. A cube's are evenly spaced, so it leaves these
+  // empty.
   axis_masks: List<u64>,
-} where axis_bits.size == dimensions and (full_levels == bits or axis_masks.size == dimensions)
+  digits: List<Digit>,
+}
+  where axis_bits.size == dimensions
+    and (full_levels == bits or (axis_masks.size == dimensions and digits.size == bits))
   claim every round in 0..rounds + 1 { @masks[round] == run_mask(@dimensions, 1 << round) }
   claim every round in 0..rounds { @shifts[round] == run_shift(@dimensions, 1 << round) }
 
@@ -53,9 +64,13 @@ pub fn Layout.new(take axis_bits: List<Width>) -> Layout {
   for round in 0..rounds + 1 { masks[round] = run_mask(dimensions, 1 << round) }
   for round in 0..rounds { shifts[round] = run_shift(dimensions, 1 << round) }
 
-  mask_count = if full_levels == bits { 0 } else { dimensions }
-  axis_masks = List.filled_by(mask_count, axis => mask_for(axis_bits, axis))
-  Layout { axis_bits, dimensions, full_levels, bits, key_bits, masks, shifts, axis_masks }
+  var axis_masks = List<u64>(), digits = List<Digit>()
+  if full_levels != bits {
+    axis_masks = List.filled_by(dimensions, axis => mask_for(axis_bits, axis))
+    digits = List.filled_by(bits, level => digit_for(axis_bits, level))
+  }
+
+  Layout { axis_bits, dimensions, full_levels, bits, key_bits, masks, shifts, axis_masks, digits }
 }
 
 pub inline fn Layout.is_cube(self) -> Bool { @full_levels == @bits }
@@ -77,6 +92,15 @@ fn mask_for(axis_bits: [Width], axis: Size) -> u64 {
   var mask = u64(0)
   for level in 0..axis_bits[axis] { mask |= u64(1) << place_for(axis_bits, axis, level) }
   mask
+}
+
+fn digit_for(axis_bits: [Width], level: Size) -> Digit {
+  var axes = u64(0)
+  for axis, bits in axis_bits {
+    if level < bits { axes |= u64(1) << axis }
+  }
+
+  Digit { axes, shift: place_for(axis_bits, 0, level) }
 }
 
 // Has `run` bits set at the start of every `run * dimensions`.
@@ -108,6 +132,13 @@ pub fn Layout.axis_of(self, bit: Size) -> Size {
 
   if @is_cube() { return bit % @dimensions }
   @axis_masks.find_where(mask => (mask >> bit) & 1 == 1) else never
+}
+
+// The digit at a level that some axes don't reach.
+pub inline fn Layout.short_digit(self, level: Size) -> Digit {
+  require @full_levels <= level < @bits
+
+  @digits[level]
 }
 
 // Returns the bits that a coordinate contributes to a code.

@@ -2,9 +2,13 @@
 
 part of hilbert
 
-// The rank's Gray code matches in all but the free bits, where the rank has zeros or else ones.
+// The rank's Gray code matches in all but the free bits, where the rank has the chosen ones.
+spec fn is_match(rank: u64, gray: u64, free: u64, chosen: u64) -> Bool {
+  (gray_code(rank) ^ gray) & ~free == 0 and rank & free == chosen & free
+}
+
 spec fn is_end_match(rank: u64, gray: u64, free: u64, end: End) -> Bool {
-  (gray_code(rank) ^ gray) & ~free == 0 and rank & free == if end is :first { 0 } else { free }
+  is_match(rank, gray, free, if end is :first { 0 } else { u64.max_value() })
 }
 
 spec fn doubled(start: u64, free: u64, rounds: Size) -> u64 {
@@ -26,23 +30,23 @@ proof fn doubled_matches(start: u64, free: u64, rounds: Size) {
   claim rank == start ^ ((rank >> 1) & ~free) by { cases rounds }
 }
 
-proof fn doubling_matches(width: Width, gray: u64, free: u64, end: End) {
-  spec start = if end is :first { gray & ~free } else { gray | free }
+proof fn doubling_matches(width: Width, gray: u64, free: u64, chosen: u64) {
+  spec start = (gray & ~free) | (chosen & free)
   spec rank = doubled(start, free, u64(width - 1).bit_width())
   claim if gray <= low_bits(width) and free <= low_bits(width) {
-    rank <= low_bits(width) and is_end_match(rank, gray, free, end)
+    rank <= low_bits(width) and is_match(rank, gray, free, chosen)
   }
 
   if gray <= low_bits(width) and free <= low_bits(width) {
     doubled_matches(start, free, u64(width - 1).bit_width())
-    solution_matches(width, rank, gray, free, end)
+    solution_matches(width, rank, gray, free, chosen)
   }
 }
 
-proof fn solution_matches(width: Width, rank: u64, gray: u64, free: u64, end: End) {
+proof fn solution_matches(width: Width, rank: u64, gray: u64, free: u64, chosen: u64) {
   require gray <= low_bits(width), free <= low_bits(width)
-  require rank == (if end is :first { gray & ~free } else { gray | free }) ^ ((rank >> 1) & ~free)
-  claim rank <= low_bits(width) and is_end_match(rank, gray, free, end) by bits
+  require rank == ((gray & ~free) | (chosen & free)) ^ ((rank >> 1) & ~free)
+  claim rank <= low_bits(width) and is_match(rank, gray, free, chosen) by bits
 }
 
 proof fn end_match_is_a_bound(rank: u64, other: u64, gray: u64, free: u64, end: End) {
