@@ -365,8 +365,13 @@ pub fn end_key(layout: Layout, region: Region, end: End) -> u64 {
   claim if region.is_valid(layout) { region.has(layout, plain_code(layout, result)) }
 
   dimensions = layout.dimensions
-  walk = walk_grid(layout, :to_key, region.low, stop: (region.low ^ region.high).bit_width())
-  start = Descent { walk, on_low: low_bits(dimensions), on_high: low_bits(dimensions) }
+  stop = (region.low ^ region.high).bit_width()
+  start = if stop <= layout.full_levels * dimensions {
+    Descent.new(dimensions, walk_grid(layout, :to_key, region.low, stop))
+  } else {
+    descend_short_digits(layout, region, end)
+  }
+
   proof end_key_fits(layout, region, end)
   proof if region.is_valid(layout) { end_key_is_inside(layout, region, end) }
   prove every code: u64 {
@@ -390,6 +395,11 @@ pub fn end_key(layout: Layout, region: Region, end: End) -> u64 {
 // `on_high` those on which its high side does.
 type Descent { walk: Walk, on_low: u64, on_high: u64 }
 
+// Starts in a cell that has all of the region.
+inline fn Descent.new(dimensions: Width, walk: Walk) -> Descent {
+  Descent { walk, on_low: low_bits(dimensions), on_high: low_bits(dimensions) }
+}
+
 inline fn Descent.step(self, dimensions: Width, region: Region, end: End) -> Descent {
   require @walk.pose.turn < dimensions <= @walk.shift
 
@@ -403,6 +413,37 @@ inline fn Descent.step(self, dimensions: Width, region: Region, end: End) -> Des
     on_low: @on_low & ~(child ^ least),
     on_high: @on_high & ~(child ^ most),
   }
+}
+
+// Like `step`, for a digit that needn't have every axis.
+inline fn Descent.short_step(
+  self,
+  dimensions: Width,
+  digit: Digit,
+  region: Region,
+  end: End,
+) -> Descent {
+  require @walk.pose.turn < dimensions
+
+  least = digit.child_of(region.low) & @on_low
+  most = (digit.child_of(region.high) | ~@on_high) & digit.axes
+  rank = @walk.pose.end_rank(dimensions, least, free: least ^ most, end)
+  child = @walk.pose.child_at(dimensions, rank)
+  Descent {
+    walk: @walk.into_short_child(dimensions, digit, :to_key, rank),
+    on_low: @on_low & ~(child ^ least),
+    on_high: @on_high & ~(child ^ most),
+  }
+}
+
+// Descends from the whole grid through all of its short digits.
+fn descend_short_digits(layout: Layout, region: Region, end: End) -> Descent {
+  var descent = Descent.new(layout.dimensions, Walk.start(layout))
+  for level in reverse layout.full_levels..layout.bits {
+    descent = descent.short_step(layout.dimensions, layout.short_digit(level), region, end)
+  }
+
+  descent
 }
 
 inline fn Descent.finish(self, dimensions: Width, region: Region, end: End) -> u64 {
