@@ -29,6 +29,10 @@ pub type Refusal =
   | key_off_grid(key: u64)
   | inside_out(axis: Size)
   | bad_limit(limit: Int)
+  | wrong_bit_counts(expected: Size, found: Size)
+  | no_axes
+  | too_few_bits(axis: Size, bits: Int)
+  | too_many_bits(total: i128)
 
 Refusal is Shown {
   fn text(self) -> Text {
@@ -41,6 +45,11 @@ Refusal is Shown {
       :key_off_grid(key) => "no point on the grid has the key {key}"
       :inside_out(axis) => "the box's low corner is above its high corner on axis {axis}"
       :bad_limit(limit) => "the limit must be at least 1 range, but is {limit}"
+      :wrong_bit_counts(expected, found) => "expected {expected} bit counts, but found {found}"
+      :no_axes => "a grid must have at least 1 axis"
+      :too_few_bits(axis, bits) => "axis {axis} must have at least 1 bit, but has {bits}"
+      :too_many_bits(total) =>
+        "the axes have {total} bits in all, but a key has only {max_key_bits}"
     }
   }
 }
@@ -85,10 +94,12 @@ pub fn Bounds.has(self, point: [Int]) -> Bool fails Refusal {
   every axis in 0..point.size { @low[axis] <= point[axis] <= @high[axis] }
 }
 
-// The points that can have keys. Each axis has 2^bits coordinates, starting at the origin's.
+// The points that can have keys. An axis of b bits has 2^b coordinates, starting at the origin's.
 pub type Grid { pub readonly curve: Curve, pub readonly origin: List<Int>, layout: Layout }
   where origin.size == layout.dimensions
-  claim every start in @origin { start + (1 << @layout.bits) - 1 <= Int.max_value() }
+  claim every axis, start in @origin {
+    start + (1 << @layout.axis_bits[axis]) - 1 <= Int.max_value()
+  }
 
 // A grid whose coordinates run from 0 to 2^bits - 1.
 pub fn Grid.unsigned(curve: Curve, dimensions: Int, bits: Int) -> Grid fails Refusal {
@@ -142,9 +153,46 @@ pub fn Grid.starting_at(curve: Curve, origin: [Int], bits: Int) -> Grid fails Re
   claim never panics
 
   check_shape(origin.size, bits)
-  layout = Layout.new(List<Width>.filled(origin.size, bits))
+  Grid.of_layout(curve, origin, Layout.new(List<Width>.filled(origin.size, bits)))
+}
+
+// A grid whose lowest corner is `origin`, and whose axes each have their own number of bits.
+pub fn Grid.with_axis_bits(curve: Curve, origin: [Int], bits: [Int]) -> Grid fails Refusal {
+  claim succeeds
+    == (are_axis_bits(origin.size, bits)
+      and every axis, start in origin { start + (1 << bits[axis]) - 1 <= Int.max_value() })
+  claim if succeeds {
+    result.curve == curve and result.origin == origin and result.axis_bits() == bits
+  }
+
+  claim if fails Refusal(why) {
+    why.is_for_axis_bits(origin.size, bits)
+      or (why is :axis_overflows(axis)
+        and are_axis_bits(origin.size, bits)
+        and axis < origin.size
+        and origin[axis] + (1 << bits[axis]) - 1 > Int.max_value())
+  }
+
+  claim never panics
+
+  if bits.size != origin.size { fail :wrong_bit_counts(origin.size, bits.size) }
+  if bits.is_empty() { fail :no_axes }
+
+  var total = i128(0)
+  for axis, count in bits {
+    if count < 1 { fail :too_few_bits(axis, count) }
+    total += count
+  }
+
+  if total > max_key_bits { fail :too_many_bits(total) }
+  Grid.of_layout(curve, origin, Layout.new(bits.map(count => Width(count))))
+}
+
+fn Grid.of_layout(curve: Curve, origin: [Int], take layout: Layout) -> Grid fails Refusal {
+  require origin.size == layout.dimensions
+
   for axis, start in origin {
-    if i128(start) + low_bits(layout.bits) > Int.max_value() { fail :axis_overflows(axis) }
+    if i128(start) + layout.last_offset(axis) > Int.max_value() { fail :axis_overflows(axis) }
   }
 
   Grid { curve, origin, layout }
@@ -163,11 +211,20 @@ fn check_shape(dimensions: Int, bits: Int) fails Refusal {
 
 pub fn Grid.dimensions(self) -> Size { @layout.dimensions }
 
-pub fn Grid.bits(self) -> Size { @layout.bits }
+// The bits of the widest axis.
+pub fn Grid.bits(self) -> Size {
+  claim @axis_bits().has(result) and every count in @axis_bits() { count <= result }
+
+  @layout.bits
+}
+
+// The bits of each axis. Given these, the curve and the origin, `with_axis_bits` makes this grid
+// again.
+pub fn Grid.axis_bits(self) -> List<Int> { @layout.axis_bits.map(count => Int(count)) }
 
 // Every key from 0 to this one belongs to exactly one point.
 pub fn Grid.last_key(self) -> u64 {
-  claim result == (1 << (@dimensions() * @bits())) - 1
+  claim result == (1 << @axis_bits().sum()) - 1
 
   low_bits(@layout.key_bits)
 }
@@ -181,7 +238,7 @@ pub fn Grid.encode(self, point: [Int]) -> u64 fails Refusal {
       or (why is :point_off_grid(axis, coordinate)
         and axis < @dimensions()
         and point.get(axis) == coordinate
-        and not (0 <= coordinate - @origin[axis] < 1 << @bits()))
+        and not (0 <= coordinate - @origin[axis] < 1 << @bits_on(axis)))
   }
 
   claim never panics
@@ -194,7 +251,7 @@ pub fn Grid.encode(self, point: [Int]) -> u64 fails Refusal {
     invariant @has_axes(code, point, axis)
 
     offset = i128(coordinate) - @origin[axis]
-    if offset < 0 or offset > low_bits(@layout.bits) { fail :point_off_grid(axis, coordinate) }
+    if offset < 0 or offset > @layout.last_offset(axis) { fail :point_off_grid(axis, coordinate) }
     proof morton.adding_an_axis(@layout, code, axis, u64(offset))
     code |= @layout.spread(axis, u64(offset))
   }
@@ -216,7 +273,7 @@ pub fn Grid.decode(self, key: u64) -> List<Int> fails Refusal {
   code = @curve.code_of(@layout, key)
   proof curves.round_trip(@curve, @layout, key)
   prove every axis in 0..@dimensions() {
-    @layout.gather(axis, code) <= low_bits(@layout.bits)
+    @layout.gather(axis, code) <= @layout.last_offset(axis)
       and @layout.spread(axis, @layout.gather(axis, code)) == code & @layout.axis_mask(axis)
   } by {
     morton.spread_undoes_gather(@layout, axis, code)
@@ -258,7 +315,7 @@ pub fn Grid.ranges(self, bounds: Bounds, limit: Int) -> List<KeyRange> fails Ref
   claim cover.cover.calls.size <= 1
   claim before cover.cover(curve, layout, on_grid, most) {
     most == limit
-      and layout.key_bits == @dimensions() * @bits()
+      and layout.key_bits == @axis_bits().sum()
       and run_count(curve, layout, on_grid) == @exact_count(bounds)
   }
 
@@ -287,7 +344,7 @@ fn Grid.region_of(self, bounds: Bounds) -> Region? {
     invariant every done in 0..axis { @has_sides_of(region, bounds, done) }
 
     low = max(i128(bounds.low[axis]) - start, 0)
-    high = min(i128(bounds.high[axis]) - start, low_bits(@layout.bits))
+    high = min(i128(bounds.high[axis]) - start, @layout.last_offset(axis))
     prove every code: u64 {
       if @is_in_box(code, bounds) { low <= high }
     } by {
@@ -316,19 +373,46 @@ pub spec fn Refusal.is_for_shape(self, dimensions: Int, bits: Int) -> Bool {
   not is_shape(dimensions, bits) and self is :bad_shape(d, b) and d == dimensions and b == bits
 }
 
+pub spec fn are_axis_bits(dimensions: Int, bits: [Int]) -> Bool {
+  bits.size == dimensions
+    and dimensions >= 1
+    and bits.sum() <= 64
+    and every count in bits { count >= 1 }
+}
+
+// The refusal names something that's wrong with the bits.
+pub spec fn Refusal.is_for_axis_bits(self, dimensions: Int, bits: [Int]) -> Bool {
+  match self {
+    :wrong_bit_counts(e, f) => e == dimensions and f == bits.size and e != f
+    :no_axes => dimensions == 0
+    :too_few_bits(axis, count) => bits.get(axis) == count and count < 1
+    :too_many_bits(total) => total == bits.sum() and total > 64
+    else => false
+  }
+}
+
 // The sizes differ, and the refusal names them.
 pub spec fn Refusal.is_for_size(self, expected: Int, found: Int) -> Bool {
   expected != found and self is :wrong_dimensions(e, f) and e == expected and f == found
 }
 
 pub spec fn Grid.is_of(self, curve: Curve, dimensions: Int, bits: Int) -> Bool {
-  @curve == curve and @dimensions() == dimensions and @bits() == bits
+  @curve == curve
+    and @dimensions() == dimensions
+    and @bits() == bits
+    and every axis in 0..dimensions { @bits_on(axis) == bits }
+}
+
+pub spec fn Grid.bits_on(self, axis: Size) -> Size {
+  require axis < @dimensions()
+
+  @layout.axis_bits[axis]
 }
 
 // Whether a point is on the grid.
 pub spec fn Grid.fits(self, point: [Int]) -> Bool {
   point.size == @origin.size
-    and every axis, start in @origin { start <= point[axis] < start + (1 << @bits()) }
+    and every axis, start in @origin { start <= point[axis] < start + (1 << @bits_on(axis)) }
 }
 
 // Whether the curve is at this point when it reaches this key.
@@ -342,7 +426,7 @@ spec fn Grid.has_axes(self, code: u64, point: [Int], count: Size) -> Bool {
 
   code <= @last_key() and every axis in 0..point.size {
     offset = if axis < count { point[axis] - @origin[axis] } else { 0 }
-    0 <= offset <= low_bits(@layout.bits)
+    0 <= offset <= @layout.last_offset(axis)
       and code & @layout.axis_mask(axis)
         == if axis < count { @layout.spread(axis, u64(offset)) } else { 0 }
   }

@@ -75,6 +75,13 @@ pub fn Layout.new(take axis_bits: List<Width>) -> Layout {
 
 pub inline fn Layout.is_cube(self) -> Bool { @full_levels == @bits }
 
+// The largest coordinate that an axis has room for.
+pub fn Layout.last_offset(self, axis: Size) -> u64 {
+  require axis < @dimensions
+
+  low_bits(@axis_bits[axis])
+}
+
 // Where a coordinate's bit goes in a code: above all the lower levels, and above the earlier axes
 // at its own level.
 fn place_for(axis_bits: [Width], axis: Size, level: Size) -> Int {

@@ -8,4 +8,8 @@ test "each refusal says what was wrong" {
   expect "{Refusal.key_off_grid(256)}" == "no point on the grid has the key 256"
   expect "{Refusal.inside_out(2)}" == "the box's low corner is above its high corner on axis 2"
   expect "{Refusal.bad_limit(-4)}" == "the limit must be at least 1 range, but is -4"
+  expect "{Refusal.wrong_bit_counts(2, 3)}" == "expected 2 bit counts, but found 3"
+  expect "{Refusal.no_axes}" == "a grid must have at least 1 axis"
+  expect "{Refusal.too_few_bits(1, -2)}" == "axis 1 must have at least 1 bit, but has -2"
+  expect "{Refusal.too_many_bits(65)}" == "the axes have 65 bits in all, but a key has only 64"
 }
