@@ -1,6 +1,10 @@
 // Grids whose axes each have their own number of bits, and their keys.
 import curvekeys { Curve, Grid }
-import ./samples { shapes }
+import random
+import ./plain
+import ./samples {
+  any_offset, any_offsets, centered, offsets_of, point_at, shapes, uneven_shapes, ways_to_share,
+}
 
 test "Hilbert keys on a thin grid, which jump where the cube's curve leaves it" {
   grid = Grid.with_axis_bits(:hilbert, [0, 0], [3, 1])
@@ -95,4 +99,69 @@ test "each axis's bits can be read back from any grid" {
 
   grid = Grid.with_axis_bits(:hilbert, [0, 0, 0], [2, 9, 4])
   expect grid.axis_bits() == [2, 9, 4] and grid.bits() == 9 and grid.dimensions() == 3
+}
+
+test "on every small grid, each key has a point, and they sort as the cube's curve visits them" {
+  curve = each(Curve.all)
+  for bits in ways_to_share(each(1..=8)) {
+    grid = centered(curve, bits)
+    cube = Grid.starting_at(curve, grid.origin, grid.bits())
+    expect grid.last_key() == (1 << bits.sum()) - 1
+    for key in 0..=grid.last_key() {
+      point = grid.decode(key)
+      expect grid.encode(point) == key
+      expect key == 0 or cube.encode(grid.decode(key - 1)) < cube.encode(point)
+    }
+  }
+}
+
+test "a key counts the grid's points that the cube's curve visits first" (seed: u64) {
+  var rng = random.new(seed)
+  curve = each(Curve.all)
+  for bits in uneven_shapes(edit rng) {
+    grid = centered(curve, bits)
+    offsets = any_offsets(edit rng, grid)
+    expect grid.encode(point_at(grid, offsets)) == plain.points_before(curve, offsets, bits)
+
+    key = any_offset(edit rng, bits.sum())
+    expect plain.points_before(curve, offsets_of(grid, grid.decode(key)), bits) == key
+  }
+}
+
+test "keys in a row are in the cube's order, even if its keys wouldn't fit" (seed: u64) {
+  var rng = random.new(seed)
+  curve = each(Curve.all)
+  for bits in uneven_shapes(edit rng) {
+    grid = centered(curve, bits)
+    key = max(any_offset(edit rng, bits.sum()), 1)
+    (from, to) = (offsets_of(grid, grid.decode(key - 1)), offsets_of(grid, grid.decode(key)))
+    expect plain.long_key(curve, from, grid.bits()) < plain.long_key(curve, to, grid.bits())
+  }
+}
+
+test "a point just past either end of its own axis is refused" {
+  curve = each(Curve.all)
+  for bits in ways_to_share(7) {
+    grid = centered(curve, bits)
+    for axis, start in grid.origin {
+      var point = List.filled(bits.size, 0)
+      for coordinate in [start - 1, -start] {
+        point[axis] = coordinate
+        expect grid.encode(point) fails :point_off_grid(at, found)
+          and at == axis
+          and found == coordinate
+      }
+    }
+  }
+}
+
+test "a cube of any shape has the same keys when it's made from each axis's bits" (seed: u64) {
+  var rng = random.new(seed)
+  curve = each(Curve.all)
+  for (dimensions, bits) in shapes(64) {
+    cube = Grid.signed(curve, dimensions, bits)
+    again = Grid.with_axis_bits(cube.curve, cube.origin, cube.axis_bits())
+    point = point_at(cube, any_offsets(edit rng, cube))
+    expect again.encode(point) == cube.encode(point)
+  }
 }

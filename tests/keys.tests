@@ -1,7 +1,7 @@
 import curvekeys { Curve, Grid }
 import random
 import ./plain
-import ./samples { any_offset, any_offsets, last_offset, point_at, shapes }
+import ./samples { any_offset, any_offsets, last_offset, offsets_of, point_at, shapes }
 
 test "Morton keys, worked by hand" {
   grid = Grid.unsigned(:morton, dimensions: 2, bits: 3)
@@ -187,8 +187,7 @@ test "at every kind of turn, Hilbert keys match the plain version and those of e
   for (dimensions, bits) in shapes(64) {
     grid = Grid.signed(:hilbert, dimensions, bits)
     for key in keys_with_every_turn(dimensions, bits) {
-      point = grid.decode(key)
-      offsets = List.filled_by(dimensions, axis => u64(i128(point[axis]) - grid.origin[axis]))
+      offsets = offsets_of(grid, grid.decode(key))
       expect plain.key(:hilbert, offsets, bits) == key
       for offset in offsets { digest = mixed(digest, offset) }
     }

@@ -1,5 +1,5 @@
 // Grids and points for the tests to try.
-import curvekeys { Grid }
+import curvekeys { Curve, Grid }
 import random
 
 // Every number of dimensions and of bits whose keys have at most `key_bits` bits.
@@ -10,6 +10,39 @@ pub fn shapes(key_bits: Int) -> List<(Int, Int)> {
   }
 
   all
+}
+
+// Every way to share exactly `key_bits` bits among some axes.
+pub fn ways_to_share(key_bits: Int) -> List<List<Int>> {
+  var all: List<List<Int>> = [[key_bits]]
+  for last in 1..key_bits {
+    for others in ways_to_share(key_bits - last) { all.push(others + [last]) }
+  }
+
+  all
+}
+
+// The bits of some grids that are long and thin or use a whole key, and of a few at random.
+pub fn uneven_shapes(edit rng: random.Rng) -> List<List<Int>> {
+  var all: List<List<Int>> = [[42, 16], [63, 1], [33, 31], [32, 20, 12], [30, 12, 12, 10]]
+  all.push(List.filled(31, 1) + [33])
+  all.push(List.filled(62, 1) + [2])
+  for most in [3, 8, 20, 32] {
+    var bits = List.filled_by(2, _ => rng.between(1, most))
+    while bits.sum() < 64 and rng.below(8) > 0 {
+      bits.push(rng.between(1, min(most, 64 - bits.sum())))
+    }
+
+    all.push(bits)
+  }
+
+  for edit bits in all { rng.shuffle(edit bits) }
+  all
+}
+
+// A grid with 0 in the middle of each axis.
+pub fn centered(curve: Curve, axis_bits: [Int]) -> Grid {
+  Grid.with_axis_bits(curve, axis_bits.map(bits => -1 << (bits - 1)), axis_bits)
 }
 
 pub fn last_offset(bits: Int) -> u64 { u64((i128(1) << bits) - 1) }
@@ -30,9 +63,13 @@ pub fn any_offset(edit rng: random.Rng, bits: Int) -> u64 {
 }
 
 pub fn any_offsets(edit rng: random.Rng, grid: Grid) -> List<u64> {
-  List.filled_by(grid.dimensions(), _ => any_offset(edit rng, grid.bits()))
+  grid.axis_bits().map(bits => any_offset(edit rng, bits))
 }
 
 pub fn point_at(grid: Grid, offsets: [u64]) -> List<Int> {
   List.filled_by(offsets.size, axis => Int(i128(grid.origin[axis]) + offsets[axis]))
+}
+
+pub fn offsets_of(grid: Grid, point: [Int]) -> List<u64> {
+  List.filled_by(point.size, axis => u64(i128(point[axis]) - grid.origin[axis]))
 }
