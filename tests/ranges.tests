@@ -1,7 +1,9 @@
 import curvekeys { Bounds, Curve, Grid, KeyRange }
 import random
 import ./plain
-import ./samples { any_offset, any_offsets, last_offset, point_at, shapes }
+import ./samples {
+  any_offset, any_offsets, centered, last_offset, point_at, shapes, uneven_shapes, ways_to_share,
+}
 
 fn pairs(ranges: [KeyRange]) -> List<(u64, u64)> { ranges.map(range => (range.first, range.last)) }
 
@@ -85,17 +87,25 @@ fn check_against_every_key(grid: Grid, points: [List<Int>], bounds: Bounds) {
   expect grid.ranges(bounds, exact.size) == exact
 }
 
-test "every box on a tiny grid is covered" {
-  (dimensions, bits) = each((1, 4), (2, 3), (3, 2), (6, 1))
-  grid = Grid.signed(each(Curve.all), dimensions, bits)
+fn check_every_box(grid: Grid) {
   points = all_points(grid)
   for low in points {
     for high in points {
-      if every axis in 0..dimensions { low[axis] <= high[axis] } {
+      if every axis in 0..low.size { low[axis] <= high[axis] } {
         check_against_every_key(grid, points, Bounds(low, high))
       }
     }
   }
+}
+
+test "every box on a tiny grid is covered" {
+  (dimensions, bits) = each((1, 4), (2, 3), (3, 2), (6, 1))
+  check_every_box(Grid.signed(each(Curve.all), dimensions, bits))
+}
+
+test "every box on a tiny grid is covered, however its axes share the bits" {
+  curve = each(Curve.all)
+  for bits in ways_to_share(each(3..=6)) { check_every_box(centered(curve, bits)) }
 }
 
 test "boxes on a small grid are covered" (seed: u64) {
@@ -114,31 +124,42 @@ fn any_point_in(edit rng: random.Rng, grid: Grid, bounds: Bounds) -> List<Int> {
   List.filled_by(anywhere.size, axis => anywhere[axis].clamp(bounds.low[axis], bounds.high[axis]))
 }
 
+fn check_any_box(edit rng: random.Rng, grid: Grid) {
+  (bounds, limit) = (any_bounds(edit rng, grid), rng.between(1, 20))
+  ranges = grid.ranges(bounds, limit)
+  expect are_tidy(grid, bounds, ranges, limit)
+  for _ in 0..20 {
+    key = grid.encode(any_point_in(edit rng, grid, bounds))
+    expect ranges.any(range => range.has(key))
+  }
+}
+
 test "boxes on a grid of any shape are covered" (seed: u64) {
   var rng = random.new(seed)
   curve = each(Curve.all)
   all = shapes(64)
   for (dimensions, bits) in [(2, 32), (3, 21), (4, 16), (64, 1)] + rng.sample(all, 6) {
-    grid = Grid.signed(curve, dimensions, bits)
-    (bounds, limit) = (any_bounds(edit rng, grid), rng.between(1, 20))
-    ranges = grid.ranges(bounds, limit)
-    expect are_tidy(grid, bounds, ranges, limit)
-    for _ in 0..20 {
-      key = grid.encode(any_point_in(edit rng, grid, bounds))
-      expect ranges.any(range => range.has(key))
-    }
+    check_any_box(edit rng, Grid.signed(curve, dimensions, bits))
   }
+}
+
+test "boxes are covered when the axes' bits differ" (seed: u64) {
+  var rng = random.new(seed)
+  curve = each(Curve.all)
+  for bits in uneven_shapes(edit rng) { check_any_box(edit rng, centered(curve, bits)) }
 }
 
 // A box of a few dozen cells at most, each 2^scale points wide, and the lowest corner of each cell.
 // It often straddles a place where the curve turns, so that its gaps are both high and deep.
+// On an axis that's narrower than a cell, the box has the whole axis.
 fn any_box_of_cells(edit rng: random.Rng, grid: Grid, scale: Int) -> (Bounds, List<List<u64>>) {
-  last_cell = last_offset(grid.bits() - scale)
+  scales = grid.axis_bits().map(bits => min(bits, scale))
   var corners: List<List<u64>> = [List.filled(grid.dimensions(), u64(0))]
   var axes = List.filled_by(grid.dimensions(), axis => axis)
   rng.shuffle(edit axes)
   for axis in axes {
-    center = any_offset(edit rng, grid.bits() - scale)
+    cell_bits = grid.axis_bits()[axis] - scales[axis]
+    (center, last_cell) = (any_offset(edit rng, cell_bits), last_offset(cell_bits))
     reach = if corners.size < 12 { 3 } else { 1 }
     first = center - min(center, u64(rng.below(reach)))
     last = center + min(last_cell - center, u64(rng.below(reach)))
@@ -151,16 +172,18 @@ fn any_box_of_cells(edit rng: random.Rng, grid: Grid, scale: Int) -> (Bounds, Li
     })
   }
 
-  high = corners[corners.size - 1].map(offset => offset | last_offset(scale))
+  high =
+    List.filled_by(scales.size, axis => corners[corners.size - 1][axis] | last_offset(scales[axis]))
   (Bounds(point_at(grid, corners[0]), point_at(grid, high)), corners)
 }
 
 // On either curve, a cell's keys are all those that start as its corner's key does. So this finds
 // the exact ranges of a box of any size, and uses only the plain curves.
 fn ranges_of_cells(grid: Grid, corners: [List<u64>], scale: Int) -> List<KeyRange> {
-  tail = last_offset(scale * grid.dimensions())
+  tail = last_offset(grid.axis_bits().sum(bits => min(bits, scale)))
+  keys = corners.map(corner => plain.points_before(grid.curve, corner, grid.axis_bits()) & ~tail)
   var ranges = List<KeyRange>()
-  for key in corners.map(corner => plain.key(grid.curve, corner, grid.bits()) & ~tail).sorted() {
+  for key in keys.sorted() {
     first = if ranges.last()?.last == key -% 1 { ranges.pop()?.first else key } else { key }
     ranges.push(KeyRange { first, last: key | tail })
   }
@@ -169,19 +192,28 @@ fn ranges_of_cells(grid: Grid, corners: [List<u64>], scale: Int) -> List<KeyRang
 }
 
 // With the largest limit, a search that went on after the last gap would never finish.
+fn check_exact_ranges(edit rng: random.Rng, grid: Grid) {
+  for scale in [0, rng.below(grid.bits())] {
+    (bounds, corners) = any_box_of_cells(edit rng, grid, scale)
+    exact = ranges_of_cells(grid, corners, scale)
+    expect grid.ranges(bounds, limit: exact.size) == exact
+    expect grid.ranges(bounds, limit: Int.max_value()) == exact
+  }
+}
+
 test "the ranges are exact at full width, with a limit that's just enough or huge" (seed: u64) {
   var rng = random.new(seed)
   curve = each(Curve.all)
   widest = [(1, 64), (2, 32), (3, 21), (4, 16), (8, 8), (32, 2), (64, 1)]
   for (dimensions, bits) in widest + rng.sample(shapes(64), 3) {
-    grid = Grid.signed(curve, dimensions, bits)
-    for scale in [0, rng.below(bits)] {
-      (bounds, corners) = any_box_of_cells(edit rng, grid, scale)
-      exact = ranges_of_cells(grid, corners, scale)
-      expect grid.ranges(bounds, limit: exact.size) == exact
-      expect grid.ranges(bounds, limit: Int.max_value()) == exact
-    }
+    check_exact_ranges(edit rng, Grid.signed(curve, dimensions, bits))
   }
+}
+
+test "the ranges are exact at full width when the axes' bits differ" (seed: u64) {
+  var rng = random.new(seed)
+  curve = each(Curve.all)
+  for bits in uneven_shapes(edit rng) { check_exact_ranges(edit rng, centered(curve, bits)) }
 }
 
 // Leaving out the grid's outermost points makes as many exact ranges as any box has, or nearly.
@@ -252,4 +284,45 @@ test "on large boxes, tight limits average within 5% of the best that a long sea
   }
 
   expect ratios.sum() / F64(ratios.size) <= 1.05
+}
+
+test "keys that follow one another are one range, however far apart the cube has them" {
+  hilbert = Grid.with_axis_bits(:hilbert, [0, 0], [3, 1])
+  morton = Grid.with_axis_bits(:morton, [0, 0], [3, 1])
+  bounds = each(Bounds([1, 0], [6, 1]), Bounds([1, -5], [6, 7]))
+  expect pairs(hilbert.ranges(bounds, limit: each(1, 2, 3, Int.max_value()))) == [(2, 13)]
+  expect pairs(morton.ranges(bounds, limit: 3)) == [(1, 1), (3, 12), (14, 14)]
+}
+
+test "a box that only the cube has any of has no ranges" {
+  grid = Grid.with_axis_bits(each(Curve.all), [0, 0], [3, 1])
+  expect grid.ranges(Bounds([0, 2], [7, 7]), limit: 3) == []
+}
+
+test "an hour of high readings scans little more than that hour" {
+  grid = Grid.with_axis_bits(each(Curve.all), [0, -32768], [42, 16])
+  keys =
+    List.filled_by(10_000, i => grid.encode([1800000000000 + 10000 * i, (37 * i) % 4000 - 500]))
+  bounds = Bounds([1800036000000, 3000], [1800039599999, Int.max_value()])
+  ranges = grid.ranges(bounds, limit: 16)
+  scanned = keys.filter(key => ranges.any(range => range.has(key)))
+  expect scanned.size <= 367
+  expect scanned.count(key => bounds.has(grid.decode(key))) == 39
+}
+
+test "a huge box on a thin grid gets its one range at once, with a huge limit" {
+  grid = Grid.with_axis_bits(each(Curve.all), [0, -32768], [42, 16])
+  bounds = Bounds([65536, -32768], [(1 << 42) - 65537, 32767])
+  expect pairs(grid.ranges(bounds, Int.max_value())) == [(4294967296, 288230371856744447)]
+}
+
+test "a cube has the same ranges when it's made from each axis's bits" (seed: u64) {
+  var rng = random.new(seed)
+  curve = each(Curve.all)
+  for (dimensions, bits) in [(2, 32)] + rng.sample(shapes(64), 3) {
+    cube = Grid.signed(curve, dimensions, bits)
+    again = Grid.with_axis_bits(cube.curve, cube.origin, cube.axis_bits())
+    (bounds, limit) = (any_bounds(edit rng, cube), rng.between(1, 20))
+    expect again.ranges(bounds, limit) == cube.ranges(bounds, limit)
+  }
 }
