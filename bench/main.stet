@@ -1,17 +1,16 @@
-// Times encoding, decoding and splitting, on keys of the full width.
+// Times encoding, decoding and splitting, on keys of the full width or nearly.
 import curvekeys { Bounds, Curve, Grid }
 import random
 import extra/timing
 
 data Load { name: Text, grid: Grid, points: List<List<Int>>, keys: List<u64>, boxes: List<Bounds> }
 
-fn load_for(curve: Curve, dimensions: Int) -> Load {
-  bits = 64 / dimensions
-  grid = Grid.unsigned(curve, dimensions, bits)
+fn load_for(curve: Curve, axis_bits: [Int]) -> Load {
+  grid = Grid.with_axis_bits(curve, axis_bits.map(_ => 0), axis_bits)
   var rng = random.new(1)
-  points = List.filled_by(4096, _ => List.filled_by(dimensions, _ => rng.below(1 << bits)))
+  points = List.filled_by(4096, _ => axis_bits.map(bits => rng.below(1 << bits)))
   Load {
-    name: "{curve.name} {dimensions}x{bits}",
+    name: "{curve.name} {axis_bits}",
     grid,
     points,
     keys: points.map(point => grid.encode(point)),
@@ -27,9 +26,12 @@ fn box_between(a: [Int], b: [Int]) -> Bounds {
 }
 
 fn main() {
+  cubes = [2, 3, 4, 8].map(dimensions => List.filled(dimensions, 64 / dimensions))
+  uneven: List<List<Int>> = [[42, 16], [32, 20, 12]]
+  shapes = cubes + uneven
   for curve in Curve.all {
-    for dimensions in [2, 3, 4, 8] {
-      Load { name, grid, points, keys, boxes } = load_for(curve, dimensions)
+    for axis_bits in shapes {
+      Load { name, grid, points, keys, boxes } = load_for(curve, axis_bits)
       (point_inputs, key_inputs) = (timing.inputs(points), timing.inputs(keys))
       box_inputs = timing.inputs(boxes)
       report = timing.run(timing.Options { time_per_case: 200ms, rounds: 10 }, (edit bench) => {
