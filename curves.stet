@@ -9,7 +9,7 @@ import ./regions { Region, parting_bit, plane_between }
 
 pub type Curve = hilbert | morton
 
-internal fn Curve.key_of(self, layout: Layout, code: u64) -> u64 {
+internal inline fn Curve.key_of(self, layout: Layout, code: u64) -> u64 {
   claim result == @plain_key(layout, code)
 
   match self {

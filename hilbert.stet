@@ -343,7 +343,7 @@ inline fn walk_grid(layout: Layout, direction: Direction, input: u64, stop: Size
   most.by_levels(layout.dimensions, direction, input, stop)
 }
 
-pub fn key_of(layout: Layout, code: u64) -> u64 {
+pub inline fn key_of(layout: Layout, code: u64) -> u64 {
   claim result == plain_key(layout, code)
 
   walk_grid(layout, :to_key, code, stop: 0).output

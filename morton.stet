@@ -24,6 +24,9 @@ pub fn low_bits(count: Width) -> u64 {
 // take 32 bits down to single ones, and a longer coordinate has the code to itself.
 const rounds = 5
 
+// The limit keeps guards out of `spread` and `gather`.
+type Shift = u8 where it < max_key_bits
+
 // One level of a code. It starts at the bit `shift`, and has a bit for each axis in the set `axes`.
 pub data Digit { axes: u64, shift: Size } where shift < max_key_bits
 
@@ -41,7 +44,7 @@ pub type Layout {
   // In a cube, where a coordinate's bits are while they're in runs of 1, 2, 4, 8, 16 and 32.
   masks: [u64; rounds + 1],
   // In a cube, how far a run of 1, 2, 4, 8 or 16 bits moves.
-  shifts: [u8; rounds],
+  shifts: [Shift; rounds],
   // Where each axis's bits are, and each level's. A cube's are evenly spaced, so it leaves these
   // empty.
   axis_masks: List<u64>,
@@ -60,7 +63,7 @@ pub fn Layout.new(take axis_bits: List<Width>) -> Layout {
   full_levels = axis_bits.min() else never
   bits = axis_bits.max() else never
 
-  var masks = [u64(0); rounds + 1], shifts = [u8(0); rounds]
+  var masks = [u64(0); rounds + 1], shifts: [Shift; rounds] = [0; rounds]
   for round in 0..rounds + 1 { masks[round] = run_mask(dimensions, 1 << round) }
   for round in 0..rounds { shifts[round] = run_shift(dimensions, 1 << round) }
 
@@ -79,7 +82,7 @@ pub inline fn Layout.is_cube(self) -> Bool { @full_levels == @bits }
 pub fn Layout.last_offset(self, axis: Size) -> u64 {
   require axis < @dimensions
 
-  low_bits(@axis_bits[axis])
+  low_bits(if @is_cube() { @bits } else { @axis_bits[axis] })
 }
 
 // Where a coordinate's bit goes in a code: above all the lower levels, and above the earlier axes
@@ -122,7 +125,7 @@ fn run_mask(dimensions: Width, run: Width) -> u64 {
 }
 
 // If a second run wouldn't fit in a key, no coordinate has one, and so nothing moves.
-fn run_shift(dimensions: Width, run: Width) -> u8 {
+fn run_shift(dimensions: Width, run: Width) -> Shift {
   if run * dimensions < max_key_bits { u8(run * (dimensions - 1)) } else { 0 }
 }
 
