@@ -97,3 +97,17 @@ pub proof fn around_the_middle(middle: u64, bit: Size, other: Size) {
   claim if other <= bit { has_bit(middle, other) == (other == bit) } by bits
   claim has_bit(middle -% 1, other) == (has_bit(middle, other) != (other <= bit)) by bits
 }
+
+// The word that has just this bit, or 0 if a word has no such bit.
+pub spec fn only(bit: Int) -> u64 {
+  if 0 <= bit < 64 { u64(1) <<% bit } else { 0 }
+}
+
+pub proof fn bit_of_only(bit: Int, other: Int) {
+  claim has_bit(only(bit), other) == (0 <= bit < 64 and other == bit)
+}
+
+pub proof fn top_bit_fits(word: u64, count: Size) {
+  require word != 0, count <= 64
+  claim (word <= below(count)) == (top_bit(word) < count) by bits
+}
