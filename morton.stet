@@ -4,9 +4,9 @@
 // with the first axis lowest. An axis drops out once its bits are used up, so the digits above the
 // narrowest axis are short. A cube, whose axes all have the same bits, has only full digits.
 
-part proofs/morton
+part proofs/places, proofs/morton
 
-import ./packing { deposit, extract }
+import ./packing { deposit, extract, ones }
 
 pub const max_key_bits = 64
 
@@ -54,6 +54,16 @@ pub type Layout {
     and (full_levels == bits or (axis_masks.size == dimensions and digits.size == bits))
   claim every round in 0..rounds + 1 { @masks[round] == run_mask(@dimensions, 1 << round) }
   claim every round in 0..rounds { @shifts[round] == run_shift(@dimensions, 1 << round) }
+  claim @axis_bits.has(@bits) and every count in @axis_bits { @full_levels <= count <= @bits }
+  claim @full_levels <= @bits and @key_bits == @axis_bits.sum()
+  claim if @full_levels == @bits { @key_bits == @dimensions * @bits }
+  claim if @full_levels != @bits {
+    every axis, mask in @axis_masks { mask == places_of(@axis_bits, axis, @axis_bits[axis]) }
+  }
+  claim every level, digit in @digits {
+    digit.axes == axes_with(@axis_bits, level, @dimensions)
+      and digit.shift == bits_before(@axis_bits, 0, level, @dimensions)
+  }
 
 pub fn Layout.new(take axis_bits: List<Width>) -> Layout {
   require 1 <= axis_bits.size <= axis_bits.sum() <= max_key_bits
@@ -73,6 +83,7 @@ pub fn Layout.new(take axis_bits: List<Width>) -> Layout {
     digits = List.filled_by(bits, level => digit_for(axis_bits, level))
   }
 
+  proof sum_of_widths(axis_bits, bits)
   Layout { axis_bits, dimensions, full_levels, bits, key_bits, masks, shifts, axis_masks, digits }
 }
 
@@ -88,8 +99,13 @@ pub fn Layout.last_offset(self, axis: Size) -> u64 {
 // Where a coordinate's bit goes in a code: above all the lower levels, and above the earlier axes
 // at its own level.
 fn place_for(axis_bits: [Width], axis: Size, level: Size) -> Int {
+  require axis_bits.size <= max_key_bits, level < max_key_bits
+  claim result == bits_before(axis_bits, axis, level, axis_bits.size)
+
   var place = 0
   for other, bits in axis_bits {
+    invariant place == bits_before(axis_bits, axis, level, other) and place <= other * max_key_bits
+
     place += min(bits, if other < axis { level + 1 } else { level })
   }
 
@@ -97,17 +113,38 @@ fn place_for(axis_bits: [Width], axis: Size, level: Size) -> Int {
 }
 
 fn mask_for(axis_bits: [Width], axis: Size) -> u64 {
-  require axis < axis_bits.size
+  require axis < axis_bits.size <= max_key_bits
+  proved require axis_bits.sum() <= max_key_bits
+  claim result == places_of(axis_bits, axis, axis_bits[axis])
+  claim never panics
 
   var mask = u64(0)
-  for level in 0..axis_bits[axis] { mask |= u64(1) << place_for(axis_bits, axis, level) }
+  for level in 0..axis_bits[axis] {
+    invariant mask == places_of(axis_bits, axis, level)
+
+    proof used_place_fits(axis_bits, axis, level)
+    mask |= u64(1) << place_for(axis_bits, axis, level)
+  }
+
   mask
 }
 
 fn digit_for(axis_bits: [Width], level: Size) -> Digit {
+  require axis_bits.size <= max_key_bits, level < max_key_bits
+  proved require axis_bits.sum() <= max_key_bits and any bits in axis_bits { level < bits }
+  claim result.axes == axes_with(axis_bits, level, axis_bits.size)
+  claim result.shift == bits_before(axis_bits, 0, level, axis_bits.size)
+  claim never panics
+
   var axes = u64(0)
   for axis, bits in axis_bits {
+    invariant axes == axes_with(axis_bits, level, axis)
+
     if level < bits { axes |= u64(1) << axis }
+  }
+
+  proof if axis_bits.find_where(bits => level < bits) is some(axis) {
+    used_place_fits(axis_bits, axis, level)
   }
 
   Digit { axes, shift: place_for(axis_bits, 0, level) }
@@ -139,7 +176,17 @@ pub fn Layout.axis_mask(self, axis: Size) -> u64 {
 // The axis that a bit of a code belongs to.
 pub fn Layout.axis_of(self, bit: Size) -> Size {
   proved require bit < @key_bits
+  claim result == @axis_at(bit)
+  claim never panics
 
+  proof if @is_cube() { places_in_a_cube(self, bit) }
+  prove every axis in 0..@dimensions {
+    has_bit(@axis_mask(axis), bit) == (axis == @axis_at(bit))
+  } by {
+    mask_has_bit(self, axis, bit)
+  }
+
+  proof mask_has_bit(self, @axis_at(bit), bit)
   if @is_cube() { return bit % @dimensions }
   @axis_masks.find_where(mask => (mask >> bit) & 1 == 1) else never
 }

@@ -111,3 +111,8 @@ pub proof fn top_bit_fits(word: u64, count: Size) {
   require word != 0, count <= 64
   claim (word <= below(count)) == (top_bit(word) < count) by bits
 }
+
+pub proof fn differing_bit_fits(a: u64, b: u64, count: Size) {
+  require a != b, max(a, b) <= below(count), count <= 64
+  claim differing_bit(a, b) < count by bits
+}

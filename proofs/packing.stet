@@ -1,4 +1,4 @@
-// Where packing puts each bit, and why it keeps words in order.
+// Where packing puts each bit, and why depositing undoes extracting.
 
 part of packing
 

@@ -14,13 +14,13 @@ pub proof fn corners_are_bounds(region: Region, layout: Layout, code: u64) {
 }
 
 proof fn some_axis_is_less(layout: Layout, a: u64, b: u64) {
-  require a < b
+  require a < b <= low_bits(layout.key_bits)
+  claim any axis in 0..layout.dimensions { a & layout.axis_mask(axis) < b & layout.axis_mask(axis) }
 
-  spec mask = layout.axis_mask(top_bit(a ^ b) % layout.dimensions)
-  claim a & mask < b & mask
-
-  morton.mask_has_bit(layout, top_bit(a ^ b) % layout.dimensions, top_bit(a ^ b))
-  masking_keeps_order(a, b, mask)
+  bits.differing_bit_fits(a, b, layout.key_bits)
+  axis = layout.axis_at(top_bit(a ^ b))
+  morton.mask_has_bit(layout, axis, top_bit(a ^ b))
+  masking_keeps_order(a, b, layout.axis_mask(axis))
 }
 
 proof fn masking_keeps_order(a: u64, b: u64, mask: u64) {
@@ -74,8 +74,8 @@ proof fn cut_parts_the_points(region: Region, layout: Layout, axis: Size, at: u6
 proof fn volume_fits(region: Region, layout: Layout, axes: Size) {
   require region.is_valid(layout), axes <= layout.dimensions
   decreases axes
-  claim axes * layout.bits <= 64
-  claim 1 <= region.volume(layout, axes) <= 1 << (axes * layout.bits)
+  claim layout.axis_bits[..axes].sum() <= 64
+  claim 1 <= region.volume(layout, axes) <= 1 << layout.axis_bits[..axes].sum()
   claim region.volume(layout, axes) <= 1 << 64
 
   if axes > 0 {
@@ -85,9 +85,9 @@ proof fn volume_fits(region: Region, layout: Layout, axes: Size) {
     morton.spread_undoes_gather(layout, axis, region.high)
     product_fits(
       region.volume(layout, axis),
-      axis * layout.bits,
+      layout.axis_bits[..axis].sum(),
       region.width(layout, axis),
-      layout.bits,
+      layout.axis_bits[axis],
     )
   }
 }
