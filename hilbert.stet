@@ -10,11 +10,12 @@
 // short digit, only some of a cell's children are on the grid, and the key's digit counts just
 // those. That's Hamilton's compact index.
 
-part proofs/hilbert_poses, proofs/hilbert_walks, proofs/hilbert_tables, proofs/hilbert_ends
-part proofs/hilbert_reach, proofs/hilbert_halves, proofs/hilbert_steps
+part proofs/hilbert_poses, proofs/hilbert_walks, proofs/hilbert_tables, proofs/hilbert_ranks
+part proofs/hilbert_cells, proofs/hilbert_ends, proofs/hilbert_reach
+part proofs/hilbert_halves, proofs/hilbert_steps
 
 import ./morton { Digit, Layout, Width, low_bits, max_key_bits }
-import ./packing { deposit, extract }
+import ./packing { deposit, extract, ones }
 import ./regions { Region }
 
 pub type End = first | last
@@ -208,8 +209,16 @@ inline fn Walk.into_short_child(
 
 // Walks from the whole grid down through all of its short digits.
 fn walk_short_digits(layout: Layout, direction: Direction, input: u64) -> Walk {
+  claim result == cell(layout, direction, input, layout.full_levels)
+  claim never panics
+
+  proof outermost_cell(layout, direction, input)
   var walk = Walk.start(layout)
   for level in reverse layout.full_levels..layout.bits {
+    invariant walk == cell(layout, direction, input, level)
+
+    proof morton.digit_is_short_or_full(layout, level)
+    proof short_step_is_plain(layout, direction, input, level)
     walk = walk.short_step(layout.dimensions, layout.short_digit(level), direction, input)
   }
 
@@ -324,8 +333,13 @@ inline fn Walk.by_chunks(self, dimensions: Few, table: Table, input: u64, stop: 
 // Walks from the whole grid through any short digits, and then on to the smallest cell that leaves
 // the lowest `stop` bits alone.
 inline fn walk_grid(layout: Layout, direction: Direction, input: u64, stop: Size) -> Walk {
-  claim result == Walk.start(layout).down_to(layout.dimensions, direction, input, stop)
+  claim result.shift / layout.dimensions <= layout.full_levels
+  claim result == cell(layout, direction, input, result.shift / layout.dimensions)
+  claim min(stop, layout.full_levels * layout.dimensions) <= result.shift < stop + layout.dimensions
 
+  proof outermost_cell(layout, direction, input)
+  proof full_digits_are_even(layout, layout.full_levels)
+  proof full_steps_are_plain(layout, direction, input, layout.full_levels, stop)
   start = if layout.is_cube() {
     Walk.start(layout)
   } else {

@@ -116,3 +116,8 @@ pub proof fn differing_bit_fits(a: u64, b: u64, count: Size) {
   require a != b, max(a, b) <= below(count), count <= 64
   claim differing_bit(a, b) < count by bits
 }
+
+pub proof fn subset_is_no_greater(word: u64, mask: u64) {
+  claim (word & mask == word) == (word & ~mask == 0) by bits
+  claim if word & mask == word { word <= mask } by bits
+}

@@ -1,4 +1,4 @@
-// The plain walk, a level at a time, and why walking back undoes it.
+// The walk through full digits, a level at a time.
 
 part of hilbert
 
@@ -181,75 +181,4 @@ proof fn first_digit_stays(walk: Walk, dimensions: Width, direction: Direction, 
     child_fits(walk.pose, dimensions, digit)
     child_is_valid(walk, dimensions, digit, walk.pose.child_at(dimensions, digit))
   }
-}
-
-proof fn digit_and_the_rest(output: u64, input: u64, shift: Size, dimensions: Width) {
-  require dimensions <= shift <= 64
-
-  spec rest = shift - dimensions
-  claim (output | (digit_below(input, shift, dimensions) <<% rest)) | (input & below(rest))
-    == output | (input & below(shift))
-}
-
-// `back` is in the same place as `walk`, and goes the other way on what that gives.
-proof fn walking_back(
-  walk: Walk,
-  back: Walk,
-  dimensions: Width,
-  direction: Direction,
-  opposite: Direction,
-  input: u64,
-) {
-  require walk.is_valid(dimensions), back.is_valid(dimensions), direction != opposite
-  require back.pose == walk.pose, back.shift == walk.shift
-  decreases walk.shift
-
-  spec output = walk.down_to(dimensions, direction, input, 0).output
-  claim back.down_to(dimensions, opposite, output, 0).output
-    == back.output | (input & below(walk.shift))
-
-  if walk.shift >= dimensions {
-    digit = digit_below(input, walk.shift, dimensions)
-    step_is_valid(walk, dimensions, direction, input)
-    step_is_valid(back, dimensions, opposite, output)
-    first_digit_stays(walk, dimensions, direction, input)
-    child_at_undoes_rank_of(walk.pose, dimensions, digit)
-    rank_of_undoes_child_at(walk.pose, dimensions, digit)
-    (next, next_back) =
-      (walk.step(dimensions, direction, input), back.step(dimensions, opposite, output))
-    walking_back(next, next_back, dimensions, direction, opposite, input)
-    digit_and_the_rest(back.output, input, walk.shift, dimensions)
-  } else {
-    prove walk.shift == 0
-  }
-}
-
-pub spec fn plain_key(layout: Layout, code: u64) -> u64 {
-  opaque
-
-  Walk.start(layout).down_to(layout.dimensions, :to_key, code, 0).output
-}
-
-pub spec fn plain_code(layout: Layout, key: u64) -> u64 {
-  opaque
-
-  Walk.start(layout).down_to(layout.dimensions, :to_code, key, 0).output
-}
-
-pub proof fn round_trip(layout: Layout, word: u64) {
-  spec last = low_bits(layout.key_bits)
-
-  require word <= last
-
-  claim plain_key(layout, word) <= last and plain_code(layout, plain_key(layout, word)) == word
-  claim plain_code(layout, word) <= last and plain_key(layout, plain_code(layout, word)) == word
-
-  start = Walk.start(layout)
-  output_keeps_above(start, layout.dimensions, :to_key, word)
-  output_keeps_above(start, layout.dimensions, :to_code, word)
-  walking_back(start, start, layout.dimensions, :to_key, :to_code, word)
-  walking_back(start, start, layout.dimensions, :to_code, :to_key, word)
-  fitting_is_masking(word, layout.key_bits)
-  fitting_is_masking(plain_key(layout, word), layout.key_bits)
-  fitting_is_masking(plain_code(layout, word), layout.key_bits)
 }

@@ -225,6 +225,25 @@ pub proof fn deposit_fits(packed: u64, mask: u64) {
   }
 }
 
+// Two words stay in order if the mask has the bit in which they part.
+pub proof fn extract_keeps_order(a: u64, b: u64, mask: u64) {
+  require a < b, has_bit(mask, differing_bit(a, b))
+  claim extract(a, mask) < extract(b, mask)
+
+  (bit, packed_a, packed_b) = (differing_bit(a, b), extract(a, mask), extract(b, mask))
+  bit_of_extract(a, mask, bit)
+  bit_of_extract(b, mask, bit)
+  if packed_b < packed_a {
+    place = differing_bit(packed_b, packed_a)
+    top_bit_decides(packed_b, packed_a, ones(mask, bit))
+    place_of_extract(a, mask, place)
+    place_of_extract(b, mask, place)
+    source = nth_one(mask, place, 64)
+    top_bit_decides(a, b, source)
+    ones_grow(mask, source, bit)
+  }
+}
+
 // Two stretches with the same bits have the same number of ones.
 pub proof fn same_bits_same_ones(a: u64, a_start: Size, b: u64, b_start: Size, count: Size) {
   require every bit in 0..count { has_bit(a, a_start + bit) == has_bit(b, b_start + bit) }
@@ -244,6 +263,15 @@ pub proof fn no_bits_no_ones(mask: u64, from: Size, to: Size) {
   claim ones(mask, to) == ones(mask, from)
 
   if from < to { no_bits_no_ones(mask, from, to - 1) }
+}
+
+pub proof fn no_ones_above(mask: u64, count: Size) {
+  require count <= 64, mask <= below(count)
+  claim ones(mask, 64) == ones(mask, count)
+
+  prove every bit in count..64 { not has_bit(mask, bit) } by { no_bit_above(mask, count, bit) }
+
+  no_bits_no_ones(mask, count, 64)
 }
 
 pub proof fn ones_of_below(count: Size, bit: Size) {

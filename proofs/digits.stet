@@ -1,0 +1,106 @@
+// What the digit at each level holds, whether it's short or full.
+
+part of morton
+
+pub spec fn Layout.digit(self, level: Size) -> Digit {
+  opaque
+
+  require level < @bits
+  claim result.shift == @shift_of(level)
+
+  proof no_digit_is_empty(self, level)
+
+  Digit { axes: axes_with(@axis_bits, level, @dimensions), shift: @shift_of(level) }
+}
+
+pub proof fn no_digit_is_empty(layout: Layout, level: Size) {
+  require level < layout.bits
+  claim layout.shift_of(level) < layout.shift_of(level + 1)
+
+  if layout.axis_bits.find_where(bits => bits == layout.bits) is some(widest) {
+    places_in_order(layout, 0, level, widest, level)
+    places_in_order(layout, widest, level, 0, level + 1)
+  }
+}
+
+proof fn bit_of_axes(axis_bits: [Width], level: Size, axes: Size, axis: Size) {
+  require axes <= axis_bits.size, axis < 64
+  decreases axes
+  claim has_bit(axes_with(axis_bits, level, axes), axis)
+    == (axis < axes and level < axis_bits[axis])
+
+  if axes > 0 {
+    bit_of_axes(axis_bits, level, axes - 1, axis)
+    bit_of_both(axes_with(axis_bits, level, axes - 1), only(axes - 1), axis)
+    bit_of_only(axes - 1, axis)
+  }
+}
+
+pub proof fn digit_has_axis(layout: Layout, level: Size, axis: Size) {
+  require level < layout.bits, axis < 64
+  claim has_bit(layout.digit(level).axes, axis)
+    == (axis < layout.dimensions and level < layout.axis_bits[axis])
+
+  bit_of_axes(layout.axis_bits, level, layout.dimensions, axis)
+}
+
+proof fn ones_of_digit(layout: Layout, level: Size, axis: Size) {
+  require level < layout.bits, axis <= 64
+  decreases axis
+  claim layout.shift_of(level) + ones(layout.digit(level).axes, axis)
+    == layout.place(min(axis, layout.dimensions), level)
+
+  if axis > 0 {
+    ones_of_digit(layout, level, axis - 1)
+    digit_has_axis(layout, level, axis - 1)
+    if axis <= layout.dimensions { no_place_is_skipped(layout, axis - 1, level) }
+  }
+}
+
+// A digit has a bit for each of its axes, and ends where the next one starts.
+pub proof fn digit_fits(layout: Layout, level: Size) {
+  require level < layout.bits
+
+  spec axes = layout.digit(level).axes
+  claim axes <= low_bits(layout.dimensions) and ones(axes, 64) > 0
+  claim layout.shift_of(level) + ones(axes, 64) == layout.shift_of(level + 1)
+
+  no_digit_is_empty(layout, level)
+  ones_of_digit(layout, level, 64)
+  no_place_is_skipped(layout, 0, level)
+  if axes != 0 {
+    digit_has_axis(layout, level, top_bit(axes))
+    bits.top_bit_fits(axes, layout.dimensions)
+  }
+}
+
+pub proof fn digit_is_short_or_full(layout: Layout, level: Size) {
+  require level < layout.bits
+
+  spec digit = layout.digit(level)
+  claim if level >= layout.full_levels { digit == layout.short_digit(level) }
+  claim if level < layout.full_levels {
+    digit.axes == low_bits(layout.dimensions) and digit.shift == level * layout.dimensions
+  }
+
+  ends_of_a_code(layout, 0, level)
+  if level < layout.full_levels and digit.axes != low_bits(layout.dimensions) {
+    axis = differing_bit(digit.axes, low_bits(layout.dimensions))
+    digit_has_axis(layout, level, axis)
+    bit_of_below(layout.dimensions, axis)
+  }
+}
+
+// A point's child at a level has that level's bit of each coordinate.
+pub proof fn child_has_bit(layout: Layout, code: u64, level: Size, axis: Size) {
+  require level < layout.bits, axis < 64, code <= low_bits(layout.key_bits)
+  claim has_bit(layout.digit(level).child_of(code), axis)
+    == (axis < layout.dimensions and has_bit(layout.gather(axis, code), level))
+
+  digit = layout.digit(level)
+  packing.bit_of_deposit(code >> digit.shift, digit.axes, axis)
+  digit_has_axis(layout, level, axis)
+  ones_of_digit(layout, level, axis)
+  bit_of_shift(code, digit.shift, ones(digit.axes, axis))
+  if axis < layout.dimensions { gather_has_bit(layout, axis, code, level) }
+}
