@@ -11,7 +11,7 @@
 // those. That's Hamilton's compact index.
 
 part proofs/hilbert_poses, proofs/hilbert_walks, proofs/hilbert_tables, proofs/hilbert_ranks
-part proofs/hilbert_cells, proofs/hilbert_ends, proofs/hilbert_reach
+part proofs/hilbert_cells, proofs/hilbert_ends, proofs/hilbert_reach, proofs/hilbert_shortcuts
 part proofs/hilbert_halves, proofs/hilbert_steps
 
 import ./morton { Digit, Layout, Width, low_bits, max_key_bits }
@@ -386,11 +386,19 @@ pub fn end_key(layout: Layout, region: Region, end: End) -> u64 {
     descend_short_digits(layout, region, end)
   }
 
+  spec levels = start.walk.shift / dimensions
+  proof full_digits_are_even(layout, layout.full_levels)
+  proof if stop <= layout.full_levels * dimensions {
+    starting_lower_is_plain(layout, region, end, levels)
+  }
+
+  prove start == descent_to(layout, region, end, levels)
+  proof finishing_is_plain(layout, region, end, levels)
   proof end_key_fits(layout, region, end)
   proof if region.is_valid(layout) { end_key_is_inside(layout, region, end) }
   prove every code: u64 {
     if region.has(layout, code) {
-      end.is_no_further(start.key_at_end(dimensions, region, end), plain_key(layout, code))
+      end.is_no_further(plain_end_key(layout, region, end), plain_key(layout, code))
     }
   } by {
     end_key_is_a_bound(layout, region, end, code)
@@ -452,8 +460,16 @@ inline fn Descent.short_step(
 
 // Descends from the whole grid through all of its short digits.
 fn descend_short_digits(layout: Layout, region: Region, end: End) -> Descent {
+  claim result == descent_to(layout, region, end, layout.full_levels)
+  claim never panics
+
+  proof outermost_descent(layout, region, end)
   var descent = Descent.new(layout.dimensions, Walk.start(layout))
   for level in reverse layout.full_levels..layout.bits {
+    invariant descent == descent_to(layout, region, end, level)
+
+    proof morton.digit_is_short_or_full(layout, level)
+    proof descent_goes_on(layout, region, end, level)
     descent = descent.short_step(layout.dimensions, layout.short_digit(level), region, end)
   }
 
@@ -461,7 +477,7 @@ fn descend_short_digits(layout: Layout, region: Region, end: End) -> Descent {
 }
 
 inline fn Descent.finish(self, dimensions: Width, region: Region, end: End) -> u64 {
-  proved require @walk.is_valid(dimensions)
+  proved require @walk.pose.is_valid(dimensions)
   claim result == @key_at_end(dimensions, region, end)
 
   var descent = self

@@ -121,3 +121,8 @@ pub proof fn subset_is_no_greater(word: u64, mask: u64) {
   claim (word & mask == word) == (word & ~mask == 0) by bits
   claim if word & mask == word { word <= mask } by bits
 }
+
+pub proof fn agree_above_the_difference(a: u64, b: u64, count: Size) {
+  require (a ^ b).bit_width() <= count <= 64
+  claim a & ~below(count) == b & ~below(count) by bits
+}

@@ -243,6 +243,86 @@ proof fn there_and_back(layout: Layout, direction: Direction, input: u64) {
   above_the_ends(layout, input)
 }
 
+// The rank of the child that a point is in, at this level.
+spec fn rank_at(layout: Layout, code: u64, level: Size) -> u64 {
+  opaque
+
+  require level < layout.bits
+
+  cell(layout, :to_key, code, level + 1).rank_for(layout, :to_key, code, level)
+}
+
+proof fn rank_is_of_the_child(layout: Layout, code: u64, level: Size) {
+  require level < layout.bits
+
+  spec outer = cell(layout, :to_key, code, level + 1)
+  spec digit = layout.digit(level)
+  spec rank = rank_at(layout, code, level)
+  claim cell(layout, :to_key, code, level) == outer.child(layout, :to_key, level, rank)
+  claim outer.pose.is_on_grid(layout.dimensions, digit.axes, rank)
+  claim rank == outer.pose.rank_of(layout.dimensions, digit.child_of(code))
+  claim outer.pose.child_at(layout.dimensions, rank) == digit.child_of(code)
+
+  next_cell(layout, :to_key, code, level)
+  packing.deposit_fits(code >> digit.shift, digit.axes)
+  bits.subset_is_no_greater(digit.child_of(code), digit.axes)
+  child_at_undoes_rank_of(outer.pose, layout.dimensions, digit.child_of(code))
+}
+
+proof fn same_digit_same_child(layout: Layout, a: u64, b: u64, level: Size) {
+  require level < layout.bits
+
+  spec digit = layout.digit(level)
+  claim (digit_at(layout, a, level) == digit_at(layout, b, level))
+    == (digit.child_of(a) == digit.child_of(b))
+
+  packing.deposit_fits(a >> digit.shift, digit.axes)
+  packing.both_ways(digit.child_of(a), digit.axes, a >> digit.shift)
+  packing.both_ways(digit.child_of(a), digit.axes, b >> digit.shift)
+}
+
+proof fn digits_order_words(a: u64, b: u64, shift: Size, dimensions: Width) {
+  require dimensions <= shift <= 64, a & ~below(shift) == b & ~below(shift)
+  require digit_below(a, shift, dimensions) < digit_below(b, shift, dimensions)
+  claim a < b by bits
+}
+
+proof fn first_digit_orders_words(layout: Layout, a: u64, b: u64, level: Size) {
+  require level < layout.bits, above(layout, a, level + 1) == above(layout, b, level + 1)
+  require digit_at(layout, a, level) < digit_at(layout, b, level)
+  claim a < b
+
+  morton.digit_fits(layout, level)
+  digits_order_words(a, b, layout.shift_of(level + 1), ones(layout.digit(level).axes, 64))
+}
+
+// Every key in an earlier child is less than every key in a later one.
+proof fn ranks_order_keys(
+  walk: Walk,
+  layout: Layout,
+  level: Size,
+  rank_a: u64,
+  rank_b: u64,
+  a: u64,
+  b: u64,
+) {
+  require walk.is_above(layout, level), rank_a < rank_b
+
+  spec axes = layout.digit(level).axes
+
+  require walk.pose.is_on_grid(layout.dimensions, axes, rank_a)
+  require walk.pose.is_on_grid(layout.dimensions, axes, rank_b)
+  require above(layout, a, level) == walk.child(layout, :to_key, level, rank_a).output
+  require above(layout, b, level) == walk.child(layout, :to_key, level, rank_b).output
+
+  claim a < b
+
+  starts_as_child(walk, layout, :to_key, level, rank_a, a)
+  starts_as_child(walk, layout, :to_key, level, rank_b, b)
+  short_ranks_keep_order(walk.pose, layout.dimensions, axes, rank_a, rank_b)
+  first_digit_orders_words(layout, a, b, level)
+}
+
 // The rest of this file shows that the real walks are the plain one.
 
 proof fn short_child_is_plain(

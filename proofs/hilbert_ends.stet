@@ -103,348 +103,480 @@ proof fn end_rank_is_a_bound(
 }
 
 // The children that have some of the region are those from `least` to `most`, on every axis.
-spec fn Descent.least(self, dimensions: Width, region: Region) -> u64 {
-  require dimensions <= @walk.shift
-  claim result <= low_bits(dimensions)
-
-  digit_below(region.low, @walk.shift, dimensions) & @on_low
+spec fn Descent.least(self, digit: Digit, region: Region) -> u64 {
+  digit.child_of(region.low) & @on_low
 }
 
-spec fn Descent.most(self, dimensions: Width, region: Region) -> u64 {
-  require dimensions <= @walk.shift
-  claim result <= low_bits(dimensions)
-
-  ((region.high >> (@walk.shift - dimensions)) | ~@on_high) & low_bits(dimensions)
+spec fn Descent.most(self, digit: Digit, region: Region) -> u64 {
+  (digit.child_of(region.high) | ~@on_high) & digit.axes
 }
 
-spec fn Descent.rank(self, dimensions: Width, region: Region, end: End) -> u64 {
-  require @walk.is_valid(dimensions), dimensions <= @walk.shift
-  claim result <= low_bits(dimensions)
-
-  least = @least(dimensions, region)
-  @walk.pose.end_rank(dimensions, least, least ^ @most(dimensions, region), end)
+spec fn Descent.may_take(self, digit: Digit, region: Region, child: u64) -> Bool {
+  least = @least(digit, region)
+  (child ^ least) & ~(least ^ @most(digit, region)) == 0
 }
 
-proof fn descent_is_valid(descent: Descent, dimensions: Width, region: Region, end: End) {
-  require descent.walk.is_valid(dimensions), dimensions <= descent.walk.shift
+spec fn Descent.rank(self, layout: Layout, level: Size, region: Region, end: End) -> u64 {
+  opaque
 
-  spec rank = descent.rank(dimensions, region, end)
-  spec next = descent.step(dimensions, region, end).walk
-  claim next == descent.walk.into_child(dimensions, rank, rank)
-  claim next.is_valid(dimensions) and next.shift == descent.walk.shift - dimensions
-  claim next.output & ~below(descent.walk.shift) == descent.walk.output
+  require @walk.is_above(layout, level)
 
-  child_is_valid(descent.walk, dimensions, rank, rank)
+  least = @least(layout.digit(level), region)
+  @walk.pose.end_rank(layout.dimensions, least, least ^ @most(layout.digit(level), region), end)
 }
 
-spec fn Descent.key_at_end(self, dimensions: Width, region: Region, end: End) -> u64 {
-  require @walk.is_valid(dimensions)
-  decreases @walk.shift
-
-  if @walk.shift < dimensions { return @walk.output }
-  proof descent_is_valid(self, dimensions, region, end)
-  @step(dimensions, region, end).key_at_end(dimensions, region, end)
+// `next` is on those of this descent's sides that pass through the child.
+spec fn Descent.leads_to(self, next: Descent, digit: Digit, region: Region, child: u64) -> Bool {
+  next.on_low == @on_low & ~(child ^ @least(digit, region))
+    and next.on_high == @on_high & ~(child ^ @most(digit, region))
 }
 
-proof fn descent_stays_in_cell(descent: Descent, dimensions: Width, region: Region, end: End) {
-  require descent.walk.is_valid(dimensions)
-  decreases descent.walk.shift
+proof fn short_descent_is_plain(
+  descent: Descent,
+  layout: Layout,
+  level: Size,
+  region: Region,
+  end: End,
+) {
+  require descent.walk.is_above(layout, level)
 
-  spec key = descent.key_at_end(dimensions, region, end)
-  claim key & ~below(descent.walk.shift) == descent.walk.output
+  spec digit = layout.digit(level)
+  spec rank = descent.rank(layout, level, region, end)
+  spec next = descent.short_step(layout.dimensions, digit, region, end)
+  claim next.walk == descent.walk.child(layout, :to_key, level, rank)
+  claim descent.leads_to(next, digit, region, descent.walk.pose.child_at(layout.dimensions, rank))
 
-  if descent.walk.shift >= dimensions {
-    descent_is_valid(descent, dimensions, region, end)
-    next = descent.step(dimensions, region, end)
-    descent_stays_in_cell(next, dimensions, region, end)
-    agree_higher_up(key, next.walk.output, next.walk.shift, descent.walk.shift)
+  short_child_is_plain(descent.walk, layout, :to_key, level, rank)
+}
+
+// The plain descent from the whole grid, when it has `levels` levels still to do.
+spec fn descent_to(layout: Layout, region: Region, end: End, levels: Size) -> Descent {
+  opaque
+
+  require levels <= layout.bits
+  decreases layout.bits - levels
+  claim result.walk.pose.is_valid(layout.dimensions)
+    and result.walk.shift == layout.shift_of(levels)
+  claim result.walk.output & below(result.walk.shift) == 0
+
+  proof morton.ends_of_a_code(layout, 0, 0)
+
+  if levels == layout.bits { return Descent.new(layout.dimensions, Walk.start(layout)) }
+  outer = descent_to(layout, region, end, levels + 1)
+  proof short_descent_is_plain(outer, layout, levels, region, end)
+  outer.short_step(layout.dimensions, layout.digit(levels), region, end)
+}
+
+spec fn plain_end_key(layout: Layout, region: Region, end: End) -> u64 {
+  descent_to(layout, region, end, 0).walk.output
+}
+
+proof fn outermost_descent(layout: Layout, region: Region, end: End) {
+  claim descent_to(layout, region, end, layout.bits)
+    == Descent.new(layout.dimensions, Walk.start(layout))
+}
+
+proof fn descent_goes_on(layout: Layout, region: Region, end: End, level: Size) {
+  require level < layout.bits
+  claim descent_to(layout, region, end, level)
+    == descent_to(layout, region, end, level + 1)
+      .short_step(layout.dimensions, layout.digit(level), region, end)
+}
+
+proof fn sides_are_on_the_grid(descent: Descent, digit: Digit, region: Region, child: u64) {
+  spec least = descent.least(digit, region)
+  claim max(least, least ^ descent.most(digit, region)) <= digit.axes
+  claim if descent.may_take(digit, region, child) { child & ~digit.axes == 0 }
+
+  packing.deposit_fits(region.low >> digit.shift, digit.axes)
+  bits.subset_is_no_greater(least, digit.axes)
+  bits.subset_is_no_greater(least ^ descent.most(digit, region), digit.axes)
+}
+
+proof fn next_descent(layout: Layout, region: Region, end: End, level: Size) {
+  require level < layout.bits
+
+  spec outer = descent_to(layout, region, end, level + 1)
+  spec inner = descent_to(layout, region, end, level)
+  spec rank = outer.rank(layout, level, region, end)
+  claim inner.walk == outer.walk.child(layout, :to_key, level, rank)
+  claim outer.leads_to(
+    inner,
+    layout.digit(level),
+    region,
+    outer.walk.pose.child_at(layout.dimensions, rank),
+  )
+
+  descent_goes_on(layout, region, end, level)
+  short_descent_is_plain(outer, layout, level, region, end)
+}
+
+proof fn descent_stays_in_cell(layout: Layout, region: Region, end: End, levels: Size) {
+  require levels <= layout.bits
+  decreases levels
+
+  spec key = plain_end_key(layout, region, end)
+  spec outer = descent_to(layout, region, end, levels)
+  claim above(layout, key, levels) == outer.walk.output
+
+  if levels == 0 {
+    above_the_ends(layout, key)
+  } else {
+    level = levels - 1
+    descent_stays_in_cell(layout, region, end, level)
+    next_descent(layout, region, end, level)
+    starts_as_child(outer.walk, layout, :to_key, level, outer.rank(layout, level, region, end), key)
   }
 }
 
-// Within the current cell, the code is on the inner side of each side that passes through it.
-spec fn Descent.admits_on(self, layout: Layout, region: Region, code: u64, axis: Size) -> Bool {
+// Leaving out its lowest few bits, a coordinate is from `low` to `high`. The flags say whether it's
+// equal to each.
+spec fn is_between(
+  low: u64,
+  at: u64,
+  high: u64,
+  levels: Size,
+  on_low: Bool,
+  on_high: Bool,
+) -> Bool {
+  opaque
+
+  top = ~below(levels)
+  low & top <= at & top <= high & top
+    and on_low == (low & top == at & top)
+    and on_high == (at & top == high & top)
+}
+
+proof fn next_bit_settles_order(a: u64, b: u64, level: Size) {
+  require level < 64
+
+  spec outer = ~below(level + 1)
+  spec inner = ~below(level)
+  claim (a & inner == b & inner)
+    == (a & outer == b & outer and has_bit(a, level) == has_bit(b, level)) by bits
+  claim (a & inner <= b & inner)
+    == (a & outer < b & outer
+      or (a & outer == b & outer and (has_bit(b, level) or not has_bit(a, level)))) by bits
+  claim if a <= b { a & inner <= b & inner } by bits
+}
+
+proof fn between_one_level_more(
+  low: u64,
+  at: u64,
+  high: u64,
+  level: Size,
+  on_low: Bool,
+  on_high: Bool,
+) {
+  require level < 64, low <= high, is_between(low, at, high, level + 1, on_low, on_high)
+
+  spec is_least = has_bit(at, level) == (has_bit(low, level) and on_low)
+  spec is_most = has_bit(at, level) == (has_bit(high, level) or not on_high)
+  claim if low <= at <= high { is_least or is_most }
+  claim if is_least or is_most {
+    is_between(low, at, high, level, on_low and is_least, on_high and is_most)
+  }
+
+  next_bit_settles_order(low, at, level)
+  next_bit_settles_order(at, high, level)
+  next_bit_settles_order(low, high, level)
+}
+
+// On this axis, the code's cell has some of the region, and the descent knows which of the region's
+// sides pass through it.
+spec fn Descent.admits_on(
+  self,
+  layout: Layout,
+  region: Region,
+  code: u64,
+  levels: Size,
+  axis: Size,
+) -> Bool {
   require axis < layout.dimensions
 
-  mask = layout.axis_mask(axis) & below(@walk.shift)
-  (not has_bit(@on_low, axis) or region.low & mask <= code & mask)
-    and (not has_bit(@on_high, axis) or code & mask <= region.high & mask)
+  (low, high) = (coordinate_of(layout, axis, region.low), coordinate_of(layout, axis, region.high))
+  is_between(
+    low,
+    coordinate_of(layout, axis, code),
+    high,
+    levels,
+    has_bit(@on_low, axis),
+    has_bit(@on_high, axis),
+  )
 }
 
-spec fn Descent.admits(self, layout: Layout, region: Region, code: u64) -> Bool {
-  every axis in 0..layout.dimensions { @admits_on(layout, region, code, axis) }
+// This is `gather`, with its masks and shifts kept out of the prover's way.
+spec fn coordinate_of(layout: Layout, axis: Size, code: u64) -> u64 {
+  opaque
+
+  require axis < layout.dimensions
+
+  layout.gather(axis, code)
 }
 
-// An axis has just one bit in each digit.
-proof fn one_bit_per_digit(layout: Layout, axis: Size, shift: Size) {
-  require axis < layout.dimensions <= shift <= 64, shift % layout.dimensions == 0
+proof fn coordinates_are_in_order(layout: Layout, region: Region, code: u64, axis: Size) {
+  require axis < layout.dimensions,
+    max(max(region.low, region.high), code) <= low_bits(layout.key_bits)
 
-  spec rest = shift - layout.dimensions
-  spec upper = layout.axis_mask(axis) & below(shift)
-  spec lower = layout.axis_mask(axis) & below(rest)
-  claim upper == lower | (u64(1) <<% (rest + axis))
+  spec mask = layout.axis_mask(axis)
+  claim (region.low & mask <= code & mask <= region.high & mask)
+    == (coordinate_of(layout, axis, region.low)
+      <= coordinate_of(layout, axis, code)
+      <= coordinate_of(layout, axis, region.high))
 
-  if upper != lower | (u64(1) <<% (rest + axis)) {
-    bit = differing_bit(upper, lower | (u64(1) <<% (rest + axis)))
-    bit_of_both(layout.axis_mask(axis), below(shift), bit)
-    bit_of_both(layout.axis_mask(axis), below(rest), bit)
-    bit_of_both(lower, u64(1) <<% (rest + axis), bit)
-    prove has_bit(u64(1) <<% (rest + axis), bit) == (bit == rest + axis) by bits
-    bit_of_below(shift, bit)
-    bit_of_below(rest, bit)
-    morton.mask_has_bit(layout, axis, bit)
-    if rest <= bit < shift { prove bit % layout.dimensions == bit - rest }
+  morton.masking_is_gathering(layout, axis, region.low, code)
+  morton.masking_is_gathering(layout, axis, code, region.high)
+}
+
+proof fn bit_of_coordinate(layout: Layout, code: u64, level: Size, axis: Size) {
+  require level < layout.bits, axis < layout.dimensions, code <= low_bits(layout.key_bits)
+
+  spec is_set = has_bit(coordinate_of(layout, axis, code), level)
+  claim has_bit(layout.digit(level).child_of(code), axis) == is_set
+  claim if is_set { has_bit(layout.digit(level).axes, axis) }
+
+  morton.child_has_bit(layout, code, level, axis)
+  packing.bit_of_deposit(code >> layout.digit(level).shift, layout.digit(level).axes, axis)
+}
+
+proof fn sides_on_axis(
+  descent: Descent,
+  next: Descent,
+  digit: Digit,
+  region: Region,
+  child: u64,
+  axis: Size,
+) {
+  require axis < 64
+
+  spec on_low = has_bit(descent.on_low, axis)
+  spec on_high = has_bit(descent.on_high, axis)
+  spec least = has_bit(descent.least(digit, region), axis)
+  spec most = has_bit(descent.most(digit, region), axis)
+  claim least == (has_bit(digit.child_of(region.low), axis) and on_low)
+  claim most
+    == ((has_bit(digit.child_of(region.high), axis) or not on_high) and has_bit(digit.axes, axis))
+  claim if descent.may_take(digit, region, child) {
+    has_bit(child, axis) == least or has_bit(child, axis) == most
   }
-}
 
-proof fn top_bit_comes_first(a: u64, b: u64, mask: u64, rest: Size, bit: Size) {
-  require rest <= bit < 64
+  claim if descent.leads_to(next, digit, region, child) {
+    has_bit(next.on_low, axis) == (on_low and has_bit(child, axis) == least)
+      and has_bit(next.on_high, axis) == (on_high and has_bit(child, axis) == most)
+  }
 
-  spec lower = mask & below(rest)
-  spec upper = lower | (u64(1) <<% bit)
-  claim if a & upper <= b & upper {
-    (has_bit(b, bit) or not has_bit(a, bit))
-      and (has_bit(a, bit) != has_bit(b, bit) or a & lower <= b & lower)
-  } by bits
+  (first, last) = (descent.least(digit, region), descent.most(digit, region))
+  bit_of_both(digit.child_of(region.low), descent.on_low, axis)
+  bit_of_both(digit.child_of(region.high), ~descent.on_high, axis)
+  bit_of_both(digit.child_of(region.high) | ~descent.on_high, digit.axes, axis)
+  bit_of_both(child, first, axis)
+  bit_of_both(child, last, axis)
+  bit_of_both(first, last, axis)
+  bit_of_both(child ^ first, first ^ last, axis)
+  bit_of_both(descent.on_low, child ^ first, axis)
+  bit_of_both(descent.on_high, child ^ last, axis)
 }
 
 // What one axis says about the child that an admitted code is in.
-proof fn admitted_on_axis(descent: Descent, layout: Layout, region: Region, code: u64, axis: Size) {
-  spec dimensions = layout.dimensions
-  spec shift = descent.walk.shift
-
-  require axis < dimensions <= shift,
-    shift % dimensions == 0,
-    descent.admits_on(layout, region, code, axis)
-
-  spec child = has_bit(digit_below(code, shift, dimensions), axis)
-  spec least = has_bit(descent.least(dimensions, region), axis)
-  spec most = has_bit(descent.most(dimensions, region), axis)
-  spec mask = layout.axis_mask(axis) & below(shift - dimensions)
-  claim (child or not least) and (most or not child)
-  claim if has_bit(descent.on_low, axis) and child == least { region.low & mask <= code & mask }
-  claim if has_bit(descent.on_high, axis) and child == most { code & mask <= region.high & mask }
-
-  rest = shift - dimensions
-  one_bit_per_digit(layout, axis, shift)
-  top_bit_comes_first(region.low, code, layout.axis_mask(axis), rest, rest + axis)
-  top_bit_comes_first(code, region.high, layout.axis_mask(axis), rest, rest + axis)
-  bit_of_digit(code, shift, dimensions, axis)
-  bit_of_digit(region.low, shift, dimensions, axis)
-  bit_of_both(digit_below(region.low, shift, dimensions), descent.on_low, axis)
-  bit_of_shift(region.high, rest, axis)
-  bit_of_below(dimensions, axis)
-  bit_of_both(region.high >> rest, ~descent.on_high, axis)
-  bit_of_both((region.high >> rest) | ~descent.on_high, low_bits(dimensions), axis)
-}
-
-proof fn admitted_child_is_a_choice(descent: Descent, layout: Layout, region: Region, code: u64) {
-  spec dimensions = layout.dimensions
-
-  require dimensions <= descent.walk.shift,
-    descent.walk.shift % dimensions == 0,
-    descent.admits(layout, region, code)
-
-  spec child = digit_below(code, descent.walk.shift, dimensions)
-  spec least = descent.least(dimensions, region)
-  spec most = descent.most(dimensions, region)
-  claim (child ^ least) & ~(least ^ most) == 0
-
-  if (child ^ least) & ~(least ^ most) != 0 {
-    axis = top_bit((child ^ least) & ~(least ^ most))
-    if axis < dimensions { admitted_on_axis(descent, layout, region, code, axis) }
-  }
-}
-
-proof fn still_admitted(
+proof fn admitted_on_axis(
   descent: Descent,
   next: Descent,
   layout: Layout,
   region: Region,
   code: u64,
+  level: Size,
+  axis: Size,
 ) {
-  spec dimensions = layout.dimensions
+  require level < layout.bits, axis < layout.dimensions, region.is_valid(layout)
+  require code <= low_bits(layout.key_bits),
+    descent.admits_on(layout, region, code, level + 1, axis)
 
-  require dimensions <= descent.walk.shift,
-    descent.walk.shift % dimensions == 0,
-    descent.admits(layout, region, code)
+  spec digit = layout.digit(level)
+  spec child = digit.child_of(code)
+  claim if region.has(layout, code) {
+    has_bit(child, axis) == has_bit(descent.least(digit, region), axis)
+      or has_bit(child, axis) == has_bit(descent.most(digit, region), axis)
+  }
 
-  spec child = digit_below(code, descent.walk.shift, dimensions)
-  spec least = descent.least(dimensions, region)
-  spec most = descent.most(dimensions, region)
+  claim if descent.may_take(digit, region, child) and descent.leads_to(next, digit, region, child) {
+    next.admits_on(layout, region, code, level, axis)
+  }
 
-  require next.walk.shift == descent.walk.shift - dimensions
-  require next.on_low == descent.on_low & ~(child ^ least),
-    next.on_high == descent.on_high & ~(child ^ most)
+  sides_on_axis(descent, next, digit, region, child, axis)
+  bit_of_coordinate(layout, region.low, level, axis)
+  bit_of_coordinate(layout, code, level, axis)
+  bit_of_coordinate(layout, region.high, level, axis)
+  coordinates_are_in_order(layout, region, region.low, axis)
+  coordinates_are_in_order(layout, region, code, axis)
+  (low, high) = (coordinate_of(layout, axis, region.low), coordinate_of(layout, axis, region.high))
+  (on_low, on_high) = (has_bit(descent.on_low, axis), has_bit(descent.on_high, axis))
+  between_one_level_more(low, coordinate_of(layout, axis, code), high, level, on_low, on_high)
+}
 
-  claim next.admits(layout, region, code)
+// Down to here, the descent has gone into the cells that have this code.
+spec fn descent_follows(layout: Layout, region: Region, end: End, code: u64, levels: Size) -> Bool {
+  require levels <= layout.bits
 
-  prove every axis in 0..dimensions { next.admits_on(layout, region, code, axis) } by {
-    admitted_on_axis(descent, layout, region, code, axis)
+  descent = descent_to(layout, region, end, levels)
+  descent.walk == cell(layout, :to_key, code, levels)
+    and every axis in 0..layout.dimensions { descent.admits_on(layout, region, code, levels, axis) }
+}
+
+proof fn no_coordinate_is_above(layout: Layout, axis: Size, code: u64) {
+  require axis < layout.dimensions, code <= low_bits(layout.key_bits)
+  claim coordinate_of(layout, axis, code) & ~below(layout.bits) == 0
+
+  morton.spread_undoes_gather(layout, axis, code)
+  fitting_is_masking(coordinate_of(layout, axis, code), layout.bits)
+}
+
+proof fn follows_at_first(layout: Layout, region: Region, end: End, code: u64) {
+  require region.is_valid(layout), code <= low_bits(layout.key_bits)
+  claim descent_follows(layout, region, end, code, layout.bits)
+
+  outermost_descent(layout, region, end)
+  outermost_cell(layout, :to_key, code)
+  descent = descent_to(layout, region, end, layout.bits)
+  prove every axis in 0..layout.dimensions {
+    descent.admits_on(layout, region, code, layout.bits, axis)
+  } by {
+    no_coordinate_is_above(layout, axis, region.low)
+    no_coordinate_is_above(layout, axis, code)
+    no_coordinate_is_above(layout, axis, region.high)
+    bit_of_below(layout.dimensions, axis)
   }
 }
 
-// Every key in an earlier child is less than every key in a later one.
-proof fn ranks_order_keys(
-  a: u64,
-  b: u64,
-  output: u64,
-  shift: Size,
-  dimensions: Width,
-  rank_a: u64,
-  rank_b: u64,
-) {
-  require dimensions <= shift <= 64,
-    output & below(shift) == 0,
-    rank_a < rank_b <= low_bits(dimensions)
+proof fn still_follows(layout: Layout, region: Region, end: End, code: u64, level: Size) {
+  require level < layout.bits, region.is_valid(layout), code <= low_bits(layout.key_bits)
+  require descent_follows(layout, region, end, code, level + 1)
 
-  spec rest = shift - dimensions
+  spec outer = descent_to(layout, region, end, level + 1)
 
-  require a & ~below(rest) == output | (rank_a <<% rest),
-    b & ~below(rest) == output | (rank_b <<% rest)
+  require outer.rank(layout, level, region, end) == rank_at(layout, code, level)
 
-  claim a < b
+  claim descent_follows(layout, region, end, code, level)
 
-  adding_a_digit(output, shift, dimensions, rank_a)
-  adding_a_digit(output, shift, dimensions, rank_b)
-  digits_order_words(a & ~below(rest), b & ~below(rest), shift, dimensions)
-  prove if a & ~below(rest) < b & ~below(rest) { a < b } by bits
+  inner = descent_to(layout, region, end, level)
+  next_descent(layout, region, end, level)
+  rank_is_of_the_child(layout, code, level)
+  chosen_child_is_a_choice(outer, layout, level, region, end)
+  prove every axis in 0..layout.dimensions {
+    inner.admits_on(layout, region, code, level, axis)
+  } by {
+    admitted_on_axis(outer, inner, layout, region, code, level, axis)
+  }
 }
 
-proof fn digits_order_words(a: u64, b: u64, shift: Size, dimensions: Width) {
-  require dimensions <= shift <= 64, a & ~below(shift) == b & ~below(shift)
-  require digit_below(a, shift, dimensions) < digit_below(b, shift, dimensions)
-  claim a < b by bits
-}
-
-proof fn descent_finds_a_bound(
+proof fn admitted_child_is_a_choice(
   descent: Descent,
   layout: Layout,
   region: Region,
-  end: End,
   code: u64,
+  level: Size,
 ) {
-  spec dimensions = layout.dimensions
-  spec walk = descent.walk
+  require level < layout.bits, region.has(layout, code)
+  require every axis in 0..layout.dimensions {
+    descent.admits_on(layout, region, code, level + 1, axis)
+  }
 
-  require walk.is_valid(dimensions), descent.admits(layout, region, code)
-  decreases descent.walk.shift
+  spec digit = layout.digit(level)
+  spec child = digit.child_of(code)
+  claim descent.may_take(digit, region, child)
 
-  spec found = descent.key_at_end(dimensions, region, end)
-  spec key = walk.down_to(dimensions, :to_key, code, 0).output
+  if not descent.may_take(digit, region, child) {
+    (least, most) = (descent.least(digit, region), descent.most(digit, region))
+    axis = top_bit((child ^ least) & ~(least ^ most))
+    bit_of_both(child ^ least, least ^ most, axis)
+    bit_of_both(child, least, axis)
+    bit_of_both(least, most, axis)
+    if axis < layout.dimensions {
+      regions.corners_are_inside(region, layout, code)
+      admitted_on_axis(descent, descent, layout, region, code, level, axis)
+    } else {
+      sides_on_axis(descent, descent, digit, region, child, axis)
+      morton.child_has_bit(layout, code, level, axis)
+      morton.child_has_bit(layout, region.low, level, axis)
+    }
+  }
+}
+
+proof fn chosen_rank_is_a_bound(
+  descent: Descent,
+  layout: Layout,
+  level: Size,
+  region: Region,
+  end: End,
+  child: u64,
+) {
+  require descent.walk.is_above(layout, level), descent.may_take(layout.digit(level), region, child)
+  claim end.is_no_further(
+    descent.rank(layout, level, region, end),
+    descent.walk.pose.rank_of(layout.dimensions, child),
+  )
+
+  digit = layout.digit(level)
+  (least, most) = (descent.least(digit, region), descent.most(digit, region))
+  morton.digit_fits(layout, level)
+  sides_are_on_the_grid(descent, digit, region, child)
+  bits.subset_is_no_greater(child, digit.axes)
+  end_rank_is_a_bound(descent.walk.pose, layout.dimensions, least, least ^ most, end, child)
+}
+
+proof fn descent_finds_a_bound(layout: Layout, region: Region, end: End, code: u64, levels: Size) {
+  require levels <= layout.bits,
+    region.has(layout, code),
+    descent_follows(layout, region, end, code, levels)
+  decreases levels
+
+  spec found = plain_end_key(layout, region, end)
+  spec key = cell(layout, :to_key, code, 0).output
   claim end.is_no_further(found, key)
 
-  if walk.shift >= dimensions {
-    (least, most) = (descent.least(dimensions, region), descent.most(dimensions, region))
-    child = digit_below(code, walk.shift, dimensions)
-    (chosen, rank) = (descent.rank(dimensions, region, end), walk.pose.rank_of(dimensions, child))
-    admitted_child_is_a_choice(descent, layout, region, code)
-    digits_are_closed(dimensions, least, most)
-    end_rank_is_a_bound(walk.pose, dimensions, least, least ^ most, end, child)
-    child_at_undoes_rank_of(walk.pose, dimensions, child)
-    descent_is_valid(descent, dimensions, region, end)
-    step_is_valid(walk, dimensions, :to_key, code)
-    (next, beside) = (descent.step(dimensions, region, end), walk.step(dimensions, :to_key, code))
+  if levels > 0 {
+    (level, descent) = (levels - 1, descent_to(layout, region, end, levels))
+    (chosen, rank) = (descent.rank(layout, level, region, end), rank_at(layout, code, level))
     if chosen == rank {
-      still_admitted(descent, next, layout, region, code)
-      descent_finds_a_bound(next, layout, region, end, code)
+      regions.corners_are_inside(region, layout, code)
+      still_follows(layout, region, end, code, level)
+      descent_finds_a_bound(layout, region, end, code, level)
     } else {
-      descent_stays_in_cell(next, dimensions, region, end)
-      output_keeps_above(beside, dimensions, :to_key, code)
+      rank_is_of_the_child(layout, code, level)
+      admitted_child_is_a_choice(descent, layout, region, code, level)
+      chosen_rank_is_a_bound(
+        descent,
+        layout,
+        level,
+        region,
+        end,
+        layout.digit(level).child_of(code),
+      )
+      chosen_child_is_a_choice(descent, layout, level, region, end)
+      next_descent(layout, region, end, level)
+      descent_stays_in_cell(layout, region, end, level)
+      output_is_in_its_cell(layout, :to_key, code, level)
       if end is :first {
-        ranks_order_keys(found, key, walk.output, walk.shift, dimensions, chosen, rank)
+        ranks_order_keys(descent.walk, layout, level, chosen, rank, found, key)
       } else {
-        ranks_order_keys(key, found, walk.output, walk.shift, dimensions, rank, chosen)
+        ranks_order_keys(descent.walk, layout, level, rank, chosen, key, found)
       }
     }
   }
 }
 
-// A walk doesn't read the bits that it leaves alone.
-proof fn same_top_same_walk(
-  walk: Walk,
-  dimensions: Width,
-  direction: Direction,
-  a: u64,
-  b: u64,
-  stop: Size,
-) {
-  require walk.is_valid(dimensions), stop <= 64, a & ~below(stop) == b & ~below(stop)
-  decreases walk.shift
-  claim walk.down_to(dimensions, direction, a, stop) == walk.down_to(dimensions, direction, b, stop)
+proof fn end_key_is_a_bound(layout: Layout, region: Region, end: End, code: u64) {
+  require region.has(layout, code)
+  claim end.is_no_further(plain_end_key(layout, region, end), plain_key(layout, code))
 
-  if walk.shift - dimensions >= stop {
-    agree_higher_up(a, b & ~below(stop), stop, walk.shift - dimensions)
-    agree_higher_up(b, b & ~below(stop), stop, walk.shift - dimensions)
-    same_digit(a, b, walk.shift, dimensions)
-    step_is_valid(walk, dimensions, direction, a)
-    same_top_same_walk(walk.step(dimensions, direction, a), dimensions, direction, a, b, stop)
-  }
-}
-
-// Where a descent starts: in the smallest cell that has both of the region's corners.
-spec fn first_descent(layout: Layout, region: Region) -> Descent {
-  stop = (region.low ^ region.high).bit_width()
-  walk = Walk.start(layout).down_to(layout.dimensions, :to_key, region.low, stop)
-  Descent { walk, on_low: low_bits(layout.dimensions), on_high: low_bits(layout.dimensions) }
+  regions.corners_are_inside(region, layout, code)
+  follows_at_first(layout, region, end, code)
+  descent_finds_a_bound(layout, region, end, code, layout.bits)
 }
 
 proof fn end_key_fits(layout: Layout, region: Region, end: End) {
-  spec key = first_descent(layout, region).key_at_end(layout.dimensions, region, end)
-  claim key <= low_bits(layout.key_bits)
+  claim plain_end_key(layout, region, end) <= low_bits(layout.key_bits)
 
-  (start, descent) = (Walk.start(layout), first_descent(layout, region))
-  (dimensions, shift) = (layout.dimensions, descent.walk.shift)
-  low_key = start.down_to(dimensions, :to_key, region.low, 0).output
-  walk_in_two_goes(
-    start,
-    dimensions,
-    :to_key,
-    region.low,
-    (region.low ^ region.high).bit_width(),
-    0,
-  )
-  output_keeps_above(start, dimensions, :to_key, region.low)
-  output_keeps_above(descent.walk, dimensions, :to_key, region.low)
-  descent_stays_in_cell(descent, dimensions, region, end)
-  agree_higher_up(low_key, descent.walk.output, shift, layout.key_bits)
-  agree_higher_up(key, descent.walk.output, shift, layout.key_bits)
-  fitting_is_masking(key, layout.key_bits)
-}
-
-proof fn between_shares_the_top(low: u64, code: u64, high: u64, shift: Size, mask: u64) {
-  require low <= code <= high, (low ^ high).bit_width() <= shift <= 64
-  claim code & ~below(shift) == low & ~below(shift) by bits
-
-  spec lower = mask & below(shift)
-  claim if low & mask <= code & mask <= high & mask {
-    low & lower <= code & lower <= high & lower
-  } by bits
-}
-
-proof fn end_key_is_a_bound(layout: Layout, region: Region, end: End, code: u64) {
-  require region.has(layout, code)
-
-  spec descent = first_descent(layout, region)
-  claim end.is_no_further(
-    descent.key_at_end(layout.dimensions, region, end),
-    plain_key(layout, code),
-  )
-
-  stop = (region.low ^ region.high).bit_width()
-  prove stop <= layout.key_bits by { digits_are_closed(layout.key_bits, region.low, region.high) }
-  regions.corners_are_bounds(region, layout, code)
-  between_shares_the_top(region.low, code, region.high, stop, 0)
-  same_top_same_walk(Walk.start(layout), layout.dimensions, :to_key, code, region.low, stop)
-  walk_in_two_goes(Walk.start(layout), layout.dimensions, :to_key, code, stop, 0)
-  prove every axis in 0..layout.dimensions { descent.admits_on(layout, region, code, axis) } by {
-    between_shares_the_top(
-      region.low,
-      code,
-      region.high,
-      descent.walk.shift,
-      layout.axis_mask(axis),
-    )
-  }
-
-  descent_finds_a_bound(descent, layout, region, end, code)
+  descent_stays_in_cell(layout, region, end, layout.bits)
+  outermost_descent(layout, region, end)
+  above_the_ends(layout, plain_end_key(layout, region, end))
 }

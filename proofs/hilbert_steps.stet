@@ -17,6 +17,39 @@ spec fn Pose.corner(self, dimensions: Width, end: End) -> u64 {
   @child_at(dimensions, end.rank(dimensions))
 }
 
+// The walk from a whole cube down to the cell that has a key, and `shift` bits still to do.
+spec fn cell_of(layout: Layout, key: u64, shift: Size) -> Walk {
+  require layout.is_cube()
+
+  Walk.start(layout).down_to(layout.dimensions, :to_code, key, shift)
+}
+
+proof fn code_is_in_its_cell(layout: Layout, key: u64, shift: Size) {
+  require layout.is_cube(), shift <= layout.key_bits, shift % layout.dimensions == 0
+
+  spec cell = cell_of(layout, key, shift)
+  claim cell.is_valid(layout.dimensions) and cell.shift == shift
+  claim plain_code(layout, key) == cell.down_to(layout.dimensions, :to_code, key, 0).output
+  claim plain_code(layout, key) & ~below(shift) == cell.output
+
+  outermost_cell(layout, :to_code, key)
+  full_steps_are_plain(layout, :to_code, key, layout.bits, 0)
+  walk_in_two_goes(Walk.start(layout), layout.dimensions, :to_code, key, shift, 0)
+  output_keeps_above(cell, layout.dimensions, :to_code, key)
+}
+
+// Keys that start with the same digits are in the same cell.
+proof fn same_top_same_cell(layout: Layout, a: u64, b: u64, shift: Size) {
+  require layout.is_cube(), shift <= layout.key_bits, shift % layout.dimensions == 0
+  require a & ~below(shift) == b & ~below(shift)
+  claim cell_of(layout, a, shift) == cell_of(layout, b, shift)
+  claim plain_code(layout, a) & ~below(shift) == plain_code(layout, b) & ~below(shift)
+
+  same_top_same_walk(Walk.start(layout), layout.dimensions, :to_code, a, b, shift)
+  code_is_in_its_cell(layout, a, shift)
+  code_is_in_its_cell(layout, b, shift)
+}
+
 // Before a pose turns it, this is the corner of a child at which the curve enters it.
 spec fn entry_of(rank: u64) -> u64 {
   gray_code(if rank == 0 { 0 } else { (rank - 1) & ~1 })

@@ -182,3 +182,25 @@ proof fn first_digit_stays(walk: Walk, dimensions: Width, direction: Direction, 
     child_is_valid(walk, dimensions, digit, walk.pose.child_at(dimensions, digit))
   }
 }
+
+// A walk doesn't read the bits that it leaves alone.
+proof fn same_top_same_walk(
+  walk: Walk,
+  dimensions: Width,
+  direction: Direction,
+  a: u64,
+  b: u64,
+  stop: Size,
+) {
+  require walk.is_valid(dimensions), stop <= 64, a & ~below(stop) == b & ~below(stop)
+  decreases walk.shift
+  claim walk.down_to(dimensions, direction, a, stop) == walk.down_to(dimensions, direction, b, stop)
+
+  if walk.shift - dimensions >= stop {
+    agree_higher_up(a, b & ~below(stop), stop, walk.shift - dimensions)
+    agree_higher_up(b, b & ~below(stop), stop, walk.shift - dimensions)
+    same_digit(a, b, walk.shift, dimensions)
+    step_is_valid(walk, dimensions, direction, a)
+    same_top_same_walk(walk.step(dimensions, direction, a), dimensions, direction, a, b, stop)
+  }
+}
