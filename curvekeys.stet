@@ -415,16 +415,17 @@ pub spec fn Refusal.is_for_size(self, expected: Int, found: Int) -> Bool {
 }
 
 pub spec fn Grid.is_of(self, curve: Curve, dimensions: Int, bits: Int) -> Bool {
-  @curve == curve
-    and @dimensions() == dimensions
-    and @bits() == bits
-    and every axis in 0..dimensions { @bits_on(axis) == bits }
+  @curve == curve and @dimensions() == dimensions and @bits() == bits and @has_equal_bits()
 }
 
 pub spec fn Grid.bits_on(self, axis: Size) -> Size {
   require axis < @dimensions()
 
   @layout.axis_bits[axis]
+}
+
+pub spec fn Grid.has_equal_bits(self) -> Bool {
+  every axis in 0..@dimensions() { @bits_on(axis) == @bits() }
 }
 
 // Whether a point is on the grid.

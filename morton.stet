@@ -54,7 +54,8 @@ pub type Layout {
     and (full_levels == bits or (axis_masks.size == dimensions and digits.size == bits))
   claim every round in 0..rounds + 1 { @masks[round] == run_mask(@dimensions, 1 << round) }
   claim every round in 0..rounds { @shifts[round] == run_shift(@dimensions, 1 << round) }
-  claim @axis_bits.has(@bits) and every count in @axis_bits { @full_levels <= count <= @bits }
+  claim @axis_bits.has(@full_levels) and @axis_bits.has(@bits)
+  claim every count in @axis_bits { @full_levels <= count <= @bits }
   claim @full_levels <= @bits and @key_bits == @axis_bits.sum()
   claim if @full_levels == @bits { @key_bits == @dimensions * @bits }
   claim if @full_levels != @bits {
@@ -66,9 +67,11 @@ pub type Layout {
   }
 
 pub fn Layout.new(take axis_bits: List<Width>) -> Layout {
-  require 1 <= axis_bits.size <= axis_bits.sum() <= max_key_bits
+  proved require axis_bits.size >= 1 and axis_bits.sum() <= max_key_bits
   claim result.axis_bits == old axis_bits
+  claim never panics
 
+  proof sum_of_widths(axis_bits, 1)
   (dimensions, key_bits) = (axis_bits.size, axis_bits.sum())
   full_levels = axis_bits.min() else never
   bits = axis_bits.max() else never

@@ -43,25 +43,28 @@ proof fn half_decides_side(curve: Curve, layout: Layout, key: u64, middle: u64, 
 
   spec side = (before ^ after).bit_width() - 1
   claim (has_bit(code, side) == has_bit(after, side)) == has_bit(key, bit)
-  claim agree_above(code, after, side + layout.dimensions - 1)
+  spec level = layout.level_at(bit)
+  claim layout.shift_of(level) <= side < layout.shift_of(level + 1)
+  claim agree_above(code, after, layout.shift_of(level + 1) - 1)
 
   if curve is :hilbert {
     hilbert.crossing_flips_the_side(layout, middle, bit)
     hilbert.half_decides_side(layout, key, middle, bit)
   } else {
     prove top_bit((middle - 1) ^ middle) == bit by bits
-    bits.still_agree_above(key, middle, bit, bit + layout.dimensions - 1)
+    bits.still_agree_above(key, middle, bit, layout.shift_of(level + 1) - 1)
   }
 }
 
-// An axis's next bit is a whole digit higher.
-proof fn axis_agrees_above(layout: Layout, a: u64, b: u64, side: Size) {
-  require side < 64, agree_above(a, b, side + layout.dimensions - 1)
+// An axis's next bit is in the next digit.
+proof fn axis_agrees_above(layout: Layout, a: u64, b: u64, side: Size, level: Size) {
+  require level < layout.bits, layout.shift_of(level) <= side < layout.shift_of(level + 1)
+  require agree_above(a, b, layout.shift_of(level + 1) - 1)
 
-  spec mask = layout.axis_mask(side % layout.dimensions)
+  spec mask = layout.axis_mask(layout.axis_at(side))
   claim has_bit(mask, side) and agree_above(a & mask, b & mask, side)
 
-  morton.mask_has_bit(layout, side % layout.dimensions, side)
+  morton.mask_has_bit(layout, layout.axis_at(side), side)
   (top_a, top_b) = (a & mask & ~below(side + 1), b & mask & ~below(side + 1))
   if top_a != top_b {
     bit = differing_bit(top_a, top_b)
@@ -70,7 +73,10 @@ proof fn axis_agrees_above(layout: Layout, a: u64, b: u64, side: Size) {
     bit_of_both(a, mask, bit)
     bit_of_both(b, mask, bit)
     bit_of_below(side + 1, bit)
-    agreeing_bit(a, b, side + layout.dimensions - 1, bit)
+    agreeing_bit(a, b, layout.shift_of(level + 1) - 1, bit)
+    morton.mask_has_bit(layout, layout.axis_at(side), bit)
+    morton.digit_has_one_level(layout, level, side)
+    morton.digit_has_one_level(layout, level, bit)
   }
 }
 
@@ -97,7 +103,9 @@ proof fn plane_parts_the_span(curve: Curve, layout: Layout, span: KeyRange, key:
   claim before != after
 
   spec side = parting_bit(before, after)
-  spec mask = layout.axis_mask(side % layout.dimensions)
+  claim side < layout.key_bits
+
+  spec mask = layout.axis_mask(layout.axis_at(side))
   spec at = plane_between(before, after)
   claim at & mask != 0 and at <= low_bits(layout.key_bits)
   claim (at & mask <= curve.plain_code(layout, key) & mask) == ((key >= middle) == (before < after))
@@ -106,7 +114,7 @@ proof fn plane_parts_the_span(curve: Curve, layout: Layout, span: KeyRange, key:
   span_is_in_a_block(span, key)
   if bit >= layout.key_bits { bits.no_bit_above(middle, layout.key_bits, bit) }
   half_decides_side(curve, layout, key, middle, bit)
-  axis_agrees_above(layout, code, after, side)
+  axis_agrees_above(layout, code, after, side, layout.level_at(bit))
   side_is_an_order(code, before, after, mask, side)
   round_trip(curve, layout, middle - 1)
   round_trip(curve, layout, middle)
@@ -119,9 +127,10 @@ proof fn cut_parts_the_keys(curve: Curve, layout: Layout, region: Region, span: 
   spec before = curve.plain_code(layout, middle - 1)
   spec after = curve.plain_code(layout, middle)
   claim before != after
+    and parting_bit(before, after) < layout.key_bits
     and region.is_crossed_by(
       layout,
-      parting_bit(before, after) % layout.dimensions,
+      layout.axis_at(parting_bit(before, after)),
       plane_between(before, after),
     )
   claim curve.are_halves(

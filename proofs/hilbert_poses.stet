@@ -4,7 +4,8 @@ part of hilbert
 
 import ./bits {
   agree_above, agreeing_bit, around_the_middle, is_middle, still_agree_above, top_is_highest, below,
-  bit_of_below, bit_of_both, bit_of_shift, differing_bit, fitting_is_masking, no_bit_above, top_bit,
+  bit_of_below, bit_of_both, bit_of_shift, differing_bit, fitting_is_masking, no_bit_above, only,
+  top_bit,
 }
 
 spec fn Pose.is_valid(self, dimensions: Width) -> Bool {

@@ -1,4 +1,4 @@
-// Why the curve never jumps.
+// Why the curve never jumps on a cube.
 //
 // Two keys in a row share a cell, and are in neighboring children of it. One is at the corner where
 // the curve leaves its child, and the other at the corner where it enters the next. Those corners
@@ -48,6 +48,40 @@ proof fn same_top_same_cell(layout: Layout, a: u64, b: u64, shift: Size) {
   same_top_same_walk(Walk.start(layout), layout.dimensions, :to_code, a, b, shift)
   code_is_in_its_cell(layout, a, shift)
   code_is_in_its_cell(layout, b, shift)
+}
+
+// The top of the digit that has this bit.
+spec fn digit_top(layout: Layout, bit: Size) -> Size {
+  opaque
+
+  require layout.is_cube(), bit < layout.key_bits
+  claim bit < result <= min(bit + layout.dimensions, layout.key_bits)
+  claim layout.dimensions <= result and result % layout.dimensions == 0
+
+  (bit / layout.dimensions + 1) * layout.dimensions
+}
+
+// The bit of a code that tells the halves of a block apart, where `bit` does so in a key.
+spec fn side_bit(layout: Layout, middle: u64, bit: Size) -> Size {
+  require layout.is_cube(), bit < layout.key_bits
+  claim result < layout.key_bits
+
+  shift = digit_top(layout, bit)
+  turned = bit + cell_of(layout, middle, shift).pose.turn
+  if turned < shift { turned } else { turned - layout.dimensions }
+}
+
+// A block's keys differ only in `bit` and below. Its codes differ only below the top of that digit.
+proof fn block_is_in_one_cell(layout: Layout, key: u64, middle: u64, bit: Size) {
+  require layout.is_cube(), bit < layout.key_bits, agree_above(key, middle, bit)
+
+  spec shift = digit_top(layout, bit)
+  claim cell_of(layout, key, shift) == cell_of(layout, middle, shift)
+  claim agree_above(plain_code(layout, key), plain_code(layout, middle), shift - 1)
+
+  agree_higher_up(key, middle & ~below(bit + 1), bit + 1, shift)
+  agree_higher_up(middle, middle & ~below(bit + 1), bit + 1, shift)
+  same_top_same_cell(layout, key, middle, shift)
 }
 
 // Before a pose turns it, this is the corner of a child at which the curve enters it.
@@ -191,7 +225,7 @@ proof fn carry_ends_in_a_digit(middle: u64, bit: Size, shift: Size, dimensions: 
 // From one key to the next, a code changes in `side` and in each lower bit on that axis. Those
 // lower bits all go the other way, as they do when 1 is added to a number or taken from it.
 proof fn bit_of_next_code(layout: Layout, middle: u64, bit: Size, at: Size) {
-  require bit < layout.key_bits, is_middle(middle, bit), at < 64
+  require layout.is_cube(), bit < layout.key_bits, is_middle(middle, bit), at < 64
 
   spec dimensions = layout.dimensions
   spec side = side_bit(layout, middle, bit)
@@ -235,7 +269,11 @@ proof fn bit_of_next_code(layout: Layout, middle: u64, bit: Size, at: Size) {
 
 // The same, for a coordinate.
 proof fn bit_of_next_coordinate(layout: Layout, middle: u64, bit: Size, axis: Size, level: Size) {
-  require bit < layout.key_bits, is_middle(middle, bit), axis < layout.dimensions, level < 64
+  require layout.is_cube(),
+    bit < layout.key_bits,
+    is_middle(middle, bit),
+    axis < layout.dimensions,
+    level < 64
 
   spec side = side_bit(layout, middle, bit)
   spec top = side / layout.dimensions
@@ -246,8 +284,8 @@ proof fn bit_of_next_coordinate(layout: Layout, middle: u64, bit: Size, axis: Si
   claim if changes and level < top { has_bit(after, level) != has_bit(after, top) }
 
   at = level * layout.dimensions + axis
-  half_decides_side(layout, middle, middle, bit)
-  morton.gather_has_bit(layout, axis, plain_code(layout, middle -% 1), level)
+  morton.cube_gather_has_bit(layout, axis, plain_code(layout, middle), level)
+  morton.cube_gather_has_bit(layout, axis, plain_code(layout, middle -% 1), level)
   if at < 64 { bit_of_next_code(layout, middle, bit, at) }
 }
 
@@ -268,7 +306,7 @@ proof fn lowest_bit_is_a_middle(key: u64, key_bits: Width) {
 
 // The axis along which the curve moves to reach a key.
 pub spec fn axis_into(layout: Layout, key: u64) -> Size {
-  require 0 < key <= low_bits(layout.key_bits)
+  require layout.is_cube(), 0 < key <= low_bits(layout.key_bits)
   claim result < layout.dimensions
 
   proof lowest_bit_is_a_middle(key, layout.key_bits)
@@ -277,7 +315,7 @@ pub spec fn axis_into(layout: Layout, key: u64) -> Size {
 }
 
 pub proof fn never_jumps(layout: Layout, key: u64, axis: Size) {
-  require 0 < key <= low_bits(layout.key_bits), axis < layout.dimensions
+  require layout.is_cube(), 0 < key <= low_bits(layout.key_bits), axis < layout.dimensions
 
   spec before = layout.gather(axis, plain_code(layout, key - 1))
   spec after = layout.gather(axis, plain_code(layout, key))
@@ -289,7 +327,6 @@ pub proof fn never_jumps(layout: Layout, key: u64, axis: Size) {
 
   bit = key.trailing_zeros()
   if axis == axis_into(layout, key) {
-    half_decides_side(layout, key, key, bit)
     top = side_bit(layout, key, bit) / layout.dimensions
     prove every level in 0..64 {
       (has_bit(before, level) != has_bit(after, level)) == (level <= top)

@@ -20,21 +20,27 @@ pub proof fn encode_undoes_decode(grid: Grid, key: u64) {
   one_key_per_point(grid, point, grid.encode(point), key)
 }
 
-// A Morton key interleaves the bits of a point's distances from the origin, with the first axis
-// lowest. That fixes every bit of it, so no later version can give a point another key.
+// On a cube, a Morton key interleaves the bits of a point's distances from the origin, with the
+// first axis lowest. That fixes every bit of it, so no later version can give a point another key.
 pub proof fn morton_keys_interleave(grid: Grid, point: [Int], axis: Size, level: Size) {
-  require grid.curve is :morton, grid.fits(point), axis < point.size, level < grid.bits()
+  require grid.curve is :morton,
+    grid.has_equal_bits(),
+    grid.fits(point),
+    axis < point.size,
+    level < grid.bits()
   claim has_bit(grid.encode(point), level * point.size + axis)
     == has_bit(u64(point[axis] - grid.origin[axis]), level)
 
   key = grid.encode(point)
   morton.gather_undoes_spread(grid.layout, axis, u64(point[axis] - grid.origin[axis]), key)
-  morton.gather_has_bit(grid.layout, axis, key, level)
+  equal_bits_make_a_cube(grid)
+  morton.cube_gather_has_bit(grid.layout, axis, key, level)
 }
 
-// The Hilbert curve never jumps. From one key to the next, a point moves by 1 along just one axis.
+// With equal bits, the Hilbert curve never jumps. From one key to the next, a point moves by 1
+// along just one axis.
 pub proof fn hilbert_keys_in_a_row_are_neighbors(grid: Grid, key: u64) {
-  require grid.curve is :hilbert, 0 < key <= grid.last_key()
+  require grid.curve is :hilbert, grid.has_equal_bits(), 0 < key <= grid.last_key()
   claim if grid.decode(key - 1) returns from and grid.decode(key) returns to {
     any moved in 0..grid.dimensions() {
       every axis in 0..grid.dimensions() {
@@ -44,6 +50,7 @@ pub proof fn hilbert_keys_in_a_row_are_neighbors(grid: Grid, key: u64) {
   }
 
   (from, to, layout) = (grid.decode(key - 1), grid.decode(key), grid.layout)
+  equal_bits_make_a_cube(grid)
   moved = hilbert.axis_into(layout, key)
   prove every axis in 0..grid.dimensions() {
     (to[axis] - from[axis]).abs() == if axis == moved { 1 } else { 0 }
@@ -107,7 +114,7 @@ pub proof fn ranges_end_in_the_box(grid: Grid, bounds: Bounds, limit: Int, index
 pub proof fn a_box_off_the_grid_has_no_ranges(grid: Grid, bounds: Bounds, limit: Int, axis: Size) {
   require axis < grid.origin.size, bounds.low.size == grid.origin.size
   require bounds.high[axis] < grid.origin[axis]
-    or bounds.low[axis] >= grid.origin[axis] + (1 << grid.bits())
+    or bounds.low[axis] >= grid.origin[axis] + (1 << grid.bits_on(axis))
   claim if grid.ranges(bounds, limit) returns found { found.is_empty() }
 
   if grid.ranges(bounds, limit) returns found and found.first() is some(range) {
@@ -156,7 +163,7 @@ spec fn Grid.has_sides_of(self, region: Region, bounds: Bounds, axis: Size) -> B
   require axis < @origin.size, bounds.low.size == @origin.size
 
   low = max(bounds.low[axis] - @origin[axis], 0)
-  high = min(bounds.high[axis] - @origin[axis], low_bits(@layout.bits))
+  high = min(bounds.high[axis] - @origin[axis], @layout.last_offset(axis))
   low <= high
     and region.low & @layout.axis_mask(axis) == @layout.spread(axis, u64(low))
     and region.high & @layout.axis_mask(axis) == @layout.spread(axis, u64(high))
@@ -174,7 +181,7 @@ proof fn side_is_the_box(grid: Grid, bounds: Bounds, region: Region, code: u64, 
     == (bounds.low[axis] <= grid.origin[axis] + layout.gather(axis, code) <= bounds.high[axis])
 
   low = max(bounds.low[axis] - grid.origin[axis], 0)
-  high = min(bounds.high[axis] - grid.origin[axis], low_bits(layout.bits))
+  high = min(bounds.high[axis] - grid.origin[axis], layout.last_offset(axis))
   morton.gather_undoes_spread(layout, axis, u64(low), region.low)
   morton.gather_undoes_spread(layout, axis, u64(high), region.high)
   morton.spread_undoes_gather(layout, axis, code)
@@ -240,4 +247,9 @@ proof fn one_key_per_point(grid: Grid, point: [Int], a: u64, b: u64) {
   morton.axes_make_the_code(layout, curve.plain_code(layout, a), curve.plain_code(layout, b))
   curves.round_trip(curve, layout, a)
   curves.round_trip(curve, layout, b)
+}
+
+proof fn equal_bits_make_a_cube(grid: Grid) {
+  require grid.has_equal_bits()
+  claim grid.layout.is_cube()
 }

@@ -135,6 +135,14 @@ pub spec fn Layout.level_at(self, bit: Size) -> Size {
   @level_below(bit, @bits)
 }
 
+pub proof fn digit_has_one_level(layout: Layout, level: Size, bit: Size) {
+  require level < layout.bits, layout.shift_of(level) <= bit < layout.shift_of(level + 1)
+  claim layout.level_at(bit) == level
+
+  places_in_order(layout, 0, level + 1, 0, layout.level_at(bit))
+  places_in_order(layout, 0, layout.level_at(bit) + 1, 0, level)
+}
+
 spec fn Layout.axis_below(self, bit: Size, level: Size, end: Size) -> Size {
   opaque
 
