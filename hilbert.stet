@@ -12,9 +12,9 @@
 
 part proofs/hilbert_poses, proofs/hilbert_walks, proofs/hilbert_tables, proofs/hilbert_ranks
 part proofs/hilbert_cells, proofs/hilbert_ends, proofs/hilbert_reach, proofs/hilbert_shortcuts
-part proofs/hilbert_halves, proofs/hilbert_steps
+part proofs/hilbert_halves, proofs/hilbert_steps, proofs/hilbert_order
 
-import ./morton { Digit, Layout, Width, low_bits, max_key_bits }
+import ./morton { Digit, Layout, Width, low_bits, max_key_bits, above, coordinate_of, digit_at }
 import ./packing { deposit, extract, ones }
 import ./regions { Region }
 

@@ -4,7 +4,7 @@
 // with the first axis lowest. An axis drops out once its bits are used up, so the digits above the
 // narrowest axis are short. A cube, whose axes all have the same bits, has only full digits.
 
-part proofs/places, proofs/morton, proofs/digits
+part proofs/places, proofs/morton, proofs/digits, proofs/morton_order
 
 import ./packing { deposit, extract, ones }
 

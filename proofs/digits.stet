@@ -104,3 +104,89 @@ pub proof fn child_has_bit(layout: Layout, code: u64, level: Size, axis: Size) {
   bit_of_shift(code, digit.shift, ones(digit.axes, axis))
   if axis < layout.dimensions { gather_has_bit(layout, axis, code, level) }
 }
+
+// A level's bits of a code or a key.
+pub spec fn digit_at(layout: Layout, word: u64, level: Size) -> u64 {
+  require level < layout.bits
+
+  digit = layout.digit(level)
+  (word >> digit.shift) & below(ones(digit.axes, 64))
+}
+
+// A code or a key without its lowest few digits.
+pub spec fn above(layout: Layout, word: u64, levels: Size) -> u64 {
+  word & ~below(layout.shift_of(levels))
+}
+
+proof fn top_and_next_digit(a: u64, b: u64, shift: Size, width: Width) {
+  require shift + width <= 64
+
+  spec top = ~below(shift + width)
+  claim (a & ~below(shift) == b & ~below(shift))
+    == (a & top == b & top and (a >> shift) & below(width) == (b >> shift) & below(width)) by bits
+}
+
+pub proof fn agree_one_level_more(layout: Layout, a: u64, b: u64, level: Size) {
+  require level < layout.bits
+  claim (above(layout, a, level) == above(layout, b, level))
+    == (above(layout, a, level + 1) == above(layout, b, level + 1)
+      and digit_at(layout, a, level) == digit_at(layout, b, level))
+
+  digit_fits(layout, level)
+  top_and_next_digit(a, b, layout.shift_of(level), ones(layout.digit(level).axes, 64))
+}
+
+pub proof fn above_the_ends(layout: Layout, word: u64) {
+  claim above(layout, word, 0) == word
+  claim (above(layout, word, layout.bits) == 0) == (word <= low_bits(layout.key_bits))
+
+  ends_of_a_code(layout, 0, 0)
+  bits.fitting_is_masking(word, layout.key_bits)
+}
+
+pub proof fn same_digit_same_child(layout: Layout, a: u64, b: u64, level: Size) {
+  require level < layout.bits
+
+  spec digit = layout.digit(level)
+  claim (digit_at(layout, a, level) == digit_at(layout, b, level))
+    == (digit.child_of(a) == digit.child_of(b))
+
+  packing.deposit_fits(a >> digit.shift, digit.axes)
+  packing.both_ways(digit.child_of(a), digit.axes, a >> digit.shift)
+  packing.both_ways(digit.child_of(a), digit.axes, b >> digit.shift)
+}
+
+proof fn digits_order_words(a: u64, b: u64, shift: Size, width: Width) {
+  require shift + width <= 64, a & ~below(shift + width) == b & ~below(shift + width)
+  require (a >> shift) & below(width) < (b >> shift) & below(width)
+  claim a < b by bits
+}
+
+pub proof fn first_digit_orders_words(layout: Layout, a: u64, b: u64, level: Size) {
+  require level < layout.bits, above(layout, a, level + 1) == above(layout, b, level + 1)
+  require digit_at(layout, a, level) < digit_at(layout, b, level)
+  claim a < b
+
+  digit_fits(layout, level)
+  digits_order_words(a, b, layout.shift_of(level), ones(layout.digit(level).axes, 64))
+}
+
+// This is `gather`, with its masks and shifts kept out of the prover's way.
+pub spec fn coordinate_of(layout: Layout, axis: Size, code: u64) -> u64 {
+  opaque
+
+  require axis < layout.dimensions
+
+  layout.gather(axis, code)
+}
+
+pub proof fn bit_of_coordinate(layout: Layout, code: u64, level: Size, axis: Size) {
+  require level < layout.bits, axis < layout.dimensions, code <= low_bits(layout.key_bits)
+
+  spec is_set = has_bit(coordinate_of(layout, axis, code), level)
+  claim has_bit(layout.digit(level).child_of(code), axis) == is_set
+  claim if is_set { has_bit(layout.digit(level).axes, axis) }
+
+  child_has_bit(layout, code, level, axis)
+  packing.bit_of_deposit(code >> layout.digit(level).shift, layout.digit(level).axes, axis)
+}

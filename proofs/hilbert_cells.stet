@@ -55,37 +55,6 @@ spec fn Walk.child(self, layout: Layout, direction: Direction, level: Size, rank
   Walk { output: @output | (added <<% shift), pose: @pose.inside(layout.dimensions, rank), shift }
 }
 
-// A level's bits of a code or a key.
-spec fn digit_at(layout: Layout, word: u64, level: Size) -> u64 {
-  require level < layout.bits
-
-  digit = layout.digit(level)
-  (word >> digit.shift) & below(ones(digit.axes, 64))
-}
-
-// A code or a key without its lowest few digits.
-spec fn above(layout: Layout, word: u64, levels: Size) -> u64 {
-  word & ~below(layout.shift_of(levels))
-}
-
-proof fn top_and_next_digit(a: u64, b: u64, shift: Size, width: Width) {
-  require shift + width <= 64
-
-  spec top = ~below(shift + width)
-  claim (a & ~below(shift) == b & ~below(shift))
-    == (a & top == b & top and (a >> shift) & below(width) == (b >> shift) & below(width)) by bits
-}
-
-proof fn agree_one_level_more(layout: Layout, a: u64, b: u64, level: Size) {
-  require level < layout.bits
-  claim (above(layout, a, level) == above(layout, b, level))
-    == (above(layout, a, level + 1) == above(layout, b, level + 1)
-      and digit_at(layout, a, level) == digit_at(layout, b, level))
-
-  morton.digit_fits(layout, level)
-  top_and_next_digit(a, b, layout.shift_of(level), ones(layout.digit(level).axes, 64))
-}
-
 // A word starts as a child does just when it starts as its parent does, and then has its digit.
 proof fn starts_as_child(
   walk: Walk,
@@ -103,15 +72,7 @@ proof fn starts_as_child(
     == (above(layout, word, level + 1) == walk.output and digit_at(layout, word, level) == added)
 
   prove above(layout, child.output, level) == child.output
-  agree_one_level_more(layout, word, child.output, level)
-}
-
-proof fn above_the_ends(layout: Layout, word: u64) {
-  claim above(layout, word, 0) == word
-  claim (above(layout, word, layout.bits) == 0) == (word <= low_bits(layout.key_bits))
-
-  morton.ends_of_a_code(layout, 0, 0)
-  fitting_is_masking(word, layout.key_bits)
+  morton.agree_one_level_more(layout, word, child.output, level)
 }
 
 proof fn outermost_cell(layout: Layout, direction: Direction, input: u64) {
@@ -149,7 +110,7 @@ proof fn output_is_in_its_cell(layout: Layout, direction: Direction, input: u64,
   claim above(layout, output, levels) == outer.output
 
   if levels == 0 {
-    above_the_ends(layout, output)
+    morton.above_the_ends(layout, output)
   } else {
     level = levels - 1
     output_is_in_its_cell(layout, direction, input, level)
@@ -176,7 +137,7 @@ proof fn walking_back(layout: Layout, direction: Direction, input: u64, levels: 
   claim cell(layout, opposite, output, levels).output == above(layout, input, levels)
 
   if levels == layout.bits {
-    above_the_ends(layout, input)
+    morton.above_the_ends(layout, input)
     outermost_cell(layout, direction, input)
     outermost_cell(layout, opposite, output)
   } else {
@@ -238,9 +199,9 @@ proof fn there_and_back(layout: Layout, direction: Direction, input: u64) {
 
   output_is_in_its_cell(layout, direction, input, layout.bits)
   outermost_cell(layout, direction, input)
-  above_the_ends(layout, output)
+  morton.above_the_ends(layout, output)
   walking_back(layout, direction, input, 0)
-  above_the_ends(layout, input)
+  morton.above_the_ends(layout, input)
 }
 
 // The rank of the child that a point is in, at this level.
@@ -269,33 +230,6 @@ proof fn rank_is_of_the_child(layout: Layout, code: u64, level: Size) {
   child_at_undoes_rank_of(outer.pose, layout.dimensions, digit.child_of(code))
 }
 
-proof fn same_digit_same_child(layout: Layout, a: u64, b: u64, level: Size) {
-  require level < layout.bits
-
-  spec digit = layout.digit(level)
-  claim (digit_at(layout, a, level) == digit_at(layout, b, level))
-    == (digit.child_of(a) == digit.child_of(b))
-
-  packing.deposit_fits(a >> digit.shift, digit.axes)
-  packing.both_ways(digit.child_of(a), digit.axes, a >> digit.shift)
-  packing.both_ways(digit.child_of(a), digit.axes, b >> digit.shift)
-}
-
-proof fn digits_order_words(a: u64, b: u64, shift: Size, dimensions: Width) {
-  require dimensions <= shift <= 64, a & ~below(shift) == b & ~below(shift)
-  require digit_below(a, shift, dimensions) < digit_below(b, shift, dimensions)
-  claim a < b by bits
-}
-
-proof fn first_digit_orders_words(layout: Layout, a: u64, b: u64, level: Size) {
-  require level < layout.bits, above(layout, a, level + 1) == above(layout, b, level + 1)
-  require digit_at(layout, a, level) < digit_at(layout, b, level)
-  claim a < b
-
-  morton.digit_fits(layout, level)
-  digits_order_words(a, b, layout.shift_of(level + 1), ones(layout.digit(level).axes, 64))
-}
-
 // Every key in an earlier child is less than every key in a later one.
 proof fn ranks_order_keys(
   walk: Walk,
@@ -320,7 +254,7 @@ proof fn ranks_order_keys(
   starts_as_child(walk, layout, :to_key, level, rank_a, a)
   starts_as_child(walk, layout, :to_key, level, rank_b, b)
   short_ranks_keep_order(walk.pose, layout.dimensions, axes, rank_a, rank_b)
-  first_digit_orders_words(layout, a, b, level)
+  morton.first_digit_orders_words(layout, a, b, level)
 }
 
 // The rest of this file shows that the real walks are the plain one.

@@ -220,7 +220,7 @@ proof fn descent_stays_in_cell(layout: Layout, region: Region, end: End, levels:
   claim above(layout, key, levels) == outer.walk.output
 
   if levels == 0 {
-    above_the_ends(layout, key)
+    morton.above_the_ends(layout, key)
   } else {
     level = levels - 1
     descent_stays_in_cell(layout, region, end, level)
@@ -305,15 +305,6 @@ spec fn Descent.admits_on(
   )
 }
 
-// This is `gather`, with its masks and shifts kept out of the prover's way.
-spec fn coordinate_of(layout: Layout, axis: Size, code: u64) -> u64 {
-  opaque
-
-  require axis < layout.dimensions
-
-  layout.gather(axis, code)
-}
-
 proof fn coordinates_are_in_order(layout: Layout, region: Region, code: u64, axis: Size) {
   require axis < layout.dimensions,
     max(max(region.low, region.high), code) <= low_bits(layout.key_bits)
@@ -326,17 +317,6 @@ proof fn coordinates_are_in_order(layout: Layout, region: Region, code: u64, axi
 
   morton.masking_is_gathering(layout, axis, region.low, code)
   morton.masking_is_gathering(layout, axis, code, region.high)
-}
-
-proof fn bit_of_coordinate(layout: Layout, code: u64, level: Size, axis: Size) {
-  require level < layout.bits, axis < layout.dimensions, code <= low_bits(layout.key_bits)
-
-  spec is_set = has_bit(coordinate_of(layout, axis, code), level)
-  claim has_bit(layout.digit(level).child_of(code), axis) == is_set
-  claim if is_set { has_bit(layout.digit(level).axes, axis) }
-
-  morton.child_has_bit(layout, code, level, axis)
-  packing.bit_of_deposit(code >> layout.digit(level).shift, layout.digit(level).axes, axis)
 }
 
 proof fn sides_on_axis(
@@ -403,9 +383,9 @@ proof fn admitted_on_axis(
   }
 
   sides_on_axis(descent, next, digit, region, child, axis)
-  bit_of_coordinate(layout, region.low, level, axis)
-  bit_of_coordinate(layout, code, level, axis)
-  bit_of_coordinate(layout, region.high, level, axis)
+  morton.bit_of_coordinate(layout, region.low, level, axis)
+  morton.bit_of_coordinate(layout, code, level, axis)
+  morton.bit_of_coordinate(layout, region.high, level, axis)
   coordinates_are_in_order(layout, region, region.low, axis)
   coordinates_are_in_order(layout, region, code, axis)
   (low, high) = (coordinate_of(layout, axis, region.low), coordinate_of(layout, axis, region.high))
@@ -578,5 +558,5 @@ proof fn end_key_fits(layout: Layout, region: Region, end: End) {
 
   descent_stays_in_cell(layout, region, end, layout.bits)
   outermost_descent(layout, region, end)
-  above_the_ends(layout, plain_end_key(layout, region, end))
+  morton.above_the_ends(layout, plain_end_key(layout, region, end))
 }

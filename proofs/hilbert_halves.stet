@@ -164,7 +164,7 @@ proof fn same_digits_same_cell(layout: Layout, direction: Direction, a: u64, b: 
     outermost_cell(layout, direction, a)
     outermost_cell(layout, direction, b)
   } else {
-    agree_one_level_more(layout, a, b, levels)
+    morton.agree_one_level_more(layout, a, b, levels)
     same_digits_same_cell(layout, direction, a, b, levels + 1)
     next_cell(layout, direction, a, levels)
     next_cell(layout, direction, b, levels)

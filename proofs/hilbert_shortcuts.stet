@@ -75,11 +75,11 @@ proof fn descent_follows_the_corners(layout: Layout, region: Region, end: End, l
     outermost_descent(layout, region, end)
     outermost_cell(layout, :to_key, region.low)
   } else {
-    agree_one_level_more(layout, region.low, region.high, levels)
+    morton.agree_one_level_more(layout, region.low, region.high, levels)
     descent_follows_the_corners(layout, region, end, levels + 1)
     (outer, digit) = (descent_to(layout, region, end, levels + 1), layout.digit(levels))
     (child, rank) = (digit.child_of(region.low), outer.rank(layout, levels, region, end))
-    same_digit_same_child(layout, region.low, region.high, levels)
+    morton.same_digit_same_child(layout, region.low, region.high, levels)
     morton.digit_fits(layout, levels)
     packing.deposit_fits(region.low >> digit.shift, digit.axes)
     both_sides_leave_one_child(child, digit.axes, layout.dimensions)

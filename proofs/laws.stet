@@ -20,6 +20,49 @@ pub proof fn encode_undoes_decode(grid: Grid, key: u64) {
   one_key_per_point(grid, point, grid.encode(point), key)
 }
 
+// Whether `a` comes before `b` on the cube that has this grid's curve and origin, and its widest
+// axis's bits on every axis. That cube's keys needn't fit in 64 bits.
+pub spec fn Grid.is_earlier_in_cube(self, a: [Int], b: [Int]) -> Bool {
+  require @fits(a), @fits(b)
+
+  (from, to) = (offsets_from(@origin, a), offsets_from(@origin, b))
+  match @curve {
+    :hilbert => hilbert.is_earlier(@dimensions(), @bits(), from, to)
+    :morton => morton.is_earlier(@dimensions(), @bits(), from, to)
+  }
+}
+
+// Points sort as the cube's curve visits them. Since every key has just one point, a point's key is
+// the number of the grid's points that come before it there.
+pub proof fn keys_sort_as_the_cube_visits(grid: Grid, a: [Int], b: [Int]) {
+  require grid.fits(a), grid.fits(b)
+  claim (grid.encode(a) < grid.encode(b)) == grid.is_earlier_in_cube(a, b)
+
+  (layout, key_a, key_b) = (grid.layout, grid.encode(a), grid.encode(b))
+  (from, to) = (offsets_from(grid.origin, a), offsets_from(grid.origin, b))
+  (code_a, code_b) = (grid.curve.plain_code(layout, key_a), grid.curve.plain_code(layout, key_b))
+  code_has_the_offsets(grid, a, key_a)
+  code_has_the_offsets(grid, b, key_b)
+  if grid.curve is :hilbert {
+    hilbert.round_trip(layout, key_a)
+    hilbert.round_trip(layout, key_b)
+    hilbert.keys_sort_as_the_cube(layout, code_a, code_b, from, to)
+  } else {
+    morton.codes_sort_as_the_cube(layout, code_a, code_b, from, to)
+  }
+}
+
+// So the narrower axes' bits never change the order of two points. In particular, a grid agrees
+// with its real cube, if that's small enough to be made.
+pub proof fn grids_of_one_cube_sort_alike(grid: Grid, other: Grid, a: [Int], b: [Int]) {
+  require grid.curve == other.curve, grid.origin == other.origin, grid.bits() == other.bits()
+  require grid.fits(a), grid.fits(b), other.fits(a), other.fits(b)
+  claim (grid.encode(a) < grid.encode(b)) == (other.encode(a) < other.encode(b))
+
+  keys_sort_as_the_cube_visits(grid, a, b)
+  keys_sort_as_the_cube_visits(other, a, b)
+}
+
 // On a cube, a Morton key interleaves the bits of a point's distances from the origin, with the
 // first axis lowest. That fixes every bit of it, so no later version can give a point another key.
 pub proof fn morton_keys_interleave(grid: Grid, point: [Int], axis: Size, level: Size) {
@@ -252,4 +295,28 @@ proof fn one_key_per_point(grid: Grid, point: [Int], a: u64, b: u64) {
 proof fn equal_bits_make_a_cube(grid: Grid) {
   require grid.has_equal_bits()
   claim grid.layout.is_cube()
+}
+
+spec fn offsets_from(origin: [Int], point: [Int]) -> [u64] {
+  opaque
+
+  require point.size == origin.size
+  require every axis, start in origin { 0 <= point[axis] - start < 1 << 64 }
+  claim result.size == origin.size
+    and every axis, start in origin { result[axis] == point[axis] - start }
+
+  range_list(0, origin.size).map(axis => u64(point[axis] - origin[axis]))
+}
+
+proof fn code_has_the_offsets(grid: Grid, point: [Int], key: u64) {
+  require grid.fits(point), grid.is_key_of(key, point)
+
+  spec code = grid.curve.plain_code(grid.layout, key)
+  claim morton.is_code_of(grid.layout, code, offsets_from(grid.origin, point))
+
+  prove every axis, start in grid.origin {
+    grid.layout.gather(axis, code) == point[axis] - start
+  } by {
+    morton.gather_undoes_spread(grid.layout, axis, u64(point[axis] - start), code)
+  }
 }
