@@ -186,11 +186,27 @@ pub fn Grid.with_axis_bits(curve: Curve, origin: [Int], bits: [Int]) -> Grid fai
   }
 
   if total > max_key_bits { fail :too_many_bits(total) }
-  Grid.of_layout(curve, origin, Layout.new(bits.map(count => Width(count))))
+  layout = Layout.new(bits.map(count => Width(count)))
+  prove every axis, count in bits { layout.axis_bits[axis] == count }
+  Grid.of_layout(curve, origin, layout)
 }
 
 fn Grid.of_layout(curve: Curve, origin: [Int], take layout: Layout) -> Grid fails Refusal {
   require origin.size == layout.dimensions
+
+  spec bits = (old layout).axis_bits
+  claim succeeds == every axis, start in origin { start + (1 << bits[axis]) - 1 <= Int.max_value() }
+  claim if succeeds {
+    result.curve == curve and result.origin == origin and identical(result.layout, old layout)
+  }
+
+  claim if fails Refusal(why) {
+    why is :axis_overflows(axis)
+      and axis < origin.size
+      and origin[axis] + (1 << bits[axis]) - 1 > Int.max_value()
+  }
+
+  claim never panics
 
   for axis, start in origin {
     if i128(start) + layout.last_offset(axis) > Int.max_value() { fail :axis_overflows(axis) }
@@ -221,7 +237,11 @@ pub fn Grid.bits(self) -> Size {
 
 // The bits of each axis. Given these, the curve and the origin, `with_axis_bits` makes this grid
 // again.
-pub fn Grid.axis_bits(self) -> List<Int> { @layout.axis_bits.map(count => Int(count)) }
+pub fn Grid.axis_bits(self) -> List<Int> {
+  claim result.size == @dimensions() and every axis, count in result { count == @bits_on(axis) }
+
+  @layout.axis_bits.map(count => Int(count))
+}
 
 // Every key from 0 to this one belongs to exactly one point.
 pub fn Grid.last_key(self) -> u64 {

@@ -57,7 +57,9 @@ pub type Layout {
   claim @axis_bits.has(@full_levels) and @axis_bits.has(@bits)
   claim every count in @axis_bits { @full_levels <= count <= @bits }
   claim @full_levels <= @bits and @key_bits == @axis_bits.sum()
-  claim if @full_levels == @bits { @key_bits == @dimensions * @bits }
+  claim if @full_levels == @bits {
+    @key_bits == @dimensions * @bits and @axis_masks.is_empty() and @digits.is_empty()
+  }
   claim if @full_levels != @bits {
     every axis, mask in @axis_masks { mask == places_of(@axis_bits, axis, @axis_bits[axis]) }
   }

@@ -104,6 +104,30 @@ proof fn descent_finds_a_point(layout: Layout, region: Region, end: End, code: u
   }
 }
 
+proof fn admitted_point_is_inside(
+  descent: Descent,
+  layout: Layout,
+  region: Region,
+  code: u64,
+  axis: Size,
+) {
+  require axis < layout.dimensions, descent.admits_on(layout, region, code, 0, axis)
+  require max(max(region.low, region.high), code) <= low_bits(layout.key_bits)
+
+  spec mask = layout.axis_mask(axis)
+  claim region.low & mask <= code & mask <= region.high & mask
+
+  (low, high) = (coordinate_of(layout, axis, region.low), coordinate_of(layout, axis, region.high))
+  (on_low, on_high) = (has_bit(descent.on_low, axis), has_bit(descent.on_high, axis))
+  between_at_the_bottom(low, coordinate_of(layout, axis, code), high, on_low, on_high)
+  coordinates_are_in_order(layout, region, code, axis)
+}
+
+proof fn between_at_the_bottom(low: u64, at: u64, high: u64, on_low: Bool, on_high: Bool) {
+  require is_between(low, at, high, 0, on_low, on_high)
+  claim low <= at <= high
+}
+
 proof fn end_key_is_inside(layout: Layout, region: Region, end: End) {
   require region.is_valid(layout)
 
@@ -118,7 +142,6 @@ proof fn end_key_is_inside(layout: Layout, region: Region, end: End) {
     mask = layout.axis_mask(axis)
     region.low & mask <= code & mask <= region.high & mask
   } by {
-    prove descent_to(layout, region, end, 0).admits_on(layout, region, code, 0, axis)
-    coordinates_are_in_order(layout, region, code, axis)
+    admitted_point_is_inside(descent_to(layout, region, end, 0), layout, region, code, axis)
   }
 }

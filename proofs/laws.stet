@@ -63,6 +63,15 @@ pub proof fn grids_of_one_cube_sort_alike(grid: Grid, other: Grid, a: [Int], b: 
   keys_sort_as_the_cube_visits(other, a, b)
 }
 
+// Any grid can be made again from its curve, its origin and its axes' bits. That gives the very
+// same grid, and so the same keys and ranges.
+pub proof fn a_grid_can_be_made_again(grid: Grid) {
+  claim identical(Grid.with_axis_bits(grid.curve, grid.origin, grid.axis_bits()), grid)
+
+  again = Grid.with_axis_bits(grid.curve, grid.origin, grid.axis_bits())
+  morton.same_bits_same_layout(again.layout, grid.layout)
+}
+
 // On a cube, a Morton key interleaves the bits of a point's distances from the origin, with the
 // first axis lowest. That fixes every bit of it, so no later version can give a point another key.
 pub proof fn morton_keys_interleave(grid: Grid, point: [Int], axis: Size, level: Size) {

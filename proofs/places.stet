@@ -268,3 +268,13 @@ pub proof fn sum_of_widths(axis_bits: [Width], bits: Int) {
 
   if axis_bits.size > 0 { sum_of_widths(axis_bits[..axis_bits.size - 1], bits) }
 }
+
+pub proof fn same_bits_same_layout(a: Layout, b: Layout) {
+  require a.axis_bits == b.axis_bits
+  claim identical(a, b)
+
+  prove a.full_levels == b.full_levels and a.bits == b.bits
+  prove a.masks == b.masks and a.shifts == b.shifts
+  prove a.axis_masks == b.axis_masks
+  prove a.digits == b.digits
+}
