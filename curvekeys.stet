@@ -175,6 +175,7 @@ pub fn Grid.with_axis_bits(curve: Curve, origin: [Int], bits: [Int]) -> Grid fai
   }
 
   claim never panics
+  claim terminates
 
   if bits.size != origin.size { fail :wrong_bit_counts(origin.size, bits.size) }
   if bits.is_empty() { fail :no_axes }
