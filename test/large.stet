@@ -7,12 +7,8 @@ import random
 const time_limit = 60s
 
 // Scanning the ranges and filtering finds as many points as looking at them all does.
-fn search_a_million_points(curve: Curve) {
-  var rng = random.new(7)
-  grid = Grid.signed(curve, dimensions: 2, bits: 32)
-  points = List.filled_by(1_000_000, _ => [Int(i32.wrap(rng.next())), Int(i32.wrap(rng.next()))])
+fn search(grid: Grid, points: [List<Int>], bounds: Bounds) {
   keys = points.map(point => grid.encode(point)).sorted()
-  bounds = Bounds([-123_456_789, -987_654_321], [555_555_555, 12_345])
   expected = points.count(point => bounds.has(point))
   for limit in [1, 16, 10_000] {
     var found = 0
@@ -23,20 +19,39 @@ fn search_a_million_points(curve: Curve) {
     }
 
     if found != expected {
-      panic("{curve.name}, limit {limit}: found {found} of {expected}")
+      panic("{grid.curve.name}, limit {limit}: found {found} of {expected}")
     }
   }
 }
 
+fn search_a_million_points(curve: Curve) {
+  var rng = random.new(7)
+  grid = Grid.signed(curve, dimensions: 2, bits: 32)
+  points = List<List<Int>>.filled_by(1_000_000, _ => [
+    Int(i32.wrap(rng.next())),
+    Int(i32.wrap(rng.next())),
+  ])
+  search(grid, points, Bounds([-123_456_789, -987_654_321], [555_555_555, 12_345]))
+}
+
+fn search_a_million_readings(curve: Curve) {
+  var rng = random.new(7)
+  grid = Grid.with_axis_bits(curve, origin: [0, -32_768], bits: [42, 16])
+  points = List<List<Int>>.filled_by(1_000_000, i => [
+    1_800_000_000_000 + 1000 * i,
+    rng.between(-500, 3500),
+  ])
+  search(grid, points, Bounds([1_800_036_000_000, 3000], [1_800_399_599_999, Int.max_value()]))
+}
+
 // The box is the whole grid but for a rim, so its gaps are tiny, and lie deep.
-fn split_a_huge_box(curve: Curve, dimensions: Int, limit: Int) {
-  bits = 64 / dimensions
-  grid = Grid.unsigned(curve, dimensions, bits)
-  bounds = Bounds(List.filled(dimensions, 1), List.filled(dimensions, (1 << bits) - 2))
+fn split_a_huge_box(curve: Curve, axis_bits: [Int], limit: Int) {
+  grid = Grid.with_axis_bits(curve, axis_bits.map(_ => 0), axis_bits)
+  bounds = Bounds(axis_bits.map(_ => 1), axis_bits.map(bits => (1 << bits) - 2))
   start = Clock.monotonic()
   count = grid.ranges(bounds, limit).size
   time = Clock.monotonic() - start
-  Console.print("{curve.name} {dimensions}x{bits}: {count} ranges in {time}")
+  Console.print("{curve.name} {axis_bits}: {count} ranges in {time}")
   if count != limit { panic("expected {limit} ranges") }
   if time > time_limit { panic("took more than {time_limit}") }
 }
@@ -44,7 +59,16 @@ fn split_a_huge_box(curve: Curve, dimensions: Int, limit: Int) {
 fn main() {
   for curve in Curve.all {
     search_a_million_points(curve)
-    for dimensions in [2, 3, 4, 8, 16, 32] { split_a_huge_box(curve, dimensions, limit: 20_000) }
-    split_a_huge_box(curve, dimensions: 2, limit: 500_000)
+    for dimensions in [2, 3, 4, 8, 16, 32] {
+      split_a_huge_box(curve, List.filled(dimensions, 64 / dimensions), limit: 20_000)
+    }
+
+    split_a_huge_box(curve, [32, 32], limit: 500_000)
+
+    search_a_million_readings(curve)
+    split_a_huge_box(curve, [2, 62], limit: 20_000)
+    split_a_huge_box(curve, [32, 20, 12], limit: 20_000)
+    split_a_huge_box(curve, List.filled(15, 2) + [34], limit: 20_000)
+    split_a_huge_box(curve, [42, 16], limit: 500_000)
   }
 }

@@ -3,14 +3,15 @@
 # are counts and not times, so a slow or busy machine gives the same ones.
 set -eu
 
-# Splits a box on a 2 x 32 grid. Leaves the counts in $work and $bytes.
+# Splits a box on a grid of two axes, which have 32 bits each unless others are given. Leaves the
+# counts in $work and $bytes.
 measure() {
-  curve=$1 low=$2 high=$3 limit=$4
-  call="Grid.unsigned(:$curve, 2, 32).ranges(Bounds([$low], [$high]), $limit).size"
+  curve=$1 low=$2 high=$3 limit=$4 bits=${5:-32,32}
+  call="Grid.with_axis_bits(:$curve, [0, 0], [$bits]).ranges(Bounds([$low], [$high]), $limit).size"
   report=$(stet eval curvekeys.stet --cost "$call")
   work=$(echo "$report" | sed -n 's/.* \([0-9][0-9]*\) units of work.*/\1/p')
   bytes=$(echo "$report" | sed -n 's/.* \([0-9][0-9]*\) bytes of heap.*/\1/p')
-  echo "$curve, $low to $high, limit $limit: $work units of work, $bytes bytes"
+  echo "$curve $bits, $low to $high, limit $limit: $work units of work, $bytes bytes"
 }
 
 expect() {
@@ -50,3 +51,22 @@ expect "the worst box takes bounded memory for each range" "$bytes" -le $((100 *
 measure hilbert 0,0 4294967295,4294967294 10000
 expect "100 times the limit takes under 200 times the work" "$work" -le $((200 * small_work))
 expect "100 times the limit takes under 200 times the memory" "$bytes" -le $((200 * small_bytes))
+
+for curve in hilbert morton; do
+  # This box is one run of the grid's keys, though its cube has them in many.
+  measure $curve 65536,0 4398046445567,65535 1 42,16
+  enough_work=$work
+  measure $curve 65536,0 4398046445567,65535 9223372036854775807 42,16
+  expect "one run takes no search, whatever the limit" "$work" -le "$enough_work"
+done
+
+# However long and thin the grid, a box that lacks only its last row or column takes bounded work.
+for shape in "42 16" "16 42" "62 2" "2 62" "1 63"; do
+  set -- $shape
+  last_x=$((((1 << ($1 - 1)) - 1) * 2 + 1)) last_y=$((((1 << ($2 - 1)) - 1) * 2 + 1))
+  for corner in $((last_x - 1)),$last_y $last_x,$((last_y - 1)); do
+    measure hilbert 0,0 $corner 100 $1,$2
+    expect "a thin grid takes bounded work for each range" "$work" -le $((100 * 1500000))
+    expect "a thin grid takes bounded memory for each range" "$bytes" -le $((100 * 6000))
+  done
+done

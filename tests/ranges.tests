@@ -272,8 +272,9 @@ test "tight limits average within 2% of the fewest keys possible, on wide keys" 
 // These boxes have too many exact ranges to list, so a far longer search stands in for them.
 test "on large boxes, tight limits average within 5% of the best that a long search finds" {
   var rng = random.new(1)
-  (dimensions, bits) = each((2, 31), (3, 20), (8, 7), (15, 4))
-  grid = Grid.unsigned(each(Curve.all), dimensions, bits)
+  bits: List<Int> =
+    each([31, 31], [20, 20, 20], List.filled(8, 7), List.filled(15, 4), [42, 16], [12, 30, 20])
+  grid = Grid.with_axis_bits(each(Curve.all), bits.map(_ => 0), bits)
   var ratios = List<F64>()
   for _ in 0..20 {
     bounds = any_bounds(edit rng, grid)
