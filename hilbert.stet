@@ -212,7 +212,6 @@ fn walk_short_digits(layout: Layout, direction: Direction, input: u64) -> Walk {
   claim result == cell(layout, direction, input, layout.full_levels)
   claim never panics
 
-  proof outermost_cell(layout, direction, input)
   var walk = Walk.start(layout)
   for level in reverse layout.full_levels..layout.bits {
     invariant walk == cell(layout, direction, input, level)
@@ -463,7 +462,6 @@ fn descend_short_digits(layout: Layout, region: Region, end: End) -> Descent {
   claim result == descent_to(layout, region, end, layout.full_levels)
   claim never panics
 
-  proof outermost_descent(layout, region, end)
   var descent = Descent.new(layout.dimensions, Walk.start(layout))
   for level in reverse layout.full_levels..layout.bits {
     invariant descent == descent_to(layout, region, end, level)

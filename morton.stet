@@ -73,7 +73,6 @@ pub fn Layout.new(take axis_bits: List<Width>) -> Layout {
   claim result.axis_bits == old axis_bits
   claim never panics
 
-  proof sum_of_widths(axis_bits, 1)
   (dimensions, key_bits) = (axis_bits.size, axis_bits.sum())
   full_levels = axis_bits.min() else never
   bits = axis_bits.max() else never
@@ -109,8 +108,6 @@ fn place_for(axis_bits: [Width], axis: Size, level: Size) -> Int {
 
   var place = 0
   for other, bits in axis_bits {
-    invariant place == bits_before(axis_bits, axis, level, other) and place <= other * max_key_bits
-
     place += min(bits, if other < axis { level + 1 } else { level })
   }
 
@@ -127,7 +124,6 @@ fn mask_for(axis_bits: [Width], axis: Size) -> u64 {
   for level in 0..axis_bits[axis] {
     invariant mask == places_of(axis_bits, axis, level)
 
-    proof used_place_fits(axis_bits, axis, level)
     mask |= u64(1) << place_for(axis_bits, axis, level)
   }
 

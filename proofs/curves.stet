@@ -74,7 +74,6 @@ proof fn axis_agrees_above(layout: Layout, a: u64, b: u64, side: Size, level: Si
     bit_of_both(b, mask, bit)
     bit_of_below(side + 1, bit)
     agreeing_bit(a, b, layout.shift_of(level + 1) - 1, bit)
-    morton.mask_has_bit(layout, layout.axis_at(side), bit)
     morton.digit_has_one_level(layout, level, side)
     morton.digit_has_one_level(layout, level, bit)
   }

@@ -68,10 +68,7 @@ pub proof fn digit_fits(layout: Layout, level: Size) {
   no_digit_is_empty(layout, level)
   ones_of_digit(layout, level, 64)
   no_place_is_skipped(layout, 0, level)
-  if axes != 0 {
-    digit_has_axis(layout, level, top_bit(axes))
-    bits.top_bit_fits(axes, layout.dimensions)
-  }
+  if axes != 0 { digit_has_axis(layout, level, top_bit(axes)) }
 }
 
 pub proof fn digit_is_short_or_full(layout: Layout, level: Size) {
@@ -141,7 +138,6 @@ pub proof fn above_the_ends(layout: Layout, word: u64) {
   claim (above(layout, word, layout.bits) == 0) == (word <= low_bits(layout.key_bits))
 
   ends_of_a_code(layout, 0, 0)
-  bits.fitting_is_masking(word, layout.key_bits)
 }
 
 pub proof fn same_digit_same_child(layout: Layout, a: u64, b: u64, level: Size) {
@@ -188,5 +184,4 @@ pub proof fn bit_of_coordinate(layout: Layout, code: u64, level: Size, axis: Siz
   claim if is_set { has_bit(layout.digit(level).axes, axis) }
 
   child_has_bit(layout, code, level, axis)
-  packing.bit_of_deposit(code >> layout.digit(level).shift, layout.digit(level).axes, axis)
 }

@@ -109,12 +109,9 @@ proof fn output_is_in_its_cell(layout: Layout, direction: Direction, input: u64,
   spec outer = cell(layout, direction, input, levels)
   claim above(layout, output, levels) == outer.output
 
-  if levels == 0 {
-    morton.above_the_ends(layout, output)
-  } else {
+  if levels > 0 {
     level = levels - 1
     output_is_in_its_cell(layout, direction, input, level)
-    next_cell(layout, direction, input, level)
     starts_as_child(
       outer,
       layout,
@@ -138,7 +135,6 @@ proof fn walking_back(layout: Layout, direction: Direction, input: u64, levels: 
 
   if levels == layout.bits {
     morton.above_the_ends(layout, input)
-    outermost_cell(layout, direction, input)
     outermost_cell(layout, opposite, output)
   } else {
     walking_back(layout, direction, input, levels + 1)
@@ -161,7 +157,6 @@ proof fn walking_back(layout: Layout, direction: Direction, input: u64, levels: 
       )
     }
 
-    prove rank == back_rank
     starts_as_child(back, layout, opposite, levels, back_rank, input)
   }
 }
@@ -198,7 +193,6 @@ proof fn there_and_back(layout: Layout, direction: Direction, input: u64) {
   claim cell(layout, direction.opposite(), output, 0).output == input
 
   output_is_in_its_cell(layout, direction, input, layout.bits)
-  outermost_cell(layout, direction, input)
   morton.above_the_ends(layout, output)
   walking_back(layout, direction, input, 0)
   morton.above_the_ends(layout, input)
@@ -259,18 +253,6 @@ proof fn ranks_order_keys(
 
 // The rest of this file shows that the real walks are the plain one.
 
-proof fn short_child_is_plain(
-  walk: Walk,
-  layout: Layout,
-  direction: Direction,
-  level: Size,
-  rank: u64,
-) {
-  require walk.is_above(layout, level)
-  claim walk.into_short_child(layout.dimensions, layout.digit(level), direction, rank)
-    == walk.child(layout, direction, level, rank)
-}
-
 proof fn short_step_is_plain(layout: Layout, direction: Direction, input: u64, level: Size) {
   require level < layout.bits
 
@@ -279,13 +261,6 @@ proof fn short_step_is_plain(layout: Layout, direction: Direction, input: u64, l
     == cell(layout, direction, input, level)
 
   next_cell(layout, direction, input, level)
-  short_child_is_plain(
-    outer,
-    layout,
-    direction,
-    level,
-    outer.rank_for(layout, direction, input, level),
-  )
 }
 
 // With every axis, there's nothing to pack.
@@ -298,9 +273,7 @@ proof fn full_digit_is_not_packed(pose: Pose, dimensions: Width, word: u64) {
   claim deposit(word, axes) == word & axes and extract(word, axes) == word & axes
   claim if word <= axes { word & axes == word }
 
-  prove rotate_right(dimensions, axes, pose.turn) == axes by {
-    rotating_every_bit(dimensions, pose.turn)
-  }
+  prove rotate_right(dimensions, axes, pose.turn) == axes
 
   packing.low_mask_moves_nothing(word, dimensions)
   fitting_is_masking(word, dimensions)
@@ -308,11 +281,6 @@ proof fn full_digit_is_not_packed(pose: Pose, dimensions: Width, word: u64) {
   packing.ones_of_below(dimensions, 64)
   packing.low_mask_moves_nothing(pose.full_rank(dimensions, axes, word), dimensions)
   fitting_is_masking(pose.full_rank(dimensions, axes, word), dimensions)
-}
-
-proof fn rotating_every_bit(width: Width, count: u8) {
-  require count < width
-  claim rotate_right(width, low_bits(width), count) == low_bits(width) by bits
 }
 
 proof fn step_is_a_short_step(

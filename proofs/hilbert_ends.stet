@@ -145,8 +145,6 @@ proof fn short_descent_is_plain(
   spec next = descent.short_step(layout.dimensions, digit, region, end)
   claim next.walk == descent.walk.child(layout, :to_key, level, rank)
   claim descent.leads_to(next, digit, region, descent.walk.pose.child_at(layout.dimensions, rank))
-
-  short_child_is_plain(descent.walk, layout, :to_key, level, rank)
 }
 
 // The plain descent from the whole grid, when it has `levels` levels still to do.
@@ -208,7 +206,6 @@ proof fn next_descent(layout: Layout, region: Region, end: End, level: Size) {
   )
 
   descent_goes_on(layout, region, end, level)
-  short_descent_is_plain(outer, layout, level, region, end)
 }
 
 proof fn descent_stays_in_cell(layout: Layout, region: Region, end: End, levels: Size) {
@@ -224,7 +221,6 @@ proof fn descent_stays_in_cell(layout: Layout, region: Region, end: End, levels:
   } else {
     level = levels - 1
     descent_stays_in_cell(layout, region, end, level)
-    next_descent(layout, region, end, level)
     starts_as_child(outer.walk, layout, :to_key, level, outer.rank(layout, level, region, end), key)
   }
 }
@@ -414,15 +410,11 @@ proof fn follows_at_first(layout: Layout, region: Region, end: End, code: u64) {
   require region.is_valid(layout), code <= low_bits(layout.key_bits)
   claim descent_follows(layout, region, end, code, layout.bits)
 
-  outermost_descent(layout, region, end)
-  outermost_cell(layout, :to_key, code)
   descent = descent_to(layout, region, end, layout.bits)
   prove every axis in 0..layout.dimensions {
     descent.admits_on(layout, region, code, layout.bits, axis)
   } by {
     no_coordinate_is_above(layout, axis, region.low)
-    no_coordinate_is_above(layout, axis, code)
-    no_coordinate_is_above(layout, axis, region.high)
     bit_of_below(layout.dimensions, axis)
   }
 }
@@ -467,16 +459,11 @@ proof fn admitted_child_is_a_choice(
   if not descent.may_take(digit, region, child) {
     (least, most) = (descent.least(digit, region), descent.most(digit, region))
     axis = top_bit((child ^ least) & ~(least ^ most))
-    bit_of_both(child ^ least, least ^ most, axis)
-    bit_of_both(child, least, axis)
-    bit_of_both(least, most, axis)
     if axis < layout.dimensions {
-      regions.corners_are_inside(region, layout, code)
       admitted_on_axis(descent, descent, layout, region, code, level, axis)
     } else {
       sides_on_axis(descent, descent, digit, region, child, axis)
       morton.child_has_bit(layout, code, level, axis)
-      morton.child_has_bit(layout, region.low, level, axis)
     }
   }
 }
@@ -517,7 +504,6 @@ proof fn descent_finds_a_bound(layout: Layout, region: Region, end: End, code: u
     (level, descent) = (levels - 1, descent_to(layout, region, end, levels))
     (chosen, rank) = (descent.rank(layout, level, region, end), rank_at(layout, code, level))
     if chosen == rank {
-      regions.corners_are_inside(region, layout, code)
       still_follows(layout, region, end, code, level)
       descent_finds_a_bound(layout, region, end, code, level)
     } else {
@@ -548,7 +534,6 @@ proof fn end_key_is_a_bound(layout: Layout, region: Region, end: End, code: u64)
   require region.has(layout, code)
   claim end.is_no_further(plain_end_key(layout, region, end), plain_key(layout, code))
 
-  regions.corners_are_inside(region, layout, code)
   follows_at_first(layout, region, end, code)
   descent_finds_a_bound(layout, region, end, code, layout.bits)
 }

@@ -38,9 +38,6 @@ spec fn Pose.side_axis(self, dimensions: Width, axes: u64, place: Size) -> Size 
 proof fn bit_of_gray_code(rank: u64, bit: Size) {
   require bit < 64
   claim has_bit(gray_code(rank), bit) == (has_bit(rank, bit) != has_bit(rank, bit + 1))
-
-  bit_of_both(rank, rank >> 1, bit)
-  bit_of_shift(rank, 1, bit)
 }
 
 proof fn short_rank_decides_side(
@@ -109,7 +106,6 @@ proof fn short_ranks_in_a_row(
   gray = rotate_right(dimensions, pose.entry, pose.turn)
   (free, flipped) = (rotate_right(dimensions, axes, pose.turn), a ^ below(bit + 1))
   on_grid_is_a_match(pose, dimensions, axes, a)
-  on_grid_is_a_match(pose, dimensions, axes, b)
   flipping_the_tail(a, flipped, gray, free, bit)
   if flipped != b {
     top = differing_bit(flipped, b)
@@ -160,10 +156,7 @@ proof fn same_digits_same_cell(layout: Layout, direction: Direction, a: u64, b: 
   decreases layout.bits - levels
   claim cell(layout, direction, a, levels) == cell(layout, direction, b, levels)
 
-  if levels == layout.bits {
-    outermost_cell(layout, direction, a)
-    outermost_cell(layout, direction, b)
-  } else {
+  if levels < layout.bits {
     morton.agree_one_level_more(layout, a, b, levels)
     same_digits_same_cell(layout, direction, a, b, levels + 1)
     next_cell(layout, direction, a, levels)

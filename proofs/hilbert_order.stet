@@ -53,7 +53,6 @@ proof fn keys_sort_in_a_cell(
     morton.child_is_the_cubes(layout, code_b, b, level)
     rank_is_of_the_child(layout, code_a, level)
     rank_is_of_the_child(layout, code_b, level)
-    output_is_in_its_cell(layout, :to_key, code_a, level)
     output_is_in_its_cell(layout, :to_key, code_b, level)
     (rank_a, rank_b) = (rank_at(layout, code_a, level), rank_at(layout, code_b, level))
     if rank_a < rank_b {
@@ -71,7 +70,5 @@ pub proof fn keys_sort_as_the_cube(layout: Layout, code_a: u64, code_b: u64, a: 
   claim (plain_key(layout, code_a) < plain_key(layout, code_b))
     == is_earlier(layout.dimensions, layout.bits, a, b)
 
-  outermost_cell(layout, :to_key, code_a)
-  outermost_cell(layout, :to_key, code_b)
   keys_sort_in_a_cell(layout, code_a, code_b, a, b, layout.bits)
 }

@@ -16,9 +16,6 @@ proof fn rotating_keeps_the_ones(width: Width, axes: u64, count: u8) {
   claim ones(turned, 64) == ones(axes, 64)
 
   rest = width - count
-  prove every bit in 0..rest { has_bit(turned, 0 + bit) == has_bit(axes, count + bit) } by {
-    bit_of_rotate_right(width, axes, count, bit)
-  }
 
   packing.same_bits_same_ones(turned, 0, axes, count, rest)
   prove every bit in 0..Int(count) { has_bit(turned, rest + bit) == has_bit(axes, 0 + bit) } by {
@@ -27,7 +24,6 @@ proof fn rotating_keeps_the_ones(width: Width, axes: u64, count: u8) {
 
   packing.same_bits_same_ones(turned, rest, axes, 0, count)
   packing.no_ones_above(turned, width)
-  packing.no_ones_above(axes, width)
 }
 
 // The grid's ranks are those whose Gray codes match the entry's, in all but the free bits.
@@ -61,7 +57,6 @@ proof fn ranks_part_in_a_free_bit(pose: Pose, dimensions: Width, axes: u64, a: u
   claim has_bit(free, differing_bit(a, b))
 
   on_grid_is_a_match(pose, dimensions, axes, a)
-  on_grid_is_a_match(pose, dimensions, axes, b)
   matches_part_in_a_free_bit(a, b, rotate_right(dimensions, pose.entry, pose.turn), free)
 }
 
@@ -154,7 +149,6 @@ proof fn written_digit_fits(
 
   rotating_keeps_the_ones(dimensions, axes, pose.turn)
   packing.extract_fits(rank, rotate_right(dimensions, axes, pose.turn))
-  packing.extract_fits(pose.child_at(dimensions, rank), axes)
 }
 
 // No two of them have the same one.
@@ -172,14 +166,10 @@ proof fn written_digits_differ(
 
   if direction is :to_code {
     rank_of_undoes_child_at(pose, dimensions, a)
-    rank_of_undoes_child_at(pose, dimensions, b)
     packing.deposit_undoes_extract(pose.child_at(dimensions, a), axes)
-    packing.deposit_undoes_extract(pose.child_at(dimensions, b), axes)
     bits.subset_is_no_greater(pose.child_at(dimensions, a), axes)
     bits.subset_is_no_greater(pose.child_at(dimensions, b), axes)
   } else if a < b {
     short_ranks_keep_order(pose, dimensions, axes, a, b)
-  } else {
-    short_ranks_keep_order(pose, dimensions, axes, b, a)
   }
 }

@@ -90,10 +90,8 @@ proof fn descent_finds_a_point(layout: Layout, region: Region, end: End, code: u
     (chosen, rank) = (outer.rank(layout, levels, region, end), rank_at(layout, code, levels))
     next_descent(layout, region, end, levels)
     descent_stays_in_cell(layout, region, end, levels)
-    starts_as_child(outer.walk, layout, :to_key, levels, chosen, key)
     rank_is_of_the_child(layout, code, levels)
     output_is_in_its_cell(layout, :to_key, code, levels)
-    starts_as_child(outer.walk, layout, :to_key, levels, rank, key)
     chosen_child_is_a_choice(outer, layout, levels, region, end)
     if chosen != rank {
       axes = layout.digit(levels).axes
@@ -117,15 +115,7 @@ proof fn admitted_point_is_inside(
   spec mask = layout.axis_mask(axis)
   claim region.low & mask <= code & mask <= region.high & mask
 
-  (low, high) = (coordinate_of(layout, axis, region.low), coordinate_of(layout, axis, region.high))
-  (on_low, on_high) = (has_bit(descent.on_low, axis), has_bit(descent.on_high, axis))
-  between_at_the_bottom(low, coordinate_of(layout, axis, code), high, on_low, on_high)
   coordinates_are_in_order(layout, region, code, axis)
-}
-
-proof fn between_at_the_bottom(low: u64, at: u64, high: u64, on_low: Bool, on_high: Bool) {
-  require is_between(low, at, high, 0, on_low, on_high)
-  claim low <= at <= high
 }
 
 proof fn end_key_is_inside(layout: Layout, region: Region, end: End) {

@@ -19,7 +19,6 @@ proof fn descent_step_is_a_short_step(
   full_digit_is_not_packed(pose, dimensions, region.low >> digit.shift)
   full_digit_is_not_packed(pose, dimensions, region.high >> digit.shift)
   prove most == ((region.high >> digit.shift) | ~descent.on_high) & low_bits(dimensions)
-  sides_are_on_the_grid(descent, digit, region, 0)
   full_digit_is_not_packed(pose, dimensions, pose.end_rank(dimensions, least, least ^ most, end))
 }
 
@@ -58,7 +57,6 @@ proof fn finishing_is_plain(layout: Layout, region: Region, end: End, levels: Si
     level = levels - 1
     morton.digit_is_short_or_full(layout, level)
     descent_step_is_a_short_step(descent, layout.dimensions, layout.digit(level), region, end)
-    descent_goes_on(layout, region, end, level)
     finishing_is_plain(layout, region, end, level)
   }
 }
@@ -71,10 +69,7 @@ proof fn descent_follows_the_corners(layout: Layout, region: Region, end: End, l
   claim descent_to(layout, region, end, levels)
     == Descent.new(layout.dimensions, cell(layout, :to_key, region.low, levels))
 
-  if levels == layout.bits {
-    outermost_descent(layout, region, end)
-    outermost_cell(layout, :to_key, region.low)
-  } else {
+  if levels < layout.bits {
     morton.agree_one_level_more(layout, region.low, region.high, levels)
     descent_follows_the_corners(layout, region, end, levels + 1)
     (outer, digit) = (descent_to(layout, region, end, levels + 1), layout.digit(levels))
@@ -83,7 +78,6 @@ proof fn descent_follows_the_corners(layout: Layout, region: Region, end: End, l
     morton.digit_fits(layout, levels)
     packing.deposit_fits(region.low >> digit.shift, digit.axes)
     both_sides_leave_one_child(child, digit.axes, layout.dimensions)
-    prove outer.least(digit, region) == child and outer.most(digit, region) == child
     chosen_child_is_a_choice(outer, layout, levels, region, end)
     one_choice_keeps_the_sides(
       outer,

@@ -284,7 +284,6 @@ proof fn bit_of_next_coordinate(layout: Layout, middle: u64, bit: Size, axis: Si
   claim if changes and level < top { has_bit(after, level) != has_bit(after, top) }
 
   at = level * layout.dimensions + axis
-  morton.cube_gather_has_bit(layout, axis, plain_code(layout, middle), level)
   morton.cube_gather_has_bit(layout, axis, plain_code(layout, middle -% 1), level)
   if at < 64 { bit_of_next_code(layout, middle, bit, at) }
 }

@@ -102,25 +102,11 @@ pub proof fn hilbert_keys_in_a_row_are_neighbors(grid: Grid, key: u64) {
   }
 
   (from, to, layout) = (grid.decode(key - 1), grid.decode(key), grid.layout)
-  equal_bits_make_a_cube(grid)
   moved = hilbert.axis_into(layout, key)
   prove every axis in 0..grid.dimensions() {
     (to[axis] - from[axis]).abs() == if axis == moved { 1 } else { 0 }
   } by {
-    start = grid.origin[axis]
     hilbert.never_jumps(layout, key, axis)
-    morton.gather_undoes_spread(
-      layout,
-      axis,
-      u64(from[axis] - start),
-      hilbert.plain_code(layout, key - 1),
-    )
-    morton.gather_undoes_spread(
-      layout,
-      axis,
-      u64(to[axis] - start),
-      hilbert.plain_code(layout, key),
-    )
   }
 }
 
@@ -191,9 +177,6 @@ pub proof fn ranges_are_exact_if_they_can_be(
   ranges.one_run_each(exact)
   prove every other in 0..=1 << 64 { ranges.covers(exact, other) == grid.is_inside(bounds, other) }
   prove grid.exact_count(bounds) == exact.size
-  if grid.is_inside(bounds, key) and grid.decode(key) returns point {
-    key_is_in_box(grid, bounds, point, key)
-  }
 }
 
 // The claims on `ranges` and `has` mean the same by "in the box".

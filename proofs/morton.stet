@@ -58,7 +58,6 @@ pub proof fn masks_are_disjoint(layout: Layout, a: Size, b: Size) {
   if common != 0 {
     bit_of_both(layout.axis_mask(a), layout.axis_mask(b), top_bit(common))
     mask_has_bit(layout, a, top_bit(common))
-    mask_has_bit(layout, b, top_bit(common))
   }
 }
 
@@ -112,10 +111,7 @@ pub proof fn spread_fits(layout: Layout, axis: Size, coordinate: u64) {
     spread_has_bit(layout, axis, coordinate, top_bit(stray))
   }
 
-  if word != 0 {
-    spread_has_bit(layout, axis, coordinate, top_bit(word))
-    bits.top_bit_fits(word, layout.key_bits)
-  }
+  if word != 0 { spread_has_bit(layout, axis, coordinate, top_bit(word)) }
 }
 
 proof fn gather_in_has_bit(dimensions: Width, code: u64, level: Size) {
@@ -160,10 +156,7 @@ proof fn gather_fits(layout: Layout, axis: Size, code: u64) {
   claim layout.gather(axis, code) <= layout.last_offset(axis)
 
   coordinate = layout.gather(axis, code)
-  if coordinate != 0 {
-    gather_has_bit(layout, axis, code, top_bit(coordinate))
-    bits.top_bit_fits(coordinate, layout.axis_bits[axis])
-  }
+  if coordinate != 0 { gather_has_bit(layout, axis, code, top_bit(coordinate)) }
 }
 
 pub proof fn gather_undoes_spread(layout: Layout, axis: Size, coordinate: u64, code: u64) {
@@ -220,7 +213,6 @@ pub proof fn axes_make_the_code(layout: Layout, a: u64, b: u64) {
 
   if a != b {
     bit = differing_bit(a, b)
-    bits.differing_bit_fits(a, b, layout.key_bits)
     axis = layout.axis_at(bit)
     mask_has_bit(layout, axis, bit)
     bit_of_both(a, layout.axis_mask(axis), bit)
@@ -282,5 +274,4 @@ pub proof fn adding_an_axis(layout: Layout, code: u64, axis: Size, coordinate: u
   }
 
   spread_fits(layout, axis, coordinate)
-  or_fits(code, layout.spread(axis, coordinate), layout.key_bits)
 }

@@ -79,7 +79,6 @@ proof fn codes_sort_in_a_cell(
   } else {
     level = levels - 1
     child_is_the_cubes(layout, code_a, a, level)
-    child_is_the_cubes(layout, code_b, b, level)
     digit = layout.digit(level)
     if digit.child_of(code_a) < digit.child_of(code_b) {
       children_order_codes(layout, code_a, code_b, level)

@@ -154,7 +154,6 @@ pub proof fn bit_of_extract(word: u64, mask: u64, bit: Size) {
   claim ones(mask, bit) < ones(mask, 64)
   claim has_bit(extract(word, mask), ones(mask, bit)) == has_bit(word, bit)
 
-  ones_grow(mask, bit, 64)
   found = nth_one(mask, ones(mask, bit), 64)
   place_of_extract(word, mask, ones(mask, bit))
   ones_grow(mask, bit, found)
@@ -198,7 +197,6 @@ proof fn one_bit_both_ways(word: u64, mask: u64, packed: u64, bit: Size) {
       and has_bit(extract(word, mask), place) != has_bit(packed & below(ones(mask, 64)), place))
 
   bit_of_deposit(packed, mask, bit)
-  bit_of_both(word, mask, bit)
   bit_of_both(packed, below(ones(mask, 64)), place)
   bit_of_below(ones(mask, 64), place)
   if has_bit(mask, bit) { bit_of_extract(word, mask, bit) }
@@ -221,7 +219,6 @@ pub proof fn deposit_fits(packed: u64, mask: u64) {
   if word & mask != word {
     bit = differing_bit(word & mask, word)
     bit_of_deposit(packed, mask, bit)
-    bit_of_both(word, mask, bit)
   }
 }
 
@@ -253,7 +250,6 @@ pub proof fn same_bits_same_ones(a: u64, a_start: Size, b: u64, b_start: Size, c
   if count > 0 {
     bit = count - 1
     same_bits_same_ones(a, a_start, b, b_start, bit)
-    prove has_bit(a, a_start + bit) == has_bit(b, b_start + bit)
   }
 }
 
@@ -269,9 +265,7 @@ pub proof fn no_ones_above(mask: u64, count: Size) {
   require count <= 64, mask <= below(count)
   claim ones(mask, 64) == ones(mask, count)
 
-  prove every bit in count..64 { not has_bit(mask, bit) } by { no_bit_above(mask, count, bit) }
-
-  no_bits_no_ones(mask, count, 64)
+  prove every bit in count..64 { not has_bit(mask, bit) }
 }
 
 pub proof fn ones_of_below(count: Size, bit: Size) {
@@ -279,10 +273,7 @@ pub proof fn ones_of_below(count: Size, bit: Size) {
   decreases bit
   claim ones(below(count), bit) == min(count, bit)
 
-  if bit > 0 {
-    ones_of_below(count, bit - 1)
-    bit_of_below(count, bit - 1)
-  }
+  if bit > 0 { ones_of_below(count, bit - 1) }
 }
 
 // A mask of the lowest bits moves nothing.
@@ -300,6 +291,5 @@ pub proof fn low_mask_moves_nothing(word: u64, count: Size) {
     ones_of_below(count, bit)
   }
 
-  ones_of_below(count, 64)
   both_ways(word, mask, word)
 }

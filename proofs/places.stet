@@ -71,7 +71,6 @@ proof fn no_place_is_skipped(layout: Layout, axis: Size, level: Size) {
   claim layout.place(layout.dimensions, level) == layout.shift_of(level + 1)
 
   more_bits_before(layout.axis_bits, axis, level, axis + 1, level, layout.dimensions)
-  more_bits_before(layout.axis_bits, layout.dimensions, level, 0, level + 1, layout.dimensions)
 }
 
 proof fn used_place_fits(axis_bits: [Width], axis: Size, level: Size) {
@@ -79,9 +78,6 @@ proof fn used_place_fits(axis_bits: [Width], axis: Size, level: Size) {
   claim bits_before(axis_bits, 0, level, axis_bits.size)
     <= bits_before(axis_bits, axis, level, axis_bits.size)
     < axis_bits.sum()
-
-  more_bits_before(axis_bits, 0, level, axis, level, axis_bits.size)
-  more_bits_before(axis_bits, axis, level, axis + 1, level, axis_bits.size)
 }
 
 proof fn bits_before_the_ends(layout: Layout, axis: Size, level: Size, axes: Size) {
@@ -108,7 +104,6 @@ pub proof fn ends_of_a_code(layout: Layout, axis: Size, level: Size) {
   bits_before_the_ends(layout, axis, level, layout.dimensions)
   bits_before_the_ends(layout, 0, level, layout.dimensions)
   bits_before_the_ends(layout, 0, 0, layout.dimensions)
-  bits_before_the_ends(layout, 0, layout.bits, layout.dimensions)
 }
 
 spec fn Layout.level_below(self, bit: Size, end: Size) -> Size {
@@ -231,11 +226,9 @@ proof fn ones_of_mask(layout: Layout, axis: Size, level: Size) {
   if level > 0 {
     ones_of_mask(layout, axis, level - 1)
     places_are_distinct(layout, axis, level - 1)
-    places_in_order(layout, axis, level - 1, axis, level)
     mask_has_bit(layout, axis, start - 1)
   }
 
-  prove ones(layout.axis_mask(axis), start) == level
   prove every bit in start..end { not has_bit(layout.axis_mask(axis), bit) } by {
     mask_has_bit(layout, axis, bit)
     if bit < layout.key_bits {
@@ -272,9 +265,4 @@ pub proof fn sum_of_widths(axis_bits: [Width], bits: Int) {
 pub proof fn same_bits_same_layout(a: Layout, b: Layout) {
   require a.axis_bits == b.axis_bits
   claim identical(a, b)
-
-  prove a.full_levels == b.full_levels and a.bits == b.bits
-  prove a.masks == b.masks and a.shifts == b.shifts
-  prove a.axis_masks == b.axis_masks
-  prove a.digits == b.digits
 }

@@ -17,7 +17,6 @@ proof fn some_axis_is_less(layout: Layout, a: u64, b: u64) {
   require a < b <= low_bits(layout.key_bits)
   claim any axis in 0..layout.dimensions { a & layout.axis_mask(axis) < b & layout.axis_mask(axis) }
 
-  bits.differing_bit_fits(a, b, layout.key_bits)
   axis = layout.axis_at(top_bit(a ^ b))
   morton.mask_has_bit(layout, axis, top_bit(a ^ b))
   masking_keeps_order(a, b, layout.axis_mask(axis))
@@ -155,7 +154,6 @@ proof fn cut_parts_the_volume(region: Region, layout: Layout, axis: Size, at: u6
     } else {
       same_bits_same_coordinate(layout, last, upper.low, region.low)
       same_bits_same_coordinate(layout, last, lower.high, region.high)
-      prove lower.width(layout, last) == region.width(layout, last)
     }
   }
 }
