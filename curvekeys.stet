@@ -7,7 +7,6 @@ must not panic
 
 part proofs/laws
 
-import hint
 import ./cover { cover, run_count }
 import ./curves
 import ./hilbert
@@ -295,7 +294,6 @@ inline fn Grid.interleave(self, point: [Int]) -> u64 fails Refusal {
 fn Grid.interleave_uneven(self, point: [Int]) -> u64 fails Refusal {
   require point.size == @origin.size
 
-  hint.no_inline()
   @interleave(point)
 }
 
