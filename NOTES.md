@@ -16,10 +16,13 @@ None.
 10. No call panics, whatever I give it.
 11. On every grid, each key from 0 to the last belongs to exactly one point, and points sort as the cube's curve visits them. That cube has the same curve and origin, and the widest axis's bits on every axis.
 12. If every axis has the same bits, the Hilbert curve never jumps.
+13. Scanning a wrapping box's ranges and filtering finds just the stored points in it, on both sides of the line. The rules above hold for that box as a whole: its sides share one limit, and its exact ranges are those of both sides together.
+14. A box made by `Bounds(low, high)` never wraps, and is refused if it's inside out.
 
 ## Other rules
 - A box that overhangs is cut to each axis's own ends. One that misses the grid altogether has no ranges, and isn't refused.
-- A box that's inside out is refused.
+- A wrapping box whose low corner isn't above its high one is equal to the plain box with those corners. Its corners still have to be within first to last.
+- If a wrapping box is wrong in several ways, the refusal names the first of these: the corners' sizes, the wrapping axis, first above last, the low corner, the high corner, another axis that's inside out.
 - A limit below 1 is refused, since no ranges could then cover a box.
 - A grid needs at least one axis, a bit count for each, at least 1 bit on each, and at most 64 in all.
 - A grid whose axis would end past the largest Int, by its own bits, is refused. So one axis of 64 bits has to be signed.
