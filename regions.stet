@@ -98,6 +98,24 @@ pub fn Region.cut_between(self, layout: Layout, before: u64, after: u64) -> (Reg
   if before < after { (below, above) } else { (above, below) }
 }
 
+// The region's points that are no higher than the code `at` on an axis, if it has any.
+pub fn Region.up_to(self, layout: Layout, axis: Size, at: u64) -> Region? {
+  require axis < layout.dimensions
+
+  mask = layout.axis_mask(axis)
+  if at & mask < @low & mask { return none }
+  Region { low: @low, high: with_bits(@high, mask, from: min(at & mask, @high & mask)) }
+}
+
+// Those that are no lower.
+pub fn Region.down_to(self, layout: Layout, axis: Size, at: u64) -> Region? {
+  require axis < layout.dimensions
+
+  mask = layout.axis_mask(axis)
+  if at & mask > @high & mask { return none }
+  Region { low: with_bits(@low, mask, from: max(at & mask, @low & mask)), high: @high }
+}
+
 pub fn parting_bit(a: u64, b: u64) -> Size {
   require a != b
   claim result < 64
