@@ -41,6 +41,11 @@ pub spec fn Area.is_valid(self, layout: Layout) -> Bool {
 // What the area has of a part of its region.
 pub inline fn Area.part(self, region: Region) -> Area { Area { region, hole: @hole } }
 
+// The most regions that it takes to have just the area's points.
+pub spec fn Area.most_sides(self) -> Int {
+  if @hole is none { 1 } else { 2 }
+}
+
 pub spec fn Area.volume(self, layout: Layout) -> Int {
   require @is_valid(layout)
 

@@ -7,6 +7,7 @@ must not panic
 
 part proofs/laws
 
+import ./areas { Area }
 import ./cover { cover, run_count }
 import ./curves
 import ./hilbert
@@ -361,7 +362,7 @@ pub fn Grid.ranges(self, bounds: Bounds, limit: Int) -> List<KeyRange> fails Ref
 
   region = @region_of(bounds) else return []
   proof region_has_the_same_runs(self, bounds, region)
-  cover(@curve, @layout, region, limit)
+  cover(@curve, @layout, Area { region }, limit)
 }
 
 // The part of a box that's on the grid, if any is.

@@ -2,6 +2,7 @@
 
 part proofs/curves
 
+import ./areas { Area }
 import ./hilbert { End }
 import ./morton { Layout, low_bits }
 import ./ranges { KeyRange }
@@ -30,16 +31,18 @@ internal fn Curve.code_of(self, layout: Layout, key: u64) -> u64 {
 // The first key of any point in a region, or the last.
 internal fn Curve.end_key(self, layout: Layout, region: Region, end: End) -> u64 {
   proved require region.is_valid(layout)
-  claim @is_inside(layout, region, result)
+  claim @is_inside(layout, Area { region }, result)
   claim every key: u64 {
-    if @is_inside(layout, region, key) { end.is_no_further(result, key) }
+    if @is_inside(layout, Area { region }, key) { end.is_no_further(result, key) }
   }
 
   claim never panics
   claim terminates
 
   prove every key: u64 {
-    if @is_inside(layout, region, key) { @plain_key(layout, @plain_code(layout, key)) == key }
+    if @is_inside(layout, Area { region }, key) {
+      @plain_key(layout, @plain_code(layout, key)) == key
+    }
   } by {
     round_trip(self, layout, key)
   }
@@ -57,20 +60,45 @@ internal fn Curve.end_key(self, layout: Layout, region: Region, end: End) -> u64
   }
 }
 
-// Cuts a region in two, where the curve leaves one half for the other. Returns the halves in the
+// The same for an area, which takes a walk on each side of its hole.
+internal inline fn Curve.area_end_key(self, layout: Layout, area: Area, end: End) -> u64 {
+  proved require area.is_valid(layout)
+  claim @is_inside(layout, area, result)
+  claim every key: u64 {
+    if @is_inside(layout, area, key) { end.is_no_further(result, key) }
+  }
+
+  claim never panics
+  claim terminates
+  claim Curve.end_key.calls.size <= area.most_sides() and Curve.code_of.calls.size == 0
+
+  hole = area.hole else return @end_key(layout, area.region, end)
+  match hole.sides_of(layout, area.region) {
+    (some(below), some(above)) => {
+      (a, b) = (@end_key(layout, below, end), @end_key(layout, above, end))
+      if end is :first { min(a, b) } else { max(a, b) }
+    }
+    (some(side), none) | (none, some(side)) => @end_key(layout, side, end)
+    (none, none) => never
+  }
+}
+
+// Cuts an area in two, where the curve leaves one half for the other. Returns the halves in the
 // curve's order.
-internal fn Curve.halve(self, layout: Layout, region: Region, span: KeyRange) -> (Region, Region) {
+internal fn Curve.halve(self, layout: Layout, area: Area, span: KeyRange) -> (Area, Area) {
   require span.first < span.last
-  proved require @is_span_of(layout, region, span)
-  claim @are_halves(layout, region, middle_of(span), result.0, result.1)
+  proved require @is_span_of(layout, area, span)
+  claim @are_halves(layout, area, middle_of(span), result.0, result.1)
   claim never panics
   claim terminates
 
   // The keys on each side of the middle are on each side of the cut, so their points show where
   // it is.
   middle = middle_of(span)
-  proof cut_parts_the_keys(self, layout, region, span)
-  region.cut_between(layout, @code_of(layout, middle - 1), @code_of(layout, middle))
+  proof cut_parts_the_keys(self, layout, area, span)
+  (before, after) = (@code_of(layout, middle - 1), @code_of(layout, middle))
+  (early, late) = area.region.cut_between(layout, before, after)
+  (area.part(early), area.part(late))
 }
 
 // Where the highest bit that changes within a span goes from 0 to 1.
@@ -87,38 +115,39 @@ internal fn middle_of(span: KeyRange) -> u64 {
   plane_between(span.first, span.last)
 }
 
-// Whether a key is that of a point in the region.
-internal spec fn Curve.is_inside(self, layout: Layout, region: Region, key: Int) -> Bool {
+// Whether a key is that of a point in the area.
+internal spec fn Curve.is_inside(self, layout: Layout, area: Area, key: Int) -> Bool {
   opaque
 
-  0 <= key <= low_bits(layout.key_bits) and region.has(layout, @plain_code(layout, u64(key)))
+  0 <= key <= low_bits(layout.key_bits) and area.has(layout, @plain_code(layout, u64(key)))
 }
 
-// Whether a span runs from the region's first key to its last.
-internal spec fn Curve.is_span_of(self, layout: Layout, region: Region, span: KeyRange) -> Bool {
-  @is_inside(layout, region, span.first)
-    and @is_inside(layout, region, span.last)
-    and every key: u64 {
-      if @is_inside(layout, region, key) { span.first <= key <= span.last }
-    }
+// Whether a span runs from the area's first key to its last.
+internal spec fn Curve.is_span_of(self, layout: Layout, area: Area, span: KeyRange) -> Bool {
+  @is_inside(layout, area, span.first) and @is_inside(layout, area, span.last) and every key: u64 {
+    if @is_inside(layout, area, key) { span.first <= key <= span.last }
+  }
 }
 
-// Whether `early` has just the region's keys below `middle`, and `late` has the rest.
+// Whether `early` has just the area's keys below `middle`, and `late` has the rest.
 internal spec fn Curve.are_halves(
   self,
   layout: Layout,
-  region: Region,
+  area: Area,
   middle: u64,
-  early: Region,
-  late: Region,
+  early: Area,
+  late: Area,
 ) -> Bool {
   early.is_valid(layout)
     and late.is_valid(layout)
-    and early.volume(layout, layout.dimensions) + late.volume(layout, layout.dimensions)
-      == region.volume(layout, layout.dimensions)
+    and early.hole == area.hole
+    and late.hole == area.hole
+    and early.region.volume(layout, layout.dimensions)
+        + late.region.volume(layout, layout.dimensions)
+      == area.region.volume(layout, layout.dimensions)
     and every key: u64 {
-      @is_inside(layout, early, key) == (@is_inside(layout, region, key) and key < middle)
-        and @is_inside(layout, late, key) == (@is_inside(layout, region, key) and key >= middle)
+      @is_inside(layout, early, key) == (@is_inside(layout, area, key) and key < middle)
+        and @is_inside(layout, late, key) == (@is_inside(layout, area, key) and key >= middle)
     }
 }
 

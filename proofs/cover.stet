@@ -8,15 +8,14 @@ part of cover
 
 import ./bits { agree_above, below, top_bit }
 
-// How many runs of the region's keys end at a key from `from` up to, but not including, `to`.
-spec fn run_ends(curve: Curve, layout: Layout, region: Region, from: Int, to: Int) -> Int {
-  range_list(from, to).count(
-    key => curve.is_inside(layout, region, key) and not curve.is_inside(layout, region, key + 1)
-  )
+// How many runs of the area's keys end at a key from `from` up to, but not including, `to`.
+spec fn run_ends(curve: Curve, layout: Layout, area: Area, from: Int, to: Int) -> Int {
+  range_list(from, to)
+    .count(key => curve.is_inside(layout, area, key) and not curve.is_inside(layout, area, key + 1))
 }
 
 // The gaps in a piece's span, which are still to be found.
-spec fn Piece.gaps(self, curve: Curve, layout: Layout, whole: Region) -> Int {
+spec fn Piece.gaps(self, curve: Curve, layout: Layout, whole: Area) -> Int {
   opaque
 
   claim result >= 0
@@ -28,7 +27,7 @@ spec fn Piece.gaps(self, curve: Curve, layout: Layout, whole: Region) -> Int {
 spec fn Piece.depth(self) -> Int { (@span.first ^ @span.last).bit_width() }
 
 // The most cuts that it could take to find them all.
-spec fn Piece.cuts_to_go(self, curve: Curve, layout: Layout, whole: Region) -> Int {
+spec fn Piece.cuts_to_go(self, curve: Curve, layout: Layout, whole: Area) -> Int {
   opaque
 
   claim result >= 0
@@ -36,7 +35,7 @@ spec fn Piece.cuts_to_go(self, curve: Curve, layout: Layout, whole: Region) -> I
   @gaps(curve, layout, whole) * @depth()
 }
 
-spec fn gaps_in(pieces: [Piece], curve: Curve, layout: Layout, whole: Region) -> Int {
+spec fn gaps_in(pieces: [Piece], curve: Curve, layout: Layout, whole: Area) -> Int {
   opaque
 
   claim result >= 0
@@ -44,7 +43,7 @@ spec fn gaps_in(pieces: [Piece], curve: Curve, layout: Layout, whole: Region) ->
   pieces.sum(piece => piece.gaps(curve, layout, whole))
 }
 
-spec fn cuts_to_finish(pieces: [Piece], curve: Curve, layout: Layout, whole: Region) -> Int {
+spec fn cuts_to_finish(pieces: [Piece], curve: Curve, layout: Layout, whole: Area) -> Int {
   opaque
 
   claim result >= 0
@@ -52,17 +51,17 @@ spec fn cuts_to_finish(pieces: [Piece], curve: Curve, layout: Layout, whole: Reg
   pieces.sum(piece => piece.cuts_to_go(curve, layout, whole))
 }
 
-// Keys that start inside the region stay inside it until a run ends.
-proof fn no_end_no_gap(curve: Curve, layout: Layout, region: Region, first: Int, last: Int) {
-  require first <= last, curve.is_inside(layout, region, first)
+// Keys that start inside the area stay inside it until a run ends.
+proof fn no_end_no_gap(curve: Curve, layout: Layout, area: Area, first: Int, last: Int) {
+  require first <= last, curve.is_inside(layout, area, first)
   decreases last - first
-  claim (run_ends(curve, layout, region, first, last) == 0)
-    == every key in first..=last { curve.is_inside(layout, region, key) }
+  claim (run_ends(curve, layout, area, first, last) == 0)
+    == every key in first..=last { curve.is_inside(layout, area, key) }
 
-  if first < last { no_end_no_gap(curve, layout, region, first, last - 1) }
+  if first < last { no_end_no_gap(curve, layout, area, first, last - 1) }
 }
 
-proof fn waste_means_a_gap(piece: Piece, curve: Curve, layout: Layout, whole: Region) {
+proof fn waste_means_a_gap(piece: Piece, curve: Curve, layout: Layout, whole: Area) {
   require piece.is_part_of(curve, layout, whole)
   claim (piece.waste > 0) == (piece.gaps(curve, layout, whole) > 0)
   claim (piece.waste > 0) == (piece.cuts_to_go(curve, layout, whole) > 0)
@@ -71,35 +70,35 @@ proof fn waste_means_a_gap(piece: Piece, curve: Curve, layout: Layout, whole: Re
   }
 
   no_end_no_gap(curve, layout, whole, piece.span.first, piece.span.last)
-  full_count_means_all(curve, layout, piece.region, piece.span)
+  full_count_means_all(curve, layout, whole.part(piece.region), piece.span)
   prove if piece.waste > 0 { piece.depth() > 0 }
 }
 
-proof fn full_count_means_all(curve: Curve, layout: Layout, region: Region, span: KeyRange) {
+proof fn full_count_means_all(curve: Curve, layout: Layout, area: Area, span: KeyRange) {
   decreases span.last - span.first
-  claim (curve.count_inside(layout, region, span) == span.last - span.first + 1)
-    == every key in span.first..=span.last { curve.is_inside(layout, region, key) }
+  claim (curve.count_inside(layout, area, span) == span.last - span.first + 1)
+    == every key in span.first..=span.last { curve.is_inside(layout, area, key) }
 
   if span.first < span.last {
-    full_count_means_all(curve, layout, region, KeyRange { first: span.first, last: span.last - 1 })
+    full_count_means_all(curve, layout, area, KeyRange { first: span.first, last: span.last - 1 })
   }
 }
 
-// The first piece has all of the region's gaps.
-proof fn first_piece_has_every_gap(piece: Piece, curve: Curve, layout: Layout) {
-  require curve.is_span_of(layout, piece.region, piece.span)
+// The first piece has all of the area's gaps.
+proof fn first_piece_has_every_gap(piece: Piece, curve: Curve, layout: Layout, area: Area) {
+  require curve.is_span_of(layout, area, piece.span)
 
-  spec gaps = run_count(curve, layout, piece.region) - 1
-  claim gaps_in([piece], curve, layout, piece.region) == gaps
-  claim cuts_to_finish([piece], curve, layout, piece.region) <= gaps * layout.key_bits
+  spec gaps = run_count(curve, layout, area) - 1
+  claim gaps_in([piece], curve, layout, area) == gaps
+  claim cuts_to_finish([piece], curve, layout, area) <= gaps * layout.key_bits
 
-  (region, first, last) = (piece.region, piece.span.first, piece.span.last)
-  no_keys_no_ends(curve, layout, region, last + 1, 1 << 64)
-  prove not curve.is_inside(layout, region, last + 1)
-  ends_add_up(curve, layout, region, 0, first, last, last + 1, 1 << 64)
+  (first, last) = (piece.span.first, piece.span.last)
+  no_keys_no_ends(curve, layout, area, last + 1, 1 << 64)
+  prove not curve.is_inside(layout, area, last + 1)
+  ends_add_up(curve, layout, area, 0, first, last, last + 1, 1 << 64)
   depth_fits(first, last, layout.key_bits)
-  prove piece.gaps(curve, layout, region) == gaps
-  prove piece.cuts_to_go(curve, layout, region) <= gaps * layout.key_bits
+  prove piece.gaps(curve, layout, area) == gaps
+  prove piece.cuts_to_go(curve, layout, area) <= gaps * layout.key_bits
 }
 
 proof fn depth_fits(first: u64, last: u64, key_bits: morton.Width) {
@@ -107,15 +106,15 @@ proof fn depth_fits(first: u64, last: u64, key_bits: morton.Width) {
   claim (first ^ last).bit_width() <= key_bits by bits
 }
 
-proof fn no_keys_no_ends(curve: Curve, layout: Layout, region: Region, from: Int, to: Int) {
-  require every key in from..to { not curve.is_inside(layout, region, key) }
-  claim run_ends(curve, layout, region, from, to) == 0
+proof fn no_keys_no_ends(curve: Curve, layout: Layout, area: Area, from: Int, to: Int) {
+  require every key in from..to { not curve.is_inside(layout, area, key) }
+  claim run_ends(curve, layout, area, from, to) == 0
 }
 
 proof fn ends_add_up(
   curve: Curve,
   layout: Layout,
-  region: Region,
+  area: Area,
   a: Int,
   b: Int,
   c: Int,
@@ -123,11 +122,11 @@ proof fn ends_add_up(
   e: Int,
 ) {
   require a <= b <= c <= d <= e
-  claim run_ends(curve, layout, region, a, e)
-    == run_ends(curve, layout, region, a, b)
-      + run_ends(curve, layout, region, b, c)
-      + run_ends(curve, layout, region, c, d)
-      + run_ends(curve, layout, region, d, e)
+  claim run_ends(curve, layout, area, a, e)
+    == run_ends(curve, layout, area, a, b)
+      + run_ends(curve, layout, area, b, c)
+      + run_ends(curve, layout, area, c, d)
+      + run_ends(curve, layout, area, d, e)
 }
 
 proof fn halves_are_shallower(first: u64, before: u64, after: u64, last: u64, bit: Size) {
@@ -159,7 +158,7 @@ proof fn a_cut_makes_progress(
   late: Piece,
   curve: Curve,
   layout: Layout,
-  whole: Region,
+  whole: Area,
 ) {
   require piece.is_part_of(curve, layout, whole), piece.waste > 0
   require piece.is_cut_into(early, late, curve, layout, whole)
@@ -193,12 +192,12 @@ proof fn shallower_is_less(a: Int, a_depth: Int, b: Int, b_depth: Int, gaps: Int
   claim a * a_depth + b * b_depth < gaps * depth
 }
 
-proof fn worst_can_be_cut(pieces: [Piece], curve: Curve, layout: Layout, whole: Region) {
+proof fn worst_can_be_cut(pieces: [Piece], curve: Curve, layout: Layout, whole: Area) {
   require make_up(pieces, curve, layout, whole), pieces.size > 0, pieces[0].waste > 0
 
   spec worst = pieces[0]
   claim worst.is_part_of(curve, layout, whole)
-    and curve.is_span_of(layout, worst.region, worst.span)
+    and curve.is_span_of(layout, whole.part(worst.region), worst.span)
   claim worst.span.first < worst.span.last and cuts_to_finish(pieces, curve, layout, whole) > 0
 
   waste_means_a_gap(worst, curve, layout, whole)
@@ -213,7 +212,7 @@ proof fn halves_replace_the_worst(
   late: Piece,
   curve: Curve,
   layout: Layout,
-  whole: Region,
+  whole: Area,
 ) {
   require make_up(before, curve, layout, whole), before.size > 0, before[0].waste > 0
   require before[0].is_cut_into(early, late, curve, layout, whole)
@@ -228,8 +227,8 @@ proof fn halves_replace_the_worst(
   a_cut_makes_progress(before[0], early, late, curve, layout, whole)
 }
 
-// Pieces with no waste have just the region's keys.
-proof fn spans_are_exact(pieces: [Piece], curve: Curve, layout: Layout, whole: Region) {
+// Pieces with no waste have just the area's keys.
+proof fn spans_are_exact(pieces: [Piece], curve: Curve, layout: Layout, whole: Area) {
   require make_up(pieces, curve, layout, whole), every piece in pieces { piece.waste == 0 }
 
   spec spans = pieces.map(piece => piece.span)
@@ -251,7 +250,7 @@ proof fn spans_are_exact(pieces: [Piece], curve: Curve, layout: Layout, whole: R
 }
 
 // The search can stop when the worst piece has no waste, or when no cuts are left to make.
-proof fn no_waste_is_left(pieces: [Piece], curve: Curve, layout: Layout, whole: Region) {
+proof fn no_waste_is_left(pieces: [Piece], curve: Curve, layout: Layout, whole: Area) {
   require is_heap(pieces, wastes_more), make_up(pieces, curve, layout, whole), pieces.size > 0
   require pieces[0].waste == 0 or cuts_to_finish(pieces, curve, layout, whole) == 0
   claim every piece in pieces { piece.waste == 0 } by {

@@ -119,44 +119,45 @@ proof fn plane_parts_the_span(curve: Curve, layout: Layout, span: KeyRange, key:
   round_trip(curve, layout, middle)
 }
 
-proof fn cut_parts_the_keys(curve: Curve, layout: Layout, region: Region, span: KeyRange) {
-  require span.first < span.last, curve.is_span_of(layout, region, span)
+proof fn cut_parts_the_keys(curve: Curve, layout: Layout, area: Area, span: KeyRange) {
+  require span.first < span.last, curve.is_span_of(layout, area, span)
 
   spec middle = middle_of(span)
   spec before = curve.plain_code(layout, middle - 1)
   spec after = curve.plain_code(layout, middle)
   claim before != after
     and parting_bit(before, after) < layout.key_bits
-    and region.is_crossed_by(
+    and area.region.is_crossed_by(
       layout,
       layout.axis_at(parting_bit(before, after)),
       plane_between(before, after),
     )
   claim curve.are_halves(
     layout,
-    region,
+    area,
     middle,
-    region.cut_between(layout, before, after).0,
-    region.cut_between(layout, before, after).1,
+    area.part(area.region.cut_between(layout, before, after).0),
+    area.part(area.region.cut_between(layout, before, after).1),
   )
 
   plane_parts_the_span(curve, layout, span, span.first)
   plane_parts_the_span(curve, layout, span, span.last)
-  (early, late) = region.cut_between(layout, before, after)
+  halves = area.region.cut_between(layout, before, after)
+  (early, late) = (area.part(halves.0), area.part(halves.1))
   prove every key: u64 {
-    curve.is_inside(layout, early, key) == (curve.is_inside(layout, region, key) and key < middle)
+    curve.is_inside(layout, early, key) == (curve.is_inside(layout, area, key) and key < middle)
       and curve.is_inside(layout, late, key)
-        == (curve.is_inside(layout, region, key) and key >= middle)
+        == (curve.is_inside(layout, area, key) and key >= middle)
   } by {
-    if curve.is_inside(layout, region, key) { plane_parts_the_span(curve, layout, span, key) }
+    if curve.is_inside(layout, area, key) { plane_parts_the_span(curve, layout, span, key) }
   }
 
-  regions.corners_are_inside(early, layout, curve.plain_code(layout, span.first))
+  regions.corners_are_inside(early.region, layout, curve.plain_code(layout, span.first))
 }
 
-// How many of a span's keys are the region's.
-internal spec fn Curve.count_inside(self, layout: Layout, region: Region, span: KeyRange) -> Int {
-  range_list(span.first, span.last + 1).count(key => @is_inside(layout, region, key))
+// How many of a span's keys are the area's.
+internal spec fn Curve.count_inside(self, layout: Layout, area: Area, span: KeyRange) -> Int {
+  range_list(span.first, span.last + 1).count(key => @is_inside(layout, area, key))
 }
 
 // A region has as many keys as the product of its widths. The proof trims the span to the region's
@@ -164,23 +165,24 @@ internal spec fn Curve.count_inside(self, layout: Layout, region: Region, span: 
 internal proof fn volume_counts_keys(curve: Curve, layout: Layout, region: Region, span: KeyRange) {
   require region.is_valid(layout)
   require every key: u64 {
-    if curve.is_inside(layout, region, key) { span.first <= key <= span.last }
+    if curve.is_inside(layout, Area { region }, key) { span.first <= key <= span.last }
   }
 
   decreases span.last - span.first
-  claim region.volume(layout, layout.dimensions) == curve.count_inside(layout, region, span)
+  claim region.volume(layout, layout.dimensions)
+    == curve.count_inside(layout, Area { region }, span)
 
   (first, last) = (span.first, span.last)
   corner_keys_are_inside(curve, layout, region)
   if first == last {
     regions.one_point_has_volume_one(region, layout, layout.dimensions)
-  } else if not curve.is_inside(layout, region, first) {
+  } else if not curve.is_inside(layout, Area { region }, first) {
     volume_counts_keys(curve, layout, region, KeyRange { first: first + 1, last })
-  } else if not curve.is_inside(layout, region, last) {
+  } else if not curve.is_inside(layout, Area { region }, last) {
     volume_counts_keys(curve, layout, region, KeyRange { first, last: last - 1 })
   } else {
     middle = middle_of(span)
-    cut_parts_the_keys(curve, layout, region, span)
+    cut_parts_the_keys(curve, layout, Area { region }, span)
     (early, late) = region.cut_between(
       layout,
       curve.plain_code(layout, middle - 1),
@@ -189,8 +191,8 @@ internal proof fn volume_counts_keys(curve: Curve, layout: Layout, region: Regio
     (before, after) = (KeyRange { first, last: middle - 1 }, KeyRange { first: middle, last })
     volume_counts_keys(curve, layout, early, before)
     volume_counts_keys(curve, layout, late, after)
-    same_keys_same_count(curve, layout, early, region, before)
-    same_keys_same_count(curve, layout, late, region, after)
+    same_keys_same_count(curve, layout, Area { region: early }, Area { region }, before)
+    same_keys_same_count(curve, layout, Area { region: late }, Area { region }, after)
   }
 }
 
@@ -199,14 +201,15 @@ proof fn corner_keys_are_inside(curve: Curve, layout: Layout, region: Region) {
 
   spec low = curve.plain_key(layout, region.low)
   spec high = curve.plain_key(layout, region.high)
-  claim curve.is_inside(layout, region, low) and curve.is_inside(layout, region, high)
+  claim curve.is_inside(layout, Area { region }, low)
+    and curve.is_inside(layout, Area { region }, high)
   claim (low == high) == (region.low == region.high)
 
   round_trip(curve, layout, region.low)
   round_trip(curve, layout, region.high)
 }
 
-proof fn same_keys_same_count(curve: Curve, layout: Layout, a: Region, b: Region, span: KeyRange) {
+proof fn same_keys_same_count(curve: Curve, layout: Layout, a: Area, b: Area, span: KeyRange) {
   require every key in span.first..=span.last {
     curve.is_inside(layout, a, key) == curve.is_inside(layout, b, key)
   }

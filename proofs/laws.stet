@@ -255,10 +255,10 @@ proof fn region_has_the_same_runs(grid: Grid, bounds: Bounds, region: Region) {
     grid.is_in_box(code, bounds) == region.has(grid.layout, code)
   }
 
-  claim run_count(grid.curve, grid.layout, region) == grid.exact_count(bounds)
+  claim run_count(grid.curve, grid.layout, Area { region }) == grid.exact_count(bounds)
 
   prove every key in 0..=1 << 64 {
-    grid.is_inside(bounds, key) == grid.curve.is_inside(grid.layout, region, key)
+    grid.is_inside(bounds, key) == grid.curve.is_inside(grid.layout, Area { region }, key)
   }
 }
 
