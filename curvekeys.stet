@@ -7,7 +7,7 @@ must not panic
 
 part proofs/laws
 
-import ./areas { Area }
+import ./areas { Area, Hole }
 import ./cover { cover, run_count }
 import ./curves
 import ./hilbert
@@ -34,6 +34,9 @@ pub type Refusal =
   | no_axes
   | too_few_bits(axis: Size, bits: Int)
   | too_many_bits(total: i128)
+  | no_such_axis(axis: Int, dimensions: Size)
+  | first_above_last(first: Int, last: Int)
+  | corner_off_axis(coordinate: Int, first: Int, last: Int)
 
 Refusal is Shown {
   fn text(self) -> Text {
@@ -51,20 +54,39 @@ Refusal is Shown {
       :too_few_bits(axis, bits) => "axis {axis} must have at least 1 bit, but has {bits}"
       :too_many_bits(total) =>
         "the axes have {total} bits in all, but a key has only {max_key_bits}"
+      :no_such_axis(axis, dimensions) =>
+        "a box of {dimensions} dimensions has no axis {axis} to wrap"
+      :first_above_last(first, last) =>
+        "the wrapping axis's first coordinate, {first}, is above its last, {last}"
+      :corner_off_axis(coordinate, first, last) =>
+        "a corner is at {coordinate} on the wrapping axis, which runs from {first} to {last}"
     }
   }
 }
 
-// A query box: the points from the corner `low` to the corner `high`, including both.
-pub type Bounds { pub readonly low: List<Int>, pub readonly high: List<Int> }
-  where low.size == high.size
+// An axis on which the coordinate `last` is followed by `first`.
+pub data Wrap { axis: Size, first: Int, last: Int }
+
+// A query box: the points from the corner `low` to the corner `high`, including both. It has a
+// `wrap` only if it goes round the end of an axis to get there.
+pub type Bounds {
+  pub readonly low: List<Int>,
+  pub readonly high: List<Int>,
+  pub readonly wrap: Wrap?,
+} where low.size == high.size and if wrap is some(round) { round.axis < low.size } else { true }
+  claim if @wrap is some(wrap) {
+    wrap.first <= @high[wrap.axis] < @low[wrap.axis] <= wrap.last
+  }
 
 // A box that's inside out is refused rather than empty, since it's more likely a mistake, such as a
-// viewport that crosses the date line. Query that as two boxes.
+// viewport that crosses the date line. Make that with `Bounds.wrapping`.
 pub fn Bounds.new(low: [Int], high: [Int]) -> Bounds fails Refusal {
   claim succeeds
     == (low.size == high.size and every axis in 0..low.size { low[axis] <= high[axis] })
-  claim if succeeds { result.low == low and result.high == high }
+  claim if succeeds {
+    result.low == low and result.high == high and result.wrap is none
+  }
+
   claim if fails Refusal(why) {
     why.is_for_size(low.size, high.size)
       or (why is :inside_out(axis) and axis < min(low.size, high.size) and low[axis] > high[axis])
@@ -77,22 +99,72 @@ pub fn Bounds.new(low: [Int], high: [Int]) -> Bounds fails Refusal {
     if low[axis] > high[axis] { fail :inside_out(axis) }
   }
 
-  Bounds { low, high }
+  Bounds { low, high, wrap: none }
+}
+
+// A box with one axis that wraps round, such as a heading from 0 to 359. If `low` is above `high`
+// on that axis, the box has the coordinates from `low` to `last`, and from `first` to `high`.
+// Otherwise it's the same as `Bounds(low, high)`.
+pub fn Bounds.wrapping(low: [Int], high: [Int], axis: Int, first: Int, last: Int) -> Bounds
+    fails Refusal {
+  spec has_axis = low.size == high.size and 0 <= axis < low.size
+  claim succeeds
+    == (has_axis
+      and first <= low[axis] <= last
+      and first <= high[axis] <= last
+      and every other in 0..low.size { other == axis or low[other] <= high[other] })
+  claim if succeeds {
+    result.low == low and result.high == high and match result.wrap {
+      some(wrap) => wrap.axis == axis and wrap.first == first and wrap.last == last
+      none => low[axis] <= high[axis]
+    }
+  }
+
+  claim if fails Refusal(why) {
+    match why {
+      :no_such_axis(a, d) => a == axis and d == low.size and not (0 <= a < d)
+      :first_above_last(f, l) => f == first and l == last and f > l
+      :corner_off_axis(c, f, l) => has_axis
+        and (c == low[axis] or c == high[axis])
+        and f == first
+        and l == last
+        and not (f <= c <= l)
+      :inside_out(other) =>
+        has_axis and other != axis and other < low.size and low[other] > high[other]
+      else => why.is_for_size(low.size, high.size)
+    }
+  }
+
+  claim never panics
+
+  if high.size != low.size { fail :wrong_dimensions(low.size, high.size) }
+  if not (0 <= axis < low.size) { fail :no_such_axis(axis, low.size) }
+  if first > last { fail :first_above_last(first, last) }
+  if not (first <= low[axis] <= last) { fail :corner_off_axis(low[axis], first, last) }
+  if not (first <= high[axis] <= last) { fail :corner_off_axis(high[axis], first, last) }
+  for other in 0..low.size {
+    if other != axis and low[other] > high[other] { fail :inside_out(other) }
+  }
+
+  Bounds { low, high, wrap: if low[axis] > high[axis] { Wrap { axis, first, last } } else { none } }
 }
 
 // Whether a point is in the box. Use it to filter what a scan finds.
 pub fn Bounds.has(self, point: [Int]) -> Bool fails Refusal {
   claim succeeds == (point.size == @low.size)
-  claim if succeeds {
-    result
-      == not any axis, coordinate in point { coordinate < @low[axis] or coordinate > @high[axis] }
-  }
-
+  claim if succeeds { result == @contains(point) }
   claim if fails Refusal(why) { why.is_for_size(@low.size, point.size) }
   claim never panics
 
   if point.size != @low.size { fail :wrong_dimensions(@low.size, point.size) }
-  every axis in 0..point.size { @low[axis] <= point[axis] <= @high[axis] }
+  wrap = @wrap else return every axis in 0..point.size { @low[axis] <= point[axis] <= @high[axis] }
+  every axis, coordinate in point {
+    if axis == wrap.axis {
+      wrap.first <= coordinate <= wrap.last and not (@high[axis] < coordinate < @low[axis])
+    } else {
+      @low[axis] <= coordinate <= @high[axis]
+    }
+  }
 }
 
 // The points that can have keys. An axis of b bits has 2^b coordinates, starting at the origin's.
@@ -349,7 +421,7 @@ pub fn Grid.ranges(self, bounds: Bounds, limit: Int) -> List<KeyRange> fails Ref
   claim never panics
   claim terminates
 
-  // `cover` bounds its work by its own limit and its region's runs, so those have to be the user's.
+  // `cover` bounds its work by its own limit and its area's runs, so those have to be the user's.
   claim cover.cover.calls.size <= 1
   claim before cover.cover(curve, layout, on_grid, most) {
     most == limit
@@ -360,14 +432,57 @@ pub fn Grid.ranges(self, bounds: Bounds, limit: Int) -> List<KeyRange> fails Ref
   if bounds.low.size != @dimensions() { fail :wrong_dimensions(@dimensions(), bounds.low.size) }
   if limit < 1 { fail :bad_limit(limit) }
 
-  region = @region_of(bounds) else return []
-  proof region_has_the_same_runs(self, bounds, region)
-  cover(@curve, @layout, Area { region }, limit)
+  area = @area_of(bounds) else return []
+  proof area_has_the_same_runs(self, bounds, area)
+  cover(@curve, @layout, area, limit)
 }
 
 // The part of a box that's on the grid, if any is.
-fn Grid.region_of(self, bounds: Bounds) -> Region? {
+fn Grid.area_of(self, bounds: Bounds) -> Area? {
   require bounds.low.size == @origin.size
+  claim if result is some(area) {
+    area.is_valid(@layout) and if bounds.wrap is none { area.hole is none }
+  }
+
+  claim every code: u64 {
+    @is_in_box(code, bounds) == (result is some(area) and area.has(@layout, code))
+  }
+
+  Wrap { axis, first, last } = bounds.wrap else return Area { region: try @region_of(bounds) }
+  after = i128(bounds.high[axis]) - @origin[axis]
+  before = i128(bounds.low[axis]) - @origin[axis]
+
+  // If the hole reaches an end of the grid, only the other side can be on it.
+  if after < 0 {
+    return Area { region: try @region_of(bounds.unwrapped(axis, bounds.low[axis], last)) }
+  }
+
+  if before > @layout.last_offset(axis) {
+    return Area { region: try @region_of(bounds.unwrapped(axis, first, bounds.high[axis])) }
+  }
+
+  hole = Hole {
+    axis,
+    after: @layout.spread(axis, u64(after)),
+    before: @layout.spread(axis, u64(before)),
+  }
+
+  Area { region: try @region_of(bounds.unwrapped(axis, first, last)), hole }
+}
+
+// A plain box with these coordinates on one axis, and this box's on the others.
+fn Bounds.unwrapped(self, axis: Size, from: Int, to: Int) -> Bounds {
+  require axis < @low.size
+
+  var low = @low, high = @high
+  low[axis] = from
+  high[axis] = to
+  Bounds { low, high, wrap: none }
+}
+
+// The part of a plain box that's on the grid, if any is.
+fn Grid.region_of(self, bounds: Bounds) -> Region? {
+  require bounds.low.size == @origin.size, bounds.wrap is none
   claim if result is some(region) { region.is_valid(@layout) }
   claim every code: u64 {
     @is_in_box(code, bounds) == (result is some(region) and region.has(@layout, code))
@@ -434,6 +549,21 @@ pub spec fn Refusal.is_for_size(self, expected: Int, found: Int) -> Bool {
   expected != found and self is :wrong_dimensions(e, f) and e == expected and f == found
 }
 
+// Whether the box has a coordinate on an axis.
+pub spec fn Bounds.spans(self, axis: Size, coordinate: Int) -> Bool {
+  require axis < @low.size
+
+  if @wrap is some(wrap) and wrap.axis == axis {
+    @low[axis] <= coordinate <= wrap.last or wrap.first <= coordinate <= @high[axis]
+  } else {
+    @low[axis] <= coordinate <= @high[axis]
+  }
+}
+
+pub spec fn Bounds.contains(self, point: [Int]) -> Bool {
+  point.size == @low.size and every axis in 0..point.size { @spans(axis, point[axis]) }
+}
+
 pub spec fn Grid.is_of(self, curve: Curve, dimensions: Int, bits: Int) -> Bool {
   @curve == curve and @dimensions() == dimensions and @bits() == bits and @has_equal_bits()
 }
@@ -473,9 +603,9 @@ spec fn Grid.has_axes(self, code: u64, point: [Int], count: Size) -> Bool {
 
 // Whether a code is that of a point on the grid and in the box.
 spec fn Grid.is_in_box(self, code: u64, bounds: Bounds) -> Bool {
-  bounds.low.size == @origin.size and code <= @last_key() and every axis, start in @origin {
-    bounds.low[axis] <= start + @layout.gather(axis, code) <= bounds.high[axis]
-  }
+  bounds.low.size == @origin.size
+    and code <= @last_key()
+    and every axis, start in @origin { bounds.spans(axis, start + @layout.gather(axis, code)) }
 }
 
 // Whether a key is that of a point on the grid and in the box.

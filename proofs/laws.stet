@@ -112,8 +112,7 @@ pub proof fn hilbert_keys_in_a_row_are_neighbors(grid: Grid, key: u64) {
 
 // Every point that has a key and is in the box has that key in one of the ranges.
 pub proof fn ranges_miss_no_point(grid: Grid, bounds: Bounds, limit: Int, point: [Int]) {
-  require bounds.low.size == point.size
-  require every axis in 0..point.size { bounds.low[axis] <= point[axis] <= bounds.high[axis] }
+  require bounds.contains(point)
   claim if grid.encode(point) returns key and grid.ranges(bounds, limit) returns found {
     any range in found { range.first <= key <= range.last }
   }
@@ -125,8 +124,7 @@ pub proof fn ranges_miss_no_point(grid: Grid, bounds: Bounds, limit: Int, point:
 pub proof fn a_query_finds_just_the_box(grid: Grid, bounds: Bounds, limit: Int, point: [Int]) {
   require bounds.low.size == point.size
   claim if grid.encode(point) returns key and grid.ranges(bounds, limit) returns found {
-    (ranges.covers(found, key) and bounds.has(grid.decode(key)))
-      == every axis in 0..point.size { bounds.low[axis] <= point[axis] <= bounds.high[axis] }
+    (ranges.covers(found, key) and bounds.has(grid.decode(key))) == bounds.contains(point)
   }
 
   if grid.fits(point) {
@@ -151,8 +149,10 @@ pub proof fn ranges_end_in_the_box(grid: Grid, bounds: Bounds, limit: Int, index
 
 pub proof fn a_box_off_the_grid_has_no_ranges(grid: Grid, bounds: Bounds, limit: Int, axis: Size) {
   require axis < grid.origin.size, bounds.low.size == grid.origin.size
-  require bounds.high[axis] < grid.origin[axis]
-    or bounds.low[axis] >= grid.origin[axis] + (1 << grid.bits_on(axis))
+  require every offset in 0..1 << grid.bits_on(axis) {
+    not bounds.spans(axis, grid.origin[axis] + offset)
+  }
+
   claim if grid.ranges(bounds, limit) returns found { found.is_empty() }
 
   if grid.ranges(bounds, limit) returns found and found.first() is some(range) {
@@ -182,8 +182,7 @@ pub proof fn ranges_are_exact_if_they_can_be(
 // The claims on `ranges` and `has` mean the same by "in the box".
 proof fn key_is_in_box(grid: Grid, bounds: Bounds, point: [Int], key: u64) {
   require key <= grid.last_key(), grid.is_key_of(key, point), bounds.low.size == point.size
-  claim grid.is_inside(bounds, key)
-    == every axis in 0..point.size { bounds.low[axis] <= point[axis] <= bounds.high[axis] }
+  claim grid.is_inside(bounds, key) == bounds.contains(point)
 
   code = grid.curve.plain_code(grid.layout, key)
   prove every axis, start in grid.origin {
@@ -226,7 +225,8 @@ proof fn side_is_the_box(grid: Grid, bounds: Bounds, region: Region, code: u64, 
 }
 
 proof fn region_is_the_box(grid: Grid, bounds: Bounds, region: Region) {
-  require bounds.low.size == grid.origin.size, max(region.low, region.high) <= grid.last_key()
+  require bounds.low.size == grid.origin.size, bounds.wrap is none
+  require max(region.low, region.high) <= grid.last_key()
   require every axis in 0..grid.origin.size { grid.has_sides_of(region, bounds, axis) }
   claim region.is_valid(grid.layout)
   claim every code: u64 {
@@ -250,15 +250,13 @@ proof fn region_is_the_box(grid: Grid, bounds: Bounds, region: Region) {
   }
 }
 
-proof fn region_has_the_same_runs(grid: Grid, bounds: Bounds, region: Region) {
-  require every code: u64 {
-    grid.is_in_box(code, bounds) == region.has(grid.layout, code)
-  }
+proof fn area_has_the_same_runs(grid: Grid, bounds: Bounds, area: Area) {
+  require every code: u64 { grid.is_in_box(code, bounds) == area.has(grid.layout, code) }
 
-  claim run_count(grid.curve, grid.layout, Area { region }) == grid.exact_count(bounds)
+  claim run_count(grid.curve, grid.layout, area) == grid.exact_count(bounds)
 
   prove every key in 0..=1 << 64 {
-    grid.is_inside(bounds, key) == grid.curve.is_inside(grid.layout, Area { region }, key)
+    grid.is_inside(bounds, key) == grid.curve.is_inside(grid.layout, area, key)
   }
 }
 

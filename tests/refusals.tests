@@ -12,4 +12,9 @@ test "each refusal says what was wrong" {
   expect "{Refusal.no_axes}" == "a grid must have at least 1 axis"
   expect "{Refusal.too_few_bits(1, -2)}" == "axis 1 must have at least 1 bit, but has -2"
   expect "{Refusal.too_many_bits(65)}" == "the axes have 65 bits in all, but a key has only 64"
+  expect "{Refusal.no_such_axis(-1, 2)}" == "a box of 2 dimensions has no axis -1 to wrap"
+  expect "{Refusal.first_above_last(7, 0)}"
+    == "the wrapping axis's first coordinate, 7, is above its last, 0"
+  expect "{Refusal.corner_off_axis(6, 0, 5)}"
+    == "a corner is at 6 on the wrapping axis, which runs from 0 to 5"
 }

@@ -1,0 +1,91 @@
+import curvekeys { Bounds, Curve, Grid }
+
+fn pairs(grid: Grid, bounds: Bounds) -> List<(u64, u64)> {
+  grid.ranges(bounds, limit: 16).map(range => (range.first, range.last))
+}
+
+fn small(curve: Curve) -> Grid { Grid.unsigned(curve, dimensions: 2, bits: 3) }
+
+test "a box that crosses the line has both sides" {
+  bounds = Bounds.wrapping([6, 2], [1, 3], axis: 0, first: 0, last: 7)
+  expect pairs(small(:hilbert), bounds) == [(12, 15), (48, 51)]
+  expect pairs(small(:morton), bounds) == [(8, 11), (28, 31)]
+  expect [[6, 2], [7, 3], [0, 2], [1, 3]].all(point => bounds.has(point))
+  expect not [[5, 2], [2, 3], [7, 4]].any(point => bounds.has(point))
+}
+
+test "an axis can wrap short of the grid's ends" {
+  bounds = Bounds.wrapping([2, 5], [3, 1], axis: 1, first: 1, last: 5)
+  expect pairs(small(:hilbert), bounds) == [(6, 7), (28, 29)]
+  expect pairs(small(:morton), bounds) == [(6, 7), (38, 39)]
+  expect not bounds.has(each([2, 0], [2, 6]))
+}
+
+test "a wrapping box that doesn't cross is a plain box" {
+  wide = Bounds.wrapping([2, 2], [5, 3], axis: 0, first: 0, last: 7)
+  column = Bounds.wrapping([5, 2], [5, 3], axis: 0, first: 0, last: 7)
+  expect pairs(small(:hilbert), wide) == [(8, 11), (52, 55)]
+  expect pairs(small(:hilbert), column) == [(52, 52), (55, 55)]
+  expect wide == Bounds([2, 2], [5, 3]) and column == Bounds([5, 2], [5, 3])
+}
+
+test "a side that's off the grid is cut away" {
+  bounds = Bounds.wrapping([9, 2], [1, 3], axis: 0, first: -10, last: 10)
+  expect pairs(small(:hilbert), bounds) == [(12, 15)]
+  expect pairs(small(:morton), bounds) == [(8, 11)]
+  expect bounds.has([-10, 2])
+
+  both_off = Bounds.wrapping([8, 2], [-1, 3], axis: 0, first: -10, last: 10)
+  expect pairs(small(each(Curve.all)), both_off) == []
+}
+
+test "a viewport over Fiji finds Suva and Apia" {
+  grid = Grid.with_axis_bits(each(Curve.all), [-180000000, -90000000], [29, 28])
+  places = [
+    ("Suva", grid.encode([178441900, -18141600])),
+    ("Apia", grid.encode([-171751400, -13833300])),
+    ("Noumea", grid.encode([166458000, -22275800])),
+    ("Papeete", grid.encode([-149566700, -17533300])),
+    ("Auckland", grid.encode([174763300, -36848500])),
+  ]
+  (low, high) = ([170000000, -25000000], [-165000000, -10000000])
+  viewport = Bounds.wrapping(low, high, axis: 0, first: -180000000, last: 179999999)
+  ranges = grid.ranges(viewport, limit: each(1, 2, 16))
+  found = places.filter(((_, key)) => {
+    ranges.any(range => range.has(key)) and viewport.has(grid.decode(key))
+  })
+
+  expect found.map(place => place.0) == ["Suva", "Apia"]
+}
+
+test "the widest axis can wrap" {
+  grid = Grid.signed(each(Curve.all), dimensions: 1, bits: 64)
+  (first, last, top) = (Int.min_value(), Int.max_value(), u64.max_value())
+  expect pairs(grid, Bounds.wrapping([last], [first + 1], 0, first, last)) == [(0, 1), (top, top)]
+  expect pairs(grid, Bounds.wrapping([1], [0], 0, first, last)) == [(0, top)]
+}
+
+test "a wrapping box that makes no sense is refused" {
+  (low, high) = ([6, 2], [1, 3])
+  expect Bounds.wrapping(low, high, axis: 2, first: 0, last: 7) fails :no_such_axis(2, 2)
+  expect Bounds.wrapping(low, high, axis: -1, first: 0, last: 7) fails :no_such_axis(-1, 2)
+  expect Bounds.wrapping([], [], axis: 0, first: 0, last: 7) fails :no_such_axis(0, 0)
+  expect Bounds.wrapping(low, high, axis: 0, first: 7, last: 0) fails :first_above_last(7, 0)
+  expect Bounds.wrapping(low, high, axis: 0, first: 0, last: 5) fails :corner_off_axis(6, 0, 5)
+  expect Bounds.wrapping(low, high, axis: 0, first: 2, last: 7) fails :corner_off_axis(1, 2, 7)
+  expect Bounds.wrapping(low, high, axis: 1, first: 0, last: 7) fails :inside_out(0)
+  expect Bounds(low, high) fails :inside_out(0)
+  expect Bounds.wrapping(low, [1], axis: 0, first: 0, last: 7) fails :wrong_dimensions(2, 1)
+}
+
+test "a corner past the ends is refused even if the box doesn't cross, and the low one first" {
+  expect Bounds.wrapping([350], [370], 0, first: 0, last: 359) fails :corner_off_axis(370, 0, 359)
+  expect Bounds.wrapping([-5], [370], 0, first: 0, last: 359) fails :corner_off_axis(-5, 0, 359)
+}
+
+test "a query that makes no sense is refused for a wrapping box too" {
+  headings = Bounds.wrapping([350], [10], axis: 0, first: 0, last: 359)
+  expect headings.has([0, 0]) fails :wrong_dimensions(1, 2)
+  expect small(:hilbert).ranges(headings, 4) fails :wrong_dimensions(2, 1)
+  expect Grid.unsigned(:hilbert, 1, 9).ranges(headings, 0) fails :bad_limit(0)
+}
