@@ -25,7 +25,7 @@ fn gaps_to_seek(limit: Int) -> i128 { 2 * i128(limit) + 4 }
 // What the whole area has of a region. `waste` counts the span's other keys.
 type Piece { region: Region, span: KeyRange, waste: u64 }
 
-fn Piece.new(layout: Layout, area: Area, span: KeyRange) -> Piece {
+inline fn Piece.new(layout: Layout, area: Area, span: KeyRange) -> Piece {
   spec waste = span.last - span.first + 1 - area.volume(layout)
 
   proved require area.is_valid(layout) and waste >= 0

@@ -85,7 +85,7 @@ internal inline fn Curve.area_end_key(self, layout: Layout, area: Area, end: End
 
 // Cuts an area in two, where the curve leaves one half for the other. Returns the halves in the
 // curve's order.
-internal fn Curve.halve(self, layout: Layout, area: Area, span: KeyRange) -> (Area, Area) {
+internal inline fn Curve.halve(self, layout: Layout, area: Area, span: KeyRange) -> (Area, Area) {
   require span.first < span.last
   proved require @is_span_of(layout, area, span)
   claim @are_halves(layout, area, middle_of(span), result.0, result.1)
