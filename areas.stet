@@ -1,6 +1,8 @@
 // What a query box has of the grid. A box that wraps has both ends of an axis and not its middle,
 // so it's held as the region round it, less a hole.
 
+part proofs/areas
+
 import ./morton { Layout }
 import ./regions { Region }
 
@@ -64,6 +66,7 @@ pub inline fn Area.point_count(self, layout: Layout) -> i128 {
   claim never panics
 
   hole = @hole else return @region.point_count(layout)
+  proof sides_make_the_area(self, layout, hole)
   match hole.sides_of(layout, @region) {
     (some(below), some(above)) => below.point_count(layout) + above.point_count(layout)
     (some(side), none) | (none, some(side)) => side.point_count(layout)

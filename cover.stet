@@ -104,8 +104,8 @@ fn Piece.halves(self, curve: Curve, layout: Layout, whole: Area) -> (Piece, Piec
   (early, late) = curve.halve(layout, whole.part(@region), @span)
   before = KeyRange { first: @span.first, last: curve.area_end_key(layout, early, :last) }
   after = KeyRange { first: curve.area_end_key(layout, late, :first), last: @span.last }
-  proof curves.volume_counts_keys(curve, layout, early.region, before)
-  proof curves.volume_counts_keys(curve, layout, late.region, after)
+  proof curves.area_volume_counts_keys(curve, layout, early, before)
+  proof curves.area_volume_counts_keys(curve, layout, late, after)
   (Piece.new(layout, early, before), Piece.new(layout, late, after))
 }
 
@@ -178,7 +178,7 @@ fn split(curve: Curve, layout: Layout, area: Area, limit: Int) -> List<Piece> {
   first = curve.area_end_key(layout, area, :first)
   last = curve.area_end_key(layout, area, :last)
   span = KeyRange { first, last }
-  proof curves.volume_counts_keys(curve, layout, area.region, span)
+  proof curves.area_volume_counts_keys(curve, layout, area, span)
   whole = Piece.new(layout, area, span)
   proof first_piece_has_every_gap(whole, curve, layout, area)
   prove whole.is_part_of(curve, layout, area)

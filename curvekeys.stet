@@ -422,9 +422,11 @@ pub fn Grid.ranges(self, bounds: Bounds, limit: Int) -> List<KeyRange> fails Ref
   claim terminates
 
   // `cover` bounds its work by its own limit and its area's runs, so those have to be the user's.
+  // A hole doubles some of the walks, so a plain box mustn't get one.
   claim cover.cover.calls.size <= 1
   claim before cover.cover(curve, layout, on_grid, most) {
     most == limit
+      and (on_grid.hole is none or bounds.wrap is not none)
       and layout.key_bits == @axis_bits().sum()
       and run_count(curve, layout, on_grid) == @exact_count(bounds)
   }
@@ -452,6 +454,12 @@ fn Grid.area_of(self, bounds: Bounds) -> Area? {
   after = i128(bounds.high[axis]) - @origin[axis]
   before = i128(bounds.low[axis]) - @origin[axis]
 
+  prove every code: u64 {
+    if code <= @last_key() { @layout.gather(axis, code) <= @layout.last_offset(axis) }
+  } by {
+    morton.spread_undoes_gather(@layout, axis, code)
+  }
+
   // If the hole reaches an end of the grid, only the other side can be on it.
   if after < 0 {
     return Area { region: try @region_of(bounds.unwrapped(axis, bounds.low[axis], last)) }
@@ -461,6 +469,7 @@ fn Grid.area_of(self, bounds: Bounds) -> Area? {
     return Area { region: try @region_of(bounds.unwrapped(axis, first, bounds.high[axis])) }
   }
 
+  proof hole_is_between(@layout, axis, u64(after), u64(before))
   hole = Hole {
     axis,
     after: @layout.spread(axis, u64(after)),
@@ -483,7 +492,12 @@ fn Bounds.unwrapped(self, axis: Size, from: Int, to: Int) -> Bounds {
 // The part of a plain box that's on the grid, if any is.
 fn Grid.region_of(self, bounds: Bounds) -> Region? {
   require bounds.low.size == @origin.size, bounds.wrap is none
-  claim if result is some(region) { region.is_valid(@layout) }
+  claim if result is some(region) {
+    region.is_valid(@layout) and every axis, start in @origin {
+      start + @layout.gather(axis, region.low) == max(bounds.low[axis], start)
+    }
+  }
+
   claim every code: u64 {
     @is_in_box(code, bounds) == (result is some(region) and region.has(@layout, code))
   }

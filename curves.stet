@@ -73,6 +73,7 @@ internal inline fn Curve.area_end_key(self, layout: Layout, area: Area, end: End
   claim Curve.end_key.calls.size <= area.most_sides() and Curve.code_of.calls.size == 0
 
   hole = area.hole else return @end_key(layout, area.region, end)
+  proof areas.sides_make_the_area(area, layout, hole)
   match hole.sides_of(layout, area.region) {
     (some(below), some(above)) => {
       (a, b) = (@end_key(layout, below, end), @end_key(layout, above, end))

@@ -196,6 +196,59 @@ internal proof fn volume_counts_keys(curve: Curve, layout: Layout, region: Regio
   }
 }
 
+// An area has as many keys as its sides have points.
+internal proof fn area_volume_counts_keys(
+  curve: Curve,
+  layout: Layout,
+  area: Area,
+  span: KeyRange,
+) {
+  require area.is_valid(layout)
+  require every key: u64 {
+    if curve.is_inside(layout, area, key) { span.first <= key <= span.last }
+  }
+
+  claim area.volume(layout) == curve.count_inside(layout, area, span)
+
+  if area.hole is some(hole) {
+    areas.sides_make_the_area(area, layout, hole)
+    match hole.sides_of(layout, area.region) {
+      (some(below), some(above)) => {
+        (a, b) = (Area { region: below }, Area { region: above })
+        counts_add_up(curve, layout, a, b, area, span)
+        volume_counts_keys(curve, layout, below, span)
+        volume_counts_keys(curve, layout, above, span)
+      }
+      (some(side), none) | (none, some(side)) => {
+        prove every key: u64 {
+          curve.is_inside(layout, Area { region: side }, key) == curve.is_inside(layout, area, key)
+        }
+
+        volume_counts_keys(curve, layout, side, span)
+        same_keys_same_count(curve, layout, Area { region: side }, area, span)
+      }
+      (none, none) => {}
+    }
+  } else {
+    volume_counts_keys(curve, layout, area.region, span)
+  }
+}
+
+proof fn counts_add_up(curve: Curve, layout: Layout, a: Area, b: Area, both: Area, span: KeyRange) {
+  require every key: u64 {
+    (in_a, in_b) = (curve.is_inside(layout, a, key), curve.is_inside(layout, b, key))
+    curve.is_inside(layout, both, key) == (in_a or in_b) and not (in_a and in_b)
+  }
+
+  decreases span.last - span.first
+  claim curve.count_inside(layout, both, span)
+    == curve.count_inside(layout, a, span) + curve.count_inside(layout, b, span)
+
+  if span.first < span.last {
+    counts_add_up(curve, layout, a, b, both, KeyRange { first: span.first, last: span.last - 1 })
+  }
+}
+
 proof fn corner_keys_are_inside(curve: Curve, layout: Layout, region: Region) {
   require region.is_valid(layout)
 

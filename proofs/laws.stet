@@ -133,6 +133,58 @@ pub proof fn a_query_finds_just_the_box(grid: Grid, bounds: Bounds, limit: Int, 
   }
 }
 
+// That holds on both sides of the line. This goes by just what `wrapping` was given, and shares no
+// terms with the claims on boxes.
+pub proof fn a_wrapping_query_finds_both_sides(
+  grid: Grid,
+  low: [Int],
+  high: [Int],
+  axis: Size,
+  first: Int,
+  last: Int,
+  limit: Int,
+  point: [Int],
+) {
+  require grid.fits(point), low.size == point.size, high.size == point.size, limit >= 1
+  claim if Bounds.wrapping(low, high, axis, first, last) returns bounds {
+    grid.encode(point) returns key
+      and grid.ranges(bounds, limit) returns found
+      and (ranges.covers(found, key) and bounds.has(grid.decode(key))) == every i, at in point {
+        if i == axis and low[i] > high[i] {
+          low[i] <= at <= last or first <= at <= high[i]
+        } else {
+          low[i] <= at <= high[i]
+        }
+      }
+  }
+
+  if Bounds.wrapping(low, high, axis, first, last) returns bounds {
+    a_query_finds_just_the_box(grid, bounds, limit, point)
+  }
+}
+
+// A plain box never wraps: it has just the points between its corners.
+pub proof fn a_plain_box_never_wraps(low: [Int], high: [Int], point: [Int]) {
+  require low.size == point.size, high.size == point.size
+  claim if Bounds(low, high) returns bounds {
+    bounds.has(point) == every axis, at in point { low[axis] <= at <= high[axis] }
+  }
+}
+
+// A wrapping box that doesn't cross the line is the plain box, and so has the same answers.
+pub proof fn a_box_that_stays_on_one_side_is_plain(
+  low: [Int],
+  high: [Int],
+  axis: Size,
+  first: Int,
+  last: Int,
+) {
+  claim if Bounds.wrapping(low, high, axis, first, last) returns bounds
+      and low[axis] <= high[axis] {
+    Bounds(low, high) returns plain and identical(bounds, plain)
+  }
+}
+
 // Each range starts and ends at a point that's in the box. So none goes past the last key, and a
 // box that misses the grid has no ranges.
 pub proof fn ranges_end_in_the_box(grid: Grid, bounds: Bounds, limit: Int, index: Size) {
@@ -229,6 +281,17 @@ proof fn region_is_the_box(grid: Grid, bounds: Bounds, region: Region) {
   require max(region.low, region.high) <= grid.last_key()
   require every axis in 0..grid.origin.size { grid.has_sides_of(region, bounds, axis) }
   claim region.is_valid(grid.layout)
+  claim every axis, start in grid.origin {
+    start + grid.layout.gather(axis, region.low) == max(bounds.low[axis], start)
+  } by {
+    morton.gather_undoes_spread(
+      grid.layout,
+      axis,
+      u64(max(bounds.low[axis] - start, 0)),
+      region.low,
+    )
+  }
+
   claim every code: u64 {
     grid.is_in_box(code, bounds) == region.has(grid.layout, code)
   } by {
@@ -248,6 +311,28 @@ proof fn region_is_the_box(grid: Grid, bounds: Bounds, region: Region) {
   } by {
     side_is_the_box(grid, bounds, region, 0, axis)
   }
+}
+
+// A hole's codes are ordered as its coordinates are.
+proof fn hole_is_between(layout: Layout, axis: Size, after: u64, before: u64) {
+  require axis < layout.dimensions, after < before <= layout.last_offset(axis)
+
+  spec hole = Hole { axis, after: layout.spread(axis, after), before: layout.spread(axis, before) }
+  claim hole.is_valid(layout)
+  claim every code: u64 {
+    if code <= low_bits(layout.key_bits) {
+      hole.has(layout, code) == (after < layout.gather(axis, code) < before)
+    }
+  } by {
+    morton.masking_is_gathering(layout, axis, code, hole.after)
+    morton.masking_is_gathering(layout, axis, hole.before, code)
+  }
+
+  morton.adding_an_axis(layout, 0, axis, after)
+  morton.adding_an_axis(layout, 0, axis, before)
+  morton.gather_undoes_spread(layout, axis, after, hole.after)
+  morton.gather_undoes_spread(layout, axis, before, hole.before)
+  morton.masking_is_gathering(layout, axis, hole.before, hole.after)
 }
 
 proof fn area_has_the_same_runs(grid: Grid, bounds: Bounds, area: Area) {

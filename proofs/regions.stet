@@ -70,6 +70,38 @@ proof fn cut_parts_the_points(region: Region, layout: Layout, axis: Size, at: u6
   with_bits_moves_one_axis(layout, region.high, axis, (at & mask) - 1)
 }
 
+pub proof fn up_to_keeps_one_side(region: Region, layout: Layout, axis: Size, at: u64) {
+  require axis < layout.dimensions, region.is_valid(layout)
+
+  spec mask = layout.axis_mask(axis)
+  spec kept = region.up_to(layout, axis, at)
+  claim if kept is some(side) { side.is_valid(layout) }
+  claim every code: u64 {
+    (kept is some(side) and side.has(layout, code))
+      == (region.has(layout, code) and code & mask <= at & mask)
+  }
+
+  from = min(at & mask, region.high & mask)
+  prove from & mask == from by bits
+  if from <= region.high & mask { with_bits_moves_one_axis(layout, region.high, axis, from) }
+}
+
+pub proof fn down_to_keeps_one_side(region: Region, layout: Layout, axis: Size, at: u64) {
+  require axis < layout.dimensions, region.is_valid(layout)
+
+  spec mask = layout.axis_mask(axis)
+  spec kept = region.down_to(layout, axis, at)
+  claim if kept is some(side) { side.is_valid(layout) }
+  claim every code: u64 {
+    (kept is some(side) and side.has(layout, code))
+      == (region.has(layout, code) and code & mask >= at & mask)
+  }
+
+  from = max(at & mask, region.low & mask)
+  prove from & mask == from by bits
+  if from <= region.high & mask { with_bits_moves_one_axis(layout, region.low, axis, from) }
+}
+
 proof fn volume_fits(region: Region, layout: Layout, axes: Size) {
   require region.is_valid(layout), axes <= layout.dimensions
   decreases axes
