@@ -32,6 +32,8 @@ fn search_a_million_points(curve: Curve) {
     Int(i32.wrap(rng.next())),
   ])
   search(grid, points, Bounds([-123_456_789, -987_654_321], [555_555_555, 12_345]))
+  (low, high) = ([1_700_000_000, -987_654_321], [-1_650_000_000, 12_345])
+  search(grid, points, Bounds.wrapping(low, high, 0, first: -1_800_000_000, last: 1_799_999_999))
 }
 
 fn search_a_million_readings(curve: Curve) {
@@ -47,12 +49,30 @@ fn search_a_million_readings(curve: Curve) {
 // The box is the whole grid but for a rim, so its gaps are tiny, and lie deep.
 fn split_a_huge_box(curve: Curve, axis_bits: [Int], limit: Int) {
   grid = Grid.with_axis_bits(curve, axis_bits.map(_ => 0), axis_bits)
-  bounds = Bounds(axis_bits.map(_ => 1), axis_bits.map(bits => (1 << bits) - 2))
+  split(grid, Bounds(axis_bits.map(_ => 1), axis_bits.map(bits => (1 << bits) - 2)), limit, limit)
+}
+
+// The box goes round the first axis, and lacks just one of its coordinates.
+fn split_a_huge_wrapping_box(curve: Curve, axis_bits: [Int], limit: Int) {
+  grid = Grid.with_axis_bits(curve, axis_bits.map(_ => 0), axis_bits)
+  ends = axis_bits.map(bits => (1 << bits) - 1)
+  var low = copy grid.origin, high = copy ends
+  low[0] = 1002
+  high[0] = 1000
+
+  // This is the worst case. Its gaps lie too deep to turn up, so every cut is made.
+  split(grid, Bounds.wrapping(low, high, axis: 0, first: 0, last: ends[0]), limit, expected: 1)
+
+  // If the axis stops short of the grid's ends, there are gaps that do turn up.
+  split(grid, Bounds.wrapping(low, high, axis: 0, first: 1, last: ends[0] - 1), limit, limit)
+}
+
+fn split(grid: Grid, bounds: Bounds, limit: Int, expected: Int) {
   start = Clock.monotonic()
   count = grid.ranges(bounds, limit).size
   time = Clock.monotonic() - start
-  Console.print("{curve.name} {axis_bits}: {count} ranges in {time}")
-  if count != limit { panic("expected {limit} ranges") }
+  Console.print("{grid.curve.name} {grid.axis_bits()}: {count} ranges in {time}")
+  if count != expected { panic("expected {expected} ranges") }
   if time > time_limit { panic("took more than {time_limit}") }
 }
 
@@ -70,5 +90,8 @@ fn main() {
     split_a_huge_box(curve, [32, 20, 12], limit: 20_000)
     split_a_huge_box(curve, List.filled(15, 2) + [34], limit: 20_000)
     split_a_huge_box(curve, [42, 16], limit: 500_000)
+
+    split_a_huge_wrapping_box(curve, [32, 20, 12], limit: 20_000)
+    split_a_huge_wrapping_box(curve, [32, 32], limit: 20_000)
   }
 }

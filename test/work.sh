@@ -4,10 +4,11 @@
 set -eu
 
 # Splits a box on a grid of two axes, which have 32 bits each unless others are given. Leaves the
-# counts in $work and $bytes.
+# counts in $work and $bytes. The box wraps if it's also given an axis, a first and a last.
 measure() {
   curve=$1 low=$2 high=$3 limit=$4 bits=${5:-32,32}
-  call="Grid.with_axis_bits(:$curve, [0, 0], [$bits]).ranges(Bounds([$low], [$high]), $limit).size"
+  bounds="Bounds${6:+.wrapping}([$low], [$high]${6:+, $6})"
+  call="Grid.with_axis_bits(:$curve, [0, 0], [$bits]).ranges($bounds, $limit).size"
   report=$(stet eval curvekeys.stet --cost "$call")
   work=$(echo "$report" | sed -n 's/.* \([0-9][0-9]*\) units of work.*/\1/p')
   bytes=$(echo "$report" | sed -n 's/.* \([0-9][0-9]*\) bytes of heap.*/\1/p')
@@ -69,4 +70,20 @@ for shape in "42 16" "16 42" "62 2" "2 62" "1 63"; do
     expect "a thin grid takes bounded work for each range" "$work" -le $((100 * 1500000))
     expect "a thin grid takes bounded memory for each range" "$bytes" -le $((100 * 6000))
   done
+done
+
+# This box goes all the way round, so it's one run, though each of its sides has billions.
+for curve in hilbert morton; do
+  measure $curve 1001,0 1000,4294967295 1 32,32 0,0,4294967295
+  enough_work=$work
+  measure $curve 1001,0 1000,4294967295 9223372036854775807 32,32 0,0,4294967295
+  expect "two sides that make one run take no search" "$work" -le "$enough_work"
+done
+
+# One of these lacks only a column, so the pieces that are cut have both sides. The other goes all
+# the way round, and lacks the top row. A cut can take 6 walks, where a plain box's takes 4.
+for box in "1002,0 1000,4294967295" "1001,0 1000,4294967294"; do
+  measure hilbert $box 100 32,32 0,0,4294967295
+  expect "a wrapping box takes bounded work for each range" "$work" -le $((100 * 750000))
+  expect "a wrapping box takes bounded memory for each range" "$bytes" -le $((100 * 6000))
 done
