@@ -21,7 +21,7 @@ None.
 
 ## Other rules
 - A box that overhangs is cut to each axis's own ends. One that misses the grid altogether has no ranges, and isn't refused.
-- A wrapping box whose low corner isn't above its high one is equal to the plain box with those corners. Its corners still have to be within first to last.
+- A wrapping box's corners have to be within first to last even if it doesn't cross the line. So its wrapping axis has no open ends past those.
 - If a wrapping box is wrong in several ways, the refusal names the first of these: the corners' sizes, the wrapping axis, first above last, the low corner, the high corner, another axis that's inside out.
 - A limit below 1 is refused, since no ranges could then cover a box.
 - A grid needs at least one axis, a bit count for each, at least 1 bit on each, and at most 64 in all.

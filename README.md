@@ -39,9 +39,30 @@ That prints `[1800000060000, -300]`. demo/main.stet finds the cities in a map's 
 | `grid.encode(point)` | The point's key, from 0 to `grid.last_key()` |
 | `grid.decode(key)` | The key's point |
 | `Bounds(low, high)` | A box that includes both corners. `bounds.has(point)` tests a point |
+| `Bounds.wrapping(low, high, axis, first, last)` | A box that may go round the end of one axis, from `last` to `first` |
 | `grid.ranges(bounds, limit)` | At most `limit` ranges, each from `first` to `last` inclusive |
 
 A call that's given something that doesn't fit fails with a `Refusal`, which says why.
+
+## Crossing the date line
+Name the axis that wraps round, and its first and last coordinates, which needn't be the grid's ends. This viewport over Fiji runs from 170 degrees east to 165 west, in millionths of a degree:
+
+```stet
+grid = Grid.with_axis_bits(:hilbert, origin: [-180_000_000, -90_000_000], bits: [29, 28])
+viewport = Bounds.wrapping(
+  low: [170_000_000, -25_000_000],
+  high: [-165_000_000, -10_000_000],
+  axis: 0,
+  first: -180_000_000,
+  last: 179_999_999,
+)
+ranges = grid.ranges(viewport, limit: 16)
+```
+
+Scan those ranges and filter by `viewport.has`, as with any box. That finds Suva at 178 east and Apia at 172 west, but not Noumea at 166 east.
+- If `low` is above `high` on that axis, the box has `low` to `last` and `first` to `high`, with all four ends. The two sides share the limit.
+- Otherwise it's the same as `Bounds(low, high)`, so you can make every viewport this way.
+- A corner that's outside `first` to `last` isn't brought round. It's refused, as is a box that's inside out on another axis.
 
 ## Choices
 - **A key is a `u64`,** so the axes' bits add up to at most 64: 2 x 32, 3 x 21, 42 + 16 and so on. If your store's integers are signed, use at most 63 bits, or store `key.be_bytes()`.
@@ -50,7 +71,7 @@ A call that's given something that doesn't fit fails with a `Refusal`, which say
 - **Where the bits differ, keys follow the cube round the grid.** That cube has the same curve and origin, and the widest axis's bits on every axis. A point's key is the number of the grid's points that the cube's curve visits before it, so no key is unused. For Hilbert that's Hamilton's compact index, and for Morton an axis drops out of the interleaving once its bits are used up.
 - **Where the bits differ, the Hilbert order may jump,** since the cube's curve can leave the grid and come back. With bits `[3, 1]`, key 7 is `[2, 1]` and key 8 is `[5, 1]`. Keys that follow one another still make one range. With equal bits it never jumps.
 - **The range with the most outside keys is refined first,** and the widest gaps that turn up are kept. If the limit is enough for the exact ranges, you get those. For a large box, the limit is all that bounds time and memory, so don't let a stranger choose it.
-- **A box may reach past the grid,** and is cut to each axis's own ends. So `Int.min_value()` and `Int.max_value()` make open ends. It can't wrap around: query a viewport that crosses the date line as two boxes.
+- **A box may reach past the grid,** and is cut to each axis's own ends. So `Int.min_value()` and `Int.max_value()` make open ends. `Bounds(low, high)` never wraps, and refuses a box that's inside out.
 
 ## Choosing units and bits
 Keys keep points together in cells that are equally many units wide on every axis. A query scans least when its box is about as many units wide on each axis, or else spans all of an axis. If it's far longer on one, a tight limit can't follow its narrow sides.
@@ -77,10 +98,10 @@ These are from bench/main.stet, on one core of a Xeon server, with boxes between
 | Morton, 2 x 32 | 14 ns | 5 µs | 0.4 ms |
 | Morton, 42 + 16 | 45 ns | 9 µs | 0.5 ms |
 
-The worst boxes take about 15 times as long. A Hilbert 2 x 32 box that lacks only the grid's top row makes every cut that the limit allows, finds no gap, and gets one range. That takes about 60 µs and 4 KB for each range allowed, so a limit of 500,000 costs 20 s and 1.7 GB. Unequal bits have the same bound on cuts, but each cut costs more: the slowest box found, with bits `[1, 1, 1, 61]`, takes about 210 µs for each range allowed.
+The worst boxes take about 15 times as long. A Hilbert 2 x 32 box that lacks only the grid's top row makes every cut that the limit allows, finds no gap, and gets one range. That takes about 60 µs and 4 KB for each range allowed, so a limit of 500,000 costs 20 s and 1.7 GB. Unequal bits have the same bound on cuts, but each cut costs more: the slowest box found, with bits `[1, 1, 1, 61]`, takes about 210 µs for each range allowed. Cuts cost more across the line too: on 2 x 32, one that lacks a single column takes about 1.4 times as long as the worst plain box, in the same memory.
 
 ## What's proved
-These hold for every grid, whatever its bits, and for both curves, unless they say otherwise. proofs/laws.stet and the claims in curvekeys.stet and cover.stet state them.
+These hold for every grid, whatever its bits, for both curves, and for plain and wrapping boxes, unless they say otherwise. proofs/laws.stet and the claims in curvekeys.stet and cover.stet state them.
 - Decoding a key gives back exactly the point that was encoded, and every key up to the last has a point.
 - Points sort as the cube's curve visits them, even if the cube's keys wouldn't fit in 64 bits. If they would, a grid sorts its points just as the real cube does.
 - `with_axis_bits` accepts just the grids that have at least one axis, a count of at least 1 bit for each, at most 64 in all, and no axis that ends past the largest Int. Given any grid's curve, origin and `axis_bits()`, it makes the very same grid.
@@ -90,13 +111,16 @@ These hold for every grid, whatever its bits, and for both curves, unless they s
 - Each range starts and ends at a point in the box. So none goes past `last_key()`, and a box that misses the grid has none.
 - If the limit is enough for the box's exact ranges, no outside point gets in.
 - `bounds.has` is true of just the points in the box. So scanning the ranges and filtering finds a stored point exactly when it's in the box. The scan itself is your code.
+- A wrapping box that crosses the line has just `low` to `last` and `first` to `high` on its axis, and a query finds both sides. One that doesn't cross is the very same box as `Bounds(low, high)`.
+- `Bounds.wrapping` refuses only corners of different sizes, an axis that the box doesn't have, `first` above `last`, a corner outside those, or another axis that's inside out, and it always refuses those.
+- `Bounds(low, high)` never wraps, and always refuses a box that's inside out.
 - No call panics, short of running out of memory.
-- Splitting always ends, and makes at most (n - 1) x b cuts, however large the box or thin the grid is. Here b is the total of the axes' bits, and n is the limit, or the number of exact ranges if that's less. If that bound is c, it walks down the curve at most 4c + 2 times, and merges at most c + 1 pieces.
+- Splitting always ends, and makes at most (n - 1) x b cuts, however large the box or thin the grid is. Here b is the total of the axes' bits, and n is the limit, or the number of exact ranges if that's less. If that bound is c, it walks down the curve at most 4c + 2 times, or 6c + 4 if the box crosses the line, and merges at most c + 1 pieces.
 - With equal bits, a Morton key has the bits of the point's distances from the origin, interleaved with the first axis lowest.
 - With equal bits, the Hilbert curve never jumps: from one key to the next, a point moves by 1 along just one axis.
 
 ## What's only tested
 - That Hilbert keys follow Hamilton's curve, and stay the same between versions. The claims would also hold for some other curves that never jump, such as its mirror image. Keys are compared with a plain version, and with pinned values, at every shape of cube and every kind of turn. With unequal bits, they're compared with a plain count of the earlier points, on a sample of shapes, and a few are pinned.
-- How good the ranges are when the limit is too tight to be exact. The proofs would allow one range from the box's first key to its last. In tests on cubes of 2 to 4 dimensions they average within 2% of the fewest keys possible, for any boxes on small grids and for boxes of a few dozen cells on keys of about 60 bits. Large boxes, on cubes of up to 15 dimensions and on two grids with unequal bits, average within 5% of the best that a far longer search finds. One query can do worse: on the Hilbert curve, 1.25 times as many keys has been seen in 2 dimensions, and twice as many in 16.
-- The work inside a walk, and in the heap and the sorts. test/work.sh counts all of the work and memory on a 2 x 32 grid, for a few boxes that include the worst. They grow about in step with the limit, and a huge limit costs no more than one that's enough. It also bounds them on some long, thin grids. Times are only measured.
+- How good the ranges are when the limit is too tight to be exact. The proofs would allow one range from the box's first key to its last. In tests on cubes of 2 to 4 dimensions they average within 2% of the fewest keys possible, for any boxes on small grids and for boxes of a few dozen cells on keys of about 60 bits. Large boxes, on cubes of up to 15 dimensions and on two grids with unequal bits, average within 5% of the best that a far longer search finds. So do boxes that cross the line, on three grids. One query can do worse: on the Hilbert curve, 1.25 times as many keys has been seen in 2 dimensions, and twice as many in 16.
+- The work inside a walk, and in the heap and the sorts. test/work.sh counts all of the work and memory on a 2 x 32 grid, for a few boxes that include the worst. They grow about in step with the limit, and a huge limit costs no more than one that's enough. It also bounds them on some long, thin grids, and for a few boxes that cross the line. Times are only measured.
 - The wording of each `Refusal`.
