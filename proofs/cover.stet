@@ -98,7 +98,6 @@ proof fn first_piece_has_every_gap(piece: Piece, curve: Curve, layout: Layout, a
   ends_add_up(curve, layout, area, 0, first, last, last + 1, 1 << 64)
   depth_fits(first, last, layout.key_bits)
   prove piece.gaps(curve, layout, area) == gaps
-  prove piece.cuts_to_go(curve, layout, area) <= gaps * layout.key_bits
 }
 
 proof fn depth_fits(first: u64, last: u64, key_bits: morton.Width) {

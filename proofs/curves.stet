@@ -225,7 +225,6 @@ internal proof fn area_volume_counts_keys(
         }
 
         volume_counts_keys(curve, layout, side, span)
-        same_keys_same_count(curve, layout, Area { region: side }, area, span)
       }
       (none, none) => {}
     }

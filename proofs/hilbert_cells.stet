@@ -135,7 +135,7 @@ proof fn walking_back(layout: Layout, direction: Direction, input: u64, levels: 
 
   if levels == layout.bits {
     morton.above_the_ends(layout, input)
-    outermost_cell(layout, opposite, output)
+    outermost_cell(layout, opposite, output)  // The walk back starts from the whole grid too.
   } else {
     walking_back(layout, direction, input, levels + 1)
     (walk, back) =

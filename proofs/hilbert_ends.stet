@@ -217,7 +217,7 @@ proof fn descent_stays_in_cell(layout: Layout, region: Region, end: End, levels:
   claim above(layout, key, levels) == outer.walk.output
 
   if levels == 0 {
-    morton.above_the_ends(layout, key)
+    morton.above_the_ends(layout, key)  // With no levels left, the output is the whole key.
   } else {
     level = levels - 1
     descent_stays_in_cell(layout, region, end, level)

@@ -197,7 +197,6 @@ proof fn one_bit_both_ways(word: u64, mask: u64, packed: u64, bit: Size) {
       and has_bit(extract(word, mask), place) != has_bit(packed & below(ones(mask, 64)), place))
 
   bit_of_deposit(packed, mask, bit)
-  bit_of_both(packed, below(ones(mask, 64)), place)
   bit_of_below(ones(mask, 64), place)
   if has_bit(mask, bit) { bit_of_extract(word, mask, bit) }
 }
