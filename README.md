@@ -102,22 +102,32 @@ The worst boxes take about 15 times as long. A Hilbert 2 x 32 box that lacks onl
 
 ## What's proved
 These hold for every grid, whatever its bits, for both curves, and for plain and wrapping boxes, unless they say otherwise. proofs/laws.stet and the claims in curvekeys.stet and cover.stet state them.
+
+Keys:
 - Decoding a key gives back exactly the point that was encoded, and every key up to the last has a point.
-- Points sort as the cube's curve visits them, even if the cube's keys wouldn't fit in 64 bits. If they would, a grid sorts its points just as the real cube does.
-- `with_axis_bits` accepts just the grids that have at least one axis, a count of at least 1 bit for each, at most 64 in all, and no axis that ends past the largest Int. Given any grid's curve, origin and `axis_bits()`, it makes the very same grid.
-- `encode` refuses exactly the points that aren't on the grid, and `decode` the keys past the last. `ranges` refuses only a limit below 1, or a box with the wrong number of dimensions.
-- A `Refusal` names something that really was wrong with the call, such as the axis and the coordinate that's off the grid.
+- Where the bits differ, points sort just as they do on the cube round the grid (see Choices), even if that cube's keys wouldn't fit in 64 bits.
+- Given any grid's curve, origin and `axis_bits()`, `with_axis_bits` makes the very same grid.
+- With equal bits, a Morton key has the bits of the point's distances from the origin, interleaved with the first axis lowest.
+- With equal bits, the Hilbert curve never jumps: from one key to the next, a point moves by 1 along just one axis. That it's Hamilton's curve, and so that stored Hilbert keys stay good in a later version, is only tested.
+
+Queries:
 - The ranges that you get are sorted, disjoint and within the limit, and every point that's in the box and on the grid has its key in one of them.
 - Each range starts and ends at a point in the box. So none goes past `last_key()`, and a box that misses the grid has none.
-- If the limit is enough for the box's exact ranges, no outside point gets in.
+- A box's *exact ranges* are the fewest that have its keys and no others. If the limit is enough for those, no outside point gets in.
 - `bounds.has` is true of just the points in the box. So scanning the ranges and filtering finds a stored point exactly when it's in the box. The scan itself is your code.
-- A wrapping box that crosses the line has just `low` to `last` and `first` to `high` on its axis, and a query finds both sides. One that doesn't cross is the very same box as `Bounds(low, high)`.
-- `Bounds.wrapping` refuses only corners of different sizes, an axis that the box doesn't have, `first` above `last`, a corner outside those, or another axis that's inside out, and it always refuses those.
-- `Bounds(low, high)` never wraps, and always refuses a box that's inside out.
-- No call panics, short of running out of memory.
-- Splitting always ends, and makes at most (n - 1) x b cuts, however large the box or thin the grid is. Here b is the total of the axes' bits, and n is the limit, or the number of exact ranges if that's less. If that bound is c, it walks down the curve at most 4c + 2 times, or 6c + 4 if the box crosses the line, and merges at most c + 1 pieces.
-- With equal bits, a Morton key has the bits of the point's distances from the origin, interleaved with the first axis lowest.
-- With equal bits, the Hilbert curve never jumps: from one key to the next, a point moves by 1 along just one axis.
+- A wrapping box that crosses the line has just `low` to `last` and `first` to `high` on its axis, and a query finds both sides. One that doesn't cross is the very same box as `Bounds(low, high)`, which never wraps.
+
+Refusals and panics:
+- `with_axis_bits` accepts just the grids that have at least one axis, a count of at least 1 bit for each, at most 64 in all, and no axis that ends past the largest Int.
+- `encode` refuses exactly the points that aren't on the grid, and `decode` the keys past the last. `ranges` refuses only a limit below 1, or a box with the wrong number of dimensions.
+- `Bounds(low, high)` always refuses a box that's inside out, with `low` above `high` on some axis.
+- `Bounds.wrapping` refuses exactly these: corners of different sizes, an axis that the box doesn't have, `first` above `last`, a corner outside those, or another axis that's inside out.
+- A `Refusal` names something that really was wrong with the call, such as the axis and the coordinate that's off the grid.
+- No call panics, short of running out of memory. But that proof doesn't carry over to your own `must not panic`: Stet won't release code under that line that calls `encode`, `decode` or `ranges`. Use `must only panic explicitly` there.
+
+Work, counted in steps and not in time or memory:
+- `ranges` always ends. It cuts the box into pieces, with at most (n - 1) x b cuts, however large the box or thin the grid is. Here b is the total of the axes' bits, and n is the limit, or the number of exact ranges if that's less.
+- If that bound is c, it merges at most c + 1 pieces, and takes at most 4c + 2 walks, or 6c + 4 if the box crosses the line. A *walk* is one pass over a key's bits, to find its point or one end of a piece.
 
 ## What's only tested
 - That Hilbert keys follow Hamilton's curve, and stay the same between versions. The claims would also hold for some other curves that never jump, such as its mirror image. Keys are compared with a plain version, and with pinned values, at every shape of cube and every kind of turn. With unequal bits, they're compared with a plain count of the earlier points, on a sample of shapes, and a few are pinned.
