@@ -1,0 +1,65 @@
+#!/bin/sh
+# Tests README.md's examples just as they're written there, since users copy them.
+set -eu
+
+folder=tmp/readme
+mkdir -p $folder
+
+# Prints the first example under a heading, indented to be a function's body.
+example() {
+  awk -v heading="$1" '
+    $0 == heading { is_under = 1 }
+    is_inside && /^```/ { exit }
+    is_inside { print "  " $0 }
+    is_under && /^```stet/ { is_inside = 1 }
+  ' README.md
+}
+
+cat > $folder/examples.stet <<EOF
+import curvekeys { Bounds, Curve, Grid, KeyRange }
+
+fn fiji() -> (Grid, Bounds, List<KeyRange>) {
+$(example "## Crossing the date line")
+  (grid, viewport, ranges)
+}
+
+// Any viewport, on the example's wrapping axis.
+fn viewport(low: [Int], high: [Int]) -> Bounds {
+  wrap = fiji().1.wrap else panic("the example's viewport doesn't cross the line")
+  Bounds.wrapping(low, high, wrap.axis, wrap.first, wrap.last)
+}
+
+// Stores a place on the example's grid, and says whether scanning and filtering finds it.
+fn finds(curve: Curve, bounds: Bounds, place: [Int]) -> Bool {
+  example = fiji().0
+  grid = Grid.with_axis_bits(curve, example.origin, example.axis_bits())
+  key = grid.encode(place)
+  grid.ranges(bounds, limit: 16).any(range => range.has(key)) and bounds.has(grid.decode(key))
+}
+
+const places: List<(Text, [Int; 2])> = [
+  ("Suva", [178441900, -18141600]),
+  ("Apia", [-171751400, -13833300]),
+  ("Noumea", [166458000, -22275800]),
+  ("East", [180000000, -16800000]),
+  ("West", [-180000000, -16800000]),
+]
+
+fn names_in(curve: Curve, bounds: Bounds) -> List<Text> {
+  places.filter(place => finds(curve, bounds, place.1)).map(place => place.0)
+}
+
+test "the viewport over Fiji finds the places at 180 east and west" {
+  expect names_in(each(Curve.all), fiji().1) == ["Suva", "Apia", "East", "West"]
+}
+
+test "a viewport can run up to 180 east, which isn't 180 west" {
+  curve = each(Curve.all)
+  expect names_in(curve, viewport([-180000000, -90000000], [180000000, 90000000]))
+    == ["Suva", "Apia", "Noumea", "East", "West"]
+  expect names_in(curve, viewport([170000000, -25000000], [180000000, -10000000]))
+    == ["Suva", "East"]
+}
+EOF
+
+stet test $folder/examples.stet
