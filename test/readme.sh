@@ -60,6 +60,27 @@ test "a viewport can run up to 180 east, which isn't 180 west" {
   expect names_in(curve, viewport([170000000, -25000000], [180000000, -10000000]))
     == ["Suva", "East"]
 }
+
+// Drawn values lean toward the ends of these ranges.
+type Longitude = Int where -180_000_000 <= it <= 180_000_000
+type Latitude = Int where -90_000_000 <= it <= 90_000_000
+
+test "any viewport on Earth finds just the places in it" (
+  curve: Curve,
+  west: Longitude,
+  east: Longitude,
+  latitudes: (Latitude, Latitude),
+  place: (Longitude, Latitude),
+) {
+  (south, north) = (min(latitudes.0, latitudes.1), max(latitudes.0, latitudes.1))
+  bounds = viewport([west, south], [east, north])
+  for x in [place.0, west, east, -180_000_000, 180_000_000] {
+    for y in [place.1, south, north] {
+      is_across = if west <= east { west <= x <= east } else { x >= west or x <= east }
+      expect finds(curve, bounds, [x, y]) == (is_across and south <= y <= north)
+    }
+  }
+}
 EOF
 
 stet test $folder/examples.stet
