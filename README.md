@@ -54,12 +54,14 @@ viewport = Bounds.wrapping(
   high: [-165_000_000, -10_000_000],
   axis: 0,
   first: -180_000_000,
-  last: 179_999_999,
+  last: 180_000_000,
 )
 ranges = grid.ranges(viewport, limit: 16)
 ```
 
 Scan those ranges and filter by `viewport.has`, as with any box. That finds Suva at 178 east and Apia at 172 west, but not Noumea at 166 east.
+- **`first` and `last` must take in every coordinate that you store on that axis.** A point that's past them can still get a key, but a box that's made with them silently leaves it out.
+- **180 east and 180 west stay two coordinates,** with different keys. A viewport that crosses the line has both. One that only runs up to 180 east doesn't find a place that's stored at 180 west.
 - If `low` is above `high` on that axis, the box has `low` to `last` and `first` to `high`, with all four ends. The two sides share the limit.
 - Otherwise it's the same as `Bounds(low, high)`, so you can make every viewport this way.
 - A corner that's outside `first` to `last` isn't brought round. It's refused, as is a box that's inside out on another axis.

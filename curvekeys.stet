@@ -104,7 +104,8 @@ pub fn Bounds.new(low: [Int], high: [Int]) -> Bounds fails Refusal {
 
 // A box with one axis that wraps round, such as a heading from 0 to 359. If `low` is above `high`
 // on that axis, the box has the coordinates from `low` to `last`, and from `first` to `high`.
-// Otherwise it's the same as `Bounds(low, high)`.
+// Otherwise it's the same as `Bounds(low, high)`. It never has a point that's outside `first` to
+// `last`, so those must take in every coordinate that you store.
 pub fn Bounds.wrapping(low: [Int], high: [Int], axis: Int, first: Int, last: Int) -> Bounds
     fails Refusal {
   spec has_axis = low.size == high.size and 0 <= axis < low.size
