@@ -3,6 +3,10 @@
 pub module
 
 // A panic would stop a user's query, so every guard here and in the other modules has to be proved.
+//
+// A user's own `must not panic` proves them again, but then can't rely on a `proved require` that
+// calls ordinary code, even `u64.max_value()` by way of a spec function. So write those with
+// operators and spec functions alone, and run slow/importer.sh after you change one.
 must not panic
 
 part proofs/laws

@@ -17,13 +17,7 @@ pub spec fn differing_bit(a: u64, b: u64) -> Int {
 
 // A mask of the lowest `count` bits, where that may be none or all of them.
 pub spec fn below(count: Int) -> u64 {
-  if count <= 0 {
-    0
-  } else if count >= 64 {
-    u64.max_value()
-  } else {
-    u64.max_value() >> (64 - count)
-  }
+  if count <= 0 { 0 } else if count >= 64 { ~u64(0) } else { ~u64(0) >> (64 - count) }
 }
 
 pub proof fn bit_of_both(a: u64, b: u64, bit: Size) {

@@ -9,7 +9,7 @@ import ./bits {
 }
 
 spec fn Pose.is_valid(self, dimensions: Width) -> Bool {
-  @turn < dimensions and @entry <= low_bits(dimensions)
+  @turn < dimensions and @entry < 1 << dimensions
 }
 
 proof fn bit_of_rotate_left(width: Width, digit: u64, count: u8, bit: Size) {
