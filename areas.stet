@@ -10,13 +10,13 @@ import ./regions { Region }
 pub data Hole { axis: Size, after: u64, before: u64 }
 
 pub spec fn Hole.is_valid(self, layout: Layout) -> Bool {
-  @axis < layout.dimensions and @after & layout.axis_mask(@axis) < @before & layout.axis_mask(@axis)
+  @axis < layout.dimensions and @after & layout.mask_of(@axis) < @before & layout.mask_of(@axis)
 }
 
 pub spec fn Hole.has(self, layout: Layout, code: u64) -> Bool {
   require @axis < layout.dimensions
 
-  mask = layout.axis_mask(@axis)
+  mask = layout.mask_of(@axis)
   @after & mask < code & mask < @before & mask
 }
 

@@ -174,6 +174,13 @@ pub fn Layout.axis_mask(self, axis: Size) -> u64 {
   if @is_cube() { @masks[0] <<% axis } else { @axis_masks[axis] }
 }
 
+// The same, for a `proved require`, which mustn't call code (see the top of curvekeys.stet).
+pub spec fn Layout.mask_of(self, axis: Size) -> u64 {
+  require axis < @dimensions
+
+  if @full_levels == @bits { @masks[0] <<% axis } else { @axis_masks[axis] }
+}
+
 // The axis that a bit of a code belongs to.
 pub fn Layout.axis_of(self, bit: Size) -> Size {
   proved require bit < @key_bits

@@ -11,8 +11,8 @@ import ./morton { Layout, low_bits }
 pub data Region { low: u64, high: u64 }
 
 pub spec fn Region.has(self, layout: Layout, code: u64) -> Bool {
-  max(max(@low, @high), code) <= low_bits(layout.key_bits) and every axis in 0..layout.dimensions {
-    mask = layout.axis_mask(axis)
+  max(max(@low, @high), code) < 1 << layout.key_bits and every axis in 0..layout.dimensions {
+    mask = layout.mask_of(axis)
     @low & mask <= code & mask <= @high & mask
   }
 }
@@ -54,8 +54,8 @@ pub fn Region.point_count(self, layout: Layout) -> i128 {
 pub spec fn Region.is_crossed_by(self, layout: Layout, axis: Size, at: u64) -> Bool {
   require axis < layout.dimensions
 
-  mask = layout.axis_mask(axis)
-  @is_valid(layout) and at <= low_bits(layout.key_bits) and @low & mask < at & mask <= @high & mask
+  mask = layout.mask_of(axis)
+  @is_valid(layout) and at < 1 << layout.key_bits and @low & mask < at & mask <= @high & mask
 }
 
 // Cuts the region across an axis, into the points below the code `at` and the rest.
@@ -85,13 +85,10 @@ pub fn Region.cut(self, layout: Layout, axis: Size, at: u64) -> (Region, Region)
 // Cuts the region between two points, at the highest bit in which their codes differ. Returns the
 // half on the side of `before`, and then the other.
 pub fn Region.cut_between(self, layout: Layout, before: u64, after: u64) -> (Region, Region) {
-  proved require before != after
-    and parting_bit(before, after) < layout.key_bits
-    and @is_crossed_by(
-      layout,
-      layout.axis_of(parting_bit(before, after)),
-      plane_between(before, after),
-    )
+  proved require before != after and any bit in 0..layout.key_bits {
+    (before ^ after) >> bit == 1
+      and @is_crossed_by(layout, layout.axis_at(bit), max(before, after) >> bit <<% bit)
+  }
 
   axis = layout.axis_of(parting_bit(before, after))
   (below, above) = @cut(layout, axis, at: plane_between(before, after))
@@ -119,6 +116,7 @@ pub fn Region.down_to(self, layout: Layout, axis: Size, at: u64) -> Region? {
 pub fn parting_bit(a: u64, b: u64) -> Size {
   require a != b
   claim result < 64
+  claim every bit in 0..64 { (bit == result) == ((a ^ b) >> bit == 1) }
 
   (a ^ b).bit_width() - 1
 }
