@@ -13,7 +13,7 @@ None.
 7. The keys that I've stored stay good: a grid gives a point the same key in every version, also if I make it again by giving each axis's bits.
 8. Each range starts and ends at a point in my box.
 9. `bounds.has` keeps just the points in my box, edges included.
-10. No call panics, whatever I give it.
+10. No call panics, whatever I give it. My own program can begin with `must not panic` and be released, whichever calls it makes.
 11. On every grid, each key from 0 to the last belongs to exactly one point, and points sort as the cube's curve visits them. That cube has the same curve and origin, and the widest axis's bits on every axis.
 12. If every axis has the same bits, the Hilbert curve never jumps.
 13. Scanning a wrapping box's ranges and filtering finds just the stored points in it, on both sides of the line. The rules above hold for that box as a whole: its sides share one limit, and its exact ranges are those of both sides together.

@@ -125,7 +125,7 @@ Refusals and panics:
 - `Bounds(low, high)` always refuses a box that's inside out, with `low` above `high` on some axis.
 - `Bounds.wrapping` refuses exactly these: corners of different sizes, an axis that the box doesn't have, `first` above `last`, a corner outside those, or another axis that's inside out.
 - A `Refusal` names something that really was wrong with the call, such as the axis and the coordinate that's off the grid.
-- No call panics, short of running out of memory. But that proof doesn't carry over to your own `must not panic`: Stet won't release code under that line that calls `encode`, `decode` or `ranges`. Use `must only panic explicitly` there.
+- No call panics, short of running out of memory. To prove that in your own program, begin it with `must not panic`, which allows every call here, on any grid and box. Stet then does the package's proofs again, so your first release can take a couple of minutes.
 
 Work, counted in steps and not in time or memory:
 - `ranges` always ends. It cuts the box into pieces, with at most (n - 1) x b cuts, however large the box or thin the grid is. Here b is the total of the axes' bits, and n is the limit, or the number of exact ranges if that's less.
@@ -135,4 +135,5 @@ Work, counted in steps and not in time or memory:
 - That Hilbert keys follow Hamilton's curve, and stay the same between versions. The claims would also hold for some other curves that never jump, such as its mirror image. Keys are compared with a plain version, and with pinned values, at every shape of cube and every kind of turn. With unequal bits, they're compared with a plain count of the earlier points, on a sample of shapes, and a few are pinned.
 - How good the ranges are when the limit is too tight to be exact. The proofs would allow one range from the box's first key to its last. In tests on cubes of 2 to 4 dimensions they average within 2% of the fewest keys possible, for any boxes on small grids and for boxes of a few dozen cells on keys of about 60 bits. Large boxes, on cubes of up to 15 dimensions and on two grids with unequal bits, average within 5% of the best that a far longer search finds. So do boxes that cross the line, on three grids. One query can do worse: on the Hilbert curve, 1.25 times as many keys has been seen in 2 dimensions, and twice as many in 16.
 - The work inside a walk, and in the heap and the sorts. test/work.sh counts all of the work and memory on a 2 x 32 grid, for a few boxes that include the worst. They grow about in step with the limit, and a huge limit costs no more than one that's enough. It also bounds them on some long, thin grids, and for a few boxes that cross the line. Times are only measured.
+- That Stet releases an importer under `must not panic`. slow/importer.sh tries every public call from a separate program. It takes minutes, so `stet test --scripts` doesn't run it.
 - The wording of each `Refusal`.

@@ -13,7 +13,7 @@
 part proofs/cover
 
 import ./areas { Area }
-import ./curves { Curve }
+import ./curves { Curve, Spanned }
 import ./morton { Layout, low_bits }
 import ./ranges { KeyRange }
 import ./regions { Region }
@@ -25,10 +25,19 @@ fn gaps_to_seek(limit: Int) -> i128 { 2 * i128(limit) + 4 }
 // What the whole area has of a region. `waste` counts the span's other keys.
 type Piece { region: Region, span: KeyRange, waste: u64 }
 
-inline fn Piece.new(layout: Layout, area: Area, span: KeyRange) -> Piece {
+// Evidence that a span has a key for each of an area's points (see the top of curvekeys.stet).
+spec type Room { layout: Layout, area: Area, span: KeyRange }
+  claim @area.is_valid(@layout) and @area.volume(@layout) <= @span.last - @span.first + 1
+
+inline fn Piece.new(
+  layout: Layout,
+  area: Area,
+  span: KeyRange,
+  evidence: ProofOnly<Room?>,
+) -> Piece {
   spec waste = span.last - span.first + 1 - area.volume(layout)
 
-  proved require area.is_valid(layout) and waste >= 0
+  proved require evidence is some(e) and (e.layout, e.area, e.span) == (layout, area, span)
   claim result.region == area.region and result.span == span
   claim result.waste == waste and waste <= span.last - span.first
   claim never panics
@@ -91,22 +100,37 @@ spec fn make_up(pieces: [Piece], curve: Curve, layout: Layout, whole: Area) -> B
 
 fn wastes_more(a: Piece, b: Piece) -> Bool { a.waste > b.waste }
 
+// Evidence that a piece is part of the whole area.
+spec type Part { piece: Piece, curve: Curve, layout: Layout, whole: Area }
+  claim @piece.is_part_of(@curve, @layout, @whole)
+
 // Cuts a piece at the highest bit in which its keys differ. Returns the halves in the curve's
 // order.
-fn Piece.halves(self, curve: Curve, layout: Layout, whole: Area) -> (Piece, Piece) {
+fn Piece.halves(
+  self,
+  curve: Curve,
+  layout: Layout,
+  whole: Area,
+  evidence: ProofOnly<Part?>,
+) -> (Piece, Piece) {
   require @span.first < @span.last
-  proved require @is_part_of(curve, layout, whole)
+  proved require evidence is some(e)
+    and (e.piece, e.curve, e.layout, e.whole) == (self, curve, layout, whole)
   claim @is_cut_into(result.0, result.1, curve, layout, whole)
   claim never panics
   claim terminates
   claim Curve.end_key.calls.size <= 2 * whole.most_sides() and Curve.code_of.calls.size <= 2
 
-  (early, late) = curve.halve(layout, whole.part(@region), @span)
+  area = whole.part(@region)
+  (early, late) = curve.halve(layout, area, @span, proof_only(Spanned(curve, layout, area, @span)))
   before = KeyRange { first: @span.first, last: curve.area_end_key(layout, early, :last) }
   after = KeyRange { first: curve.area_end_key(layout, late, :first), last: @span.last }
   proof curves.area_volume_counts_keys(curve, layout, early, before)
   proof curves.area_volume_counts_keys(curve, layout, late, after)
-  (Piece.new(layout, early, before), Piece.new(layout, late, after))
+  (
+    Piece.new(layout, early, before, proof_only(Room { layout, area: early, span: before })),
+    Piece.new(layout, late, after, proof_only(Room { layout, area: late, span: after })),
+  )
 }
 
 // How many unbroken runs an area's keys make, which is how many exact ranges it has.
@@ -179,7 +203,7 @@ fn split(curve: Curve, layout: Layout, area: Area, limit: Int) -> List<Piece> {
   last = curve.area_end_key(layout, area, :last)
   span = KeyRange { first, last }
   proof curves.area_volume_counts_keys(curve, layout, area, span)
-  whole = Piece.new(layout, area, span)
+  whole = Piece.new(layout, area, span, proof_only(Room { layout, area, span }))
   proof first_piece_has_every_gap(whole, curve, layout, area)
   prove whole.is_part_of(curve, layout, area)
   var pieces = Heap<Piece>()
@@ -205,7 +229,12 @@ fn split(curve: Curve, layout: Layout, area: Area, limit: Int) -> List<Piece> {
 
     spec before = pieces.items()
     proof worst_can_be_cut(before, curve, layout, area)
-    (early, late) = worst.halves(curve, layout, area)
+    (early, late) = worst.halves(
+      curve,
+      layout,
+      area,
+      proof_only(Part { piece: worst, curve, layout, whole: area }),
+    )
     pieces.replace_first(early, wastes_more)
     spec between = pieces.items()
     pieces.push(late, wastes_more)

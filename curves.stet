@@ -84,11 +84,28 @@ internal inline fn Curve.area_end_key(self, layout: Layout, area: Area, end: End
   }
 }
 
+// Evidence that a span is an area's (see the top of curvekeys.stet).
+internal spec type Spanned { curve: Curve, layout: Layout, area: Area, span: KeyRange }
+  claim @curve.is_span_of(@layout, @area, @span)
+
+internal spec fn Spanned.new(curve: Curve, layout: Layout, area: Area, span: KeyRange) -> Spanned {
+  require curve.is_span_of(layout, area, span)
+
+  Spanned { curve, layout, area, span }
+}
+
 // Cuts an area in two, where the curve leaves one half for the other. Returns the halves in the
 // curve's order.
-internal inline fn Curve.halve(self, layout: Layout, area: Area, span: KeyRange) -> (Area, Area) {
+internal inline fn Curve.halve(
+  self,
+  layout: Layout,
+  area: Area,
+  span: KeyRange,
+  evidence: ProofOnly<Spanned?>,
+) -> (Area, Area) {
   require span.first < span.last
-  proved require @is_span_of(layout, area, span)
+  proved require evidence is some(e)
+    and (e.curve, e.layout, e.area, e.span) == (self, layout, area, span)
   claim @are_halves(layout, area, middle_of(span), result.0, result.1)
   claim never panics
   claim terminates
