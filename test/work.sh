@@ -87,3 +87,13 @@ for box in "1002,0 1000,4294967295" "1001,0 1000,4294967294"; do
   expect "a wrapping box takes bounded work for each range" "$work" -le $((100 * 750000))
   expect "a wrapping box takes bounded memory for each range" "$bytes" -le $((100 * 6000))
 done
+
+# Users choose their limit by how many times as long README.md says that the worst boxes take.
+# Counted work keeps roughly in step with time.
+most_times=$(sed -n 's/.*The worst boxes take [a-z ]*\([0-9][0-9]*\) times as long.*/\1/p' README.md)
+measure hilbert 1000000000000,1002 3000000000000,40000 1000 42,16
+usual_work=$work
+for box in "0,1002 4398046511103,1000" "0,65535 9223372036854775807,0"; do
+  measure hilbert $box 1000 42,16 1,0,65535
+  expect "a slow box is within README.md's figure" "$work" -le $((most_times * usual_work))
+done

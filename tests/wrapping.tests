@@ -1,4 +1,4 @@
-import curvekeys { Bounds, Curve, Grid }
+import curvekeys { Bounds, Curve, Grid, KeyRange }
 
 fn pairs(grid: Grid, bounds: Bounds) -> List<(u64, u64)> {
   grid.ranges(bounds, limit: 16).map(range => (range.first, range.last))
@@ -88,4 +88,17 @@ test "a query that makes no sense is refused for a wrapping box too" {
   expect headings.has([0, 0]) fails :wrong_dimensions(1, 2)
   expect small(:hilbert).ranges(headings, 4) fails :wrong_dimensions(2, 1)
   expect Grid.unsigned(:hilbert, 1, 9).ranges(headings, 0) fails :bad_limit(0)
+}
+
+test "a box that crosses the line can spend its whole limit, and get one range" {
+  readings = Grid.with_axis_bits(:hilbert, [0, 0], [42, 16])
+  wide = Bounds.wrapping([0, 1002], [(1 << 42) - 1, 1000], axis: 1, first: 0, last: 65535)
+  narrow = Bounds.wrapping([0, 65535], [Int.max_value(), 0], axis: 1, first: 0, last: 65535)
+  expect readings.ranges(each(wide, narrow), 1000) == [KeyRange { first: 0, last: (1 << 58) - 1 }]
+}
+
+test "one of the slowest boxes gets the one range of every key" {
+  grid = Grid.with_axis_bits(:hilbert, [0, 0, 0, 0], [2, 2, 2, 58])
+  bounds = Bounds.wrapping([0, 0, 3, 0], [3, 3, 1, (1 << 58) - 1], axis: 2, first: 0, last: 3)
+  expect grid.ranges(bounds, 1000) == [KeyRange { first: 0, last: u64.max_value() }]
 }
