@@ -3,12 +3,12 @@
 # are counts and not times, so a slow or busy machine gives the same ones.
 set -eu
 
-# Splits a box on a grid of two axes, which have 32 bits each unless others are given. Leaves the
+# Splits a box on a grid, which has two axes of 32 bits unless other bits are given. Leaves the
 # counts in $work and $bytes. The box wraps if it's also given an axis, a first and a last.
 measure() {
   curve=$1 low=$2 high=$3 limit=$4 bits=${5:-32,32}
   bounds="Bounds${6:+.wrapping}([$low], [$high]${6:+, $6})"
-  call="Grid.with_axis_bits(:$curve, [0, 0], [$bits]).ranges($bounds, $limit).size"
+  call="Grid.with_axis_bits(:$curve, [$bits].map(_ => 0), [$bits]).ranges($bounds, $limit).size"
   report=$(stet eval curvekeys.stet --cost "$call")
   work=$(echo "$report" | sed -n 's/.* \([0-9][0-9]*\) units of work.*/\1/p')
   bytes=$(echo "$report" | sed -n 's/.* \([0-9][0-9]*\) bytes of heap.*/\1/p')
@@ -91,9 +91,21 @@ done
 # Users choose their limit by how many times as long README.md says that the worst boxes take.
 # Counted work keeps roughly in step with time.
 most_times=$(sed -n 's/.*The worst boxes take [a-z ]*\([0-9][0-9]*\) times as long.*/\1/p' README.md)
-measure hilbert 1000000000000,1002 3000000000000,40000 1000 42,16
-usual_work=$work
-for box in "0,1002 4398046511103,1000" "0,65535 9223372036854775807,0"; do
-  measure hilbert $box 1000 42,16 1,0,65535
-  expect "a slow box is within README.md's figure" "$work" -le $((most_times * usual_work))
-done
+
+# A box can't do worse than to make every cut, as these slow ones do. Each line has the
+# bits, a usual box, a slow box, and that one's wrapping axis.
+x42=4398046511103 x58=288230376151711743 x32=4294967295 x8=255,255,255,255
+while read -r shape usual_low usual_high slow_low slow_high wrap; do
+  for curve in hilbert morton; do
+    measure $curve $usual_low $usual_high 1000 $shape
+    usual_work=$work
+    measure $curve $slow_low $slow_high 1000 $shape $wrap
+    expect "a slow box is within README.md's figure" "$work" -le $((most_times * usual_work))
+  done
+done <<EOF
+42,16 1000000000000,1002 3000000000000,40000 0,1002 $x42,1000 1,0,65535
+42,16 1000000000000,1002 3000000000000,40000 0,65535 9223372036854775807,0 1,0,65535
+32,32 1000000007,123456789 3000000019,2345678901 1002,0 1000,$x32 0,0,$x32
+2,2,2,58 0,1,1,10000000000000001 2,2,3,200000000000000003 0,0,3,0 3,3,1,$x58 2,0,3
+8,8,8,8,8,8,8,8 9,31,51,71,91,7,131,21 99,200,150,170,190,210,230,60 200,0,0,0,0,0,0,0 198,255,255,255,$x8 0,0,255
+EOF
