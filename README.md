@@ -100,7 +100,23 @@ These are from bench/main.stet, on one core of a Xeon server, with boxes between
 | Morton, 2 x 32 | 14 ns | 5 µs | 0.4 ms |
 | Morton, 42 + 16 | 45 ns | 9 µs | 0.5 ms |
 
-The worst boxes take about 15 times as long. A Hilbert 2 x 32 box that lacks only the grid's top row makes every cut that the limit allows, finds no gap, and gets one range. That takes about 60 µs and 4 KB for each range allowed, so a limit of 500,000 costs 20 s and 1.7 GB. Unequal bits have the same bound on cuts, but each cut costs more: the slowest box found, with bits `[1, 1, 1, 61]`, takes about 210 µs for each range allowed. Cuts cost more across the line too: on 2 x 32, one that lacks a single column takes about 1.4 times as long as the worst plain box, in the same memory.
+The worst boxes take up to about 70 times as long as a usual box on the same grid. They make every cut that the limit allows, find no gap, and get one range. These are the slowest found, from bench/slow_boxes.stet at limit 1,000. Each box spans all of its other axes, and the times are **for each range allowed**.
+
+| Bits | Box | Hilbert | Morton |
+|-|-|-:|-:|
+| 42 + 16 | A usual one, to compare | 4 µs | 0.6 µs |
+| 2 x 32 | Lacks the top row | 40 µs | 0.5 µs |
+| 2 x 32 | Crosses the line, and lacks one column | 65 µs | 10 µs |
+| 8 x 8 | Crosses the line, and lacks one coordinate | 55 µs | 25 µs |
+| 42 + 16 | Crosses the line from 1002 to 1000, so lacks one row | 190 µs | 35 µs |
+| 42 + 16 | Crosses the line from 65535 to 0, so has only two rows | 190 µs | 45 µs |
+| `[1, 1, 2, 60]` | Has 0 to 2 on the third axis | 260 µs | 0.7 µs |
+| `[2, 2, 2, 58]` | Crosses the line from 3 to 1 on the third axis | 380 µs | 55 µs |
+| 15 x 1 + 2 + 47 | Crosses the line from 3 to 1 on the axis of 2 bits | 450 µs | 60 µs |
+
+- **To choose a limit for any grid and box, allow 700 µs and 4 KB for each range,** or 100 µs on Morton, and measure on your own machine. On a slower one, the `[2, 2, 2, 58]` box took 470 to 530 µs, where the usual box took 5 to 7.
+- **Time and memory grow in step with the limit.** The box that lacks the top row takes 20 s and 1.7 GB at a limit of 500,000.
+- **A narrow box across the line can spend its whole limit, and still get one range.** The box with only two rows gets every key of its grid at limit 1,000, so you'd scan all of your points.
 
 ## What's proved
 These hold for every grid, whatever its bits, for both curves, and for plain and wrapping boxes, unless they say otherwise. proofs/laws.stet and the claims in curvekeys.stet and cover.stet state them.
@@ -134,6 +150,6 @@ Work, counted in steps and not in time or memory:
 ## What's only tested
 - That Hilbert keys follow Hamilton's curve, and stay the same between versions. The claims would also hold for some other curves that never jump, such as its mirror image. Keys are compared with a plain version, and with pinned values, at every shape of cube and every kind of turn. With unequal bits, they're compared with a plain count of the earlier points, on a sample of shapes, and a few are pinned.
 - How good the ranges are when the limit is too tight to be exact. The proofs would allow one range from the box's first key to its last. In tests on cubes of 2 to 4 dimensions they average within 2% of the fewest keys possible, for any boxes on small grids and for boxes of a few dozen cells on keys of about 60 bits. Large boxes, on cubes of up to 15 dimensions and on two grids with unequal bits, average within 5% of the best that a far longer search finds. So do boxes that cross the line, on three grids. One query can do worse: on the Hilbert curve, 1.25 times as many keys has been seen in 2 dimensions, and twice as many in 16.
-- The work inside a walk, and in the heap and the sorts. test/work.sh counts all of the work and memory on a 2 x 32 grid, for a few boxes that include the worst. They grow about in step with the limit, and a huge limit costs no more than one that's enough. It also bounds them on some long, thin grids, and for a few boxes that cross the line. Times are only measured.
+- The work inside a walk, and in the heap and the sorts. test/work.sh counts all of the work and memory on a 2 x 32 grid, for a few boxes that include the worst. They grow about in step with the limit, and a huge limit costs no more than one that's enough. It also bounds them on some long, thin grids, and for a few boxes that cross the line, and holds the slow ones on four grids to 70 times a usual box's work. Times are only measured.
 - That Stet releases an importer under `must not panic`. slow/importer.sh tries every public call from a separate program. It takes minutes, so `stet test --scripts` doesn't run it.
 - The wording of each `Refusal`.
