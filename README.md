@@ -78,7 +78,17 @@ Scan those ranges and filter by `viewport.has`, as with any box. That finds Suva
 ## Choosing units and bits
 Keys keep points together in cells that are equally many units wide on every axis. A query scans least when its box is about as many units wide on each axis, or else spans all of an axis. If it's far longer on one, a tight limit can't follow its narrow sides.
 - **Units set the trade between axes.** With milliseconds and hundredths of a degree, a second counts as much as 10 degrees. Finer units on an axis make ranges follow a box's sides on that axis more closely, and those on the others less.
-- **Give each axis only the bits that it needs.** The widest axis's extra bits come first in a key. So `[42, 16]` keeps each 2^16 ms, or about a minute, together, and a query for an hour scans about that hour's rows, whatever their readings. Spare bits also make an open end reach further, and the limit is then spent where you have no points.
+- **Give each axis only the bits that it needs.** The widest axis's extra bits come first in a key. So `[42, 16]` keeps each 2^16 ms, or about a minute, together, and a query for an hour scans about that hour's rows, whatever their readings. That holds at any limit with two axes, or on Morton, if the query spans many such stretches of time. Spare bits also make an open end reach further, and the limit is then spent where you have no points.
+- **With three or more axes on Hilbert, don't use limit 1.** The curve can leave an hour and come back much later, and one range has to take in all that's between. On `[42, 10, 12]`, about one hour in a hundred gets 58 hours' keys or more. Use a limit of at least 2, or better 4. If you can only scan one range, use `:morton`.
+
+Ask for each hour of 2027 in turn, with time in milliseconds, and all of the other axes. This is how many hours' keys the worst of them gets. Where that's in the thousands, other years have worse hours still.
+
+| Bits | Hilbert, limit 1 | Limit 2 | Limit 4 | Morton, limit 1 | Limit 2 | Limit 4 |
+|-|-:|-:|-:|-:|-:|-:|
+| `[42, 16]` | 1.0 | 1.0 | 1.0 | 1.0 | 1.0 | 1.0 |
+| `[42, 10, 12]` | 10,605 | 1.6 | 1.0 | 1.0 | 1.0 | 1.0 |
+| `[42, 8, 7, 7]` | 8,272 | 1.7 | 1.1 | 1.0 | 1.0 | 1.0 |
+| `[42, 22]`, which keeps 70 minutes together | 2.3 | 1.6 | 1.3 | 1.9 | 1.6 | 1.4 |
 
 Take 10,000 readings, one every 10 seconds, and ask for "one hour, 30 degrees and up" at limit 16. That hour has 360 rows, of which 39 match.
 
@@ -150,6 +160,7 @@ Work, counted in steps and not in time or memory:
 ## What's only tested
 - That Hilbert keys follow Hamilton's curve, and stay the same between versions. The claims would also hold for some other curves that never jump, such as its mirror image. Keys are compared with a plain version, and with pinned values, at every shape of cube and every kind of turn. With unequal bits, they're compared with a plain count of the earlier points, on a sample of shapes, and a few are pinned.
 - How good the ranges are when the limit is too tight to be exact. The proofs would allow one range from the box's first key to its last. In tests on cubes of 2 to 4 dimensions they average within 2% of the fewest keys possible, for any boxes on small grids and for boxes of a few dozen cells on keys of about 60 bits. Large boxes, on cubes of up to 15 dimensions and on two grids with unequal bits, average within 5% of the best that a far longer search finds. So do boxes that cross the line, on three grids. One query can do worse: on the Hilbert curve, 1.25 times as many keys has been seen in 2 dimensions, and twice as many in 16.
+- The advice on units and bits. Tests check the figures in its two tables, and that limit 2 keeps an hour's query under two hours' keys, on four grids of 2 to 6 axes.
 - The work inside a walk, and in the heap and the sorts. test/work.sh counts all of the work and memory on a 2 x 32 grid, for a few boxes that include the worst. They grow about in step with the limit, and a huge limit costs no more than one that's enough. It also bounds them on some long, thin grids, and for a few boxes that cross the line, and holds the slow ones on four grids to 70 times a usual box's work. Times are only measured.
 - That Stet releases an importer under `must not panic`. slow/importer.sh tries every public call from a separate program. It takes minutes, so `stet test --scripts` doesn't run it.
 - The wording of each `Refusal`.
