@@ -81,6 +81,28 @@ test "any viewport on Earth finds just the places in it" (
     }
   }
 }
+
+fn made_again(viewport: Bounds) -> Bounds {
+$(example "## Saving a box")
+  again
+}
+
+test "a box that crosses the line reads back its wrap, and is made again" {
+  bounds = Bounds.wrapping([6, 2], [1, 3], axis: 0, first: 0, last: 7)
+  Bounds { low, high, .. } = bounds
+  expect low == [6, 2] and high == [1, 3]
+  expect bounds.wrap == curvekeys.Wrap { axis: 0, first: 0, last: 7 }
+  expect made_again(bounds) == bounds
+
+  ranges = Grid.unsigned(:hilbert, dimensions: 2, bits: 3).ranges(made_again(bounds), limit: 16)
+  expect ranges.map(range => (range.first, range.last)) == [(12, 15), (48, 51)]
+}
+
+test "a box that doesn't cross the line reads back no wrap, and is made again" {
+  bounds = Bounds.wrapping([2, 2], [5, 3], axis: 0, first: 0, last: 7)
+  expect bounds.wrap is none and bounds == Bounds([2, 2], [5, 3])
+  expect made_again(bounds) == bounds
+}
 EOF
 
 stet test $folder/examples.stet
