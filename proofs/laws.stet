@@ -185,6 +185,23 @@ pub proof fn a_box_that_stays_on_one_side_is_plain(
   }
 }
 
+// Whether a box's corners and wrap make the very same box again.
+pub spec fn Bounds.can_be_made_again(self) -> Bool {
+  match @wrap {
+    some(wrap) => Bounds.wrapping(@low, @high, wrap.axis, wrap.first, wrap.last) returns again
+      and identical(again, self)
+    none => Bounds(@low, @high) returns again and identical(again, self)
+  }
+}
+
+// That's so of a box that's made in either way.
+pub proof fn a_box_can_be_made_again(low: [Int], high: [Int], axis: Int, first: Int, last: Int) {
+  claim if Bounds(low, high) returns bounds { bounds.can_be_made_again() }
+  claim if Bounds.wrapping(low, high, axis, first, last) returns bounds {
+    bounds.can_be_made_again()
+  }
+}
+
 // Each range starts and ends at a point that's in the box. So none goes past the last key, and a
 // box that misses the grid has no ranges.
 pub proof fn ranges_end_in_the_box(grid: Grid, bounds: Bounds, limit: Int, index: Size) {
