@@ -19,6 +19,7 @@ None.
 13. Scanning a wrapping box's ranges and filtering finds just the stored points in it, on both sides of the line. The rules above hold for that box as a whole: its sides share one limit, and its exact ranges are those of both sides together.
 14. A box made by `Bounds(low, high)` never wraps, and is refused if it's inside out.
 15. If I follow the README's date-line example, a viewport finds every stored place in it, at 180 east or west too.
+16. A box that I read back and make again is the same box.
 
 ## Other rules
 - A box that overhangs is cut to each axis's own ends. One that misses the grid altogether has no ranges, and isn't refused.

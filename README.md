@@ -66,6 +66,22 @@ Scan those ranges and filter by `viewport.has`, as with any box. That finds Suva
 - Otherwise it's the same as `Bounds(low, high)`, so you can make every viewport this way.
 - A corner that's outside `first` to `last` isn't brought round. It's refused, as is a box that's inside out on another axis.
 
+## Saving a box
+Save a box's `low`, `high` and `wrap`. The corners alone won't do for one that crosses the line, since `Bounds(low, high)` refuses them as inside out.
+
+```stet
+// Read back what you'll save. `wrap` is none, or has the `axis`, `first` and `last`.
+(low, high, wrap) = (viewport.low, viewport.high, viewport.wrap)
+
+// Make the same box again.
+again = match wrap {
+  some(round) => Bounds.wrapping(low, high, round.axis, round.first, round.last)
+  none => Bounds(low, high)
+}
+```
+
+A box that doesn't cross the line has no `wrap`, even if `Bounds.wrapping` made it. A pattern that takes just the corners needs `..`, as in `Bounds { low, high, .. } = viewport`.
+
 ## Choices
 - **A key is a `u64`,** so the axes' bits add up to at most 64: 2 x 32, 3 x 21, 42 + 16 and so on. If your store's integers are signed, use at most 63 bits, or store `key.be_bytes()`.
 - **A key means something only on its own grid.** Keep `grid.curve`, `grid.origin` and `grid.axis_bits()` for as long as you keep the keys. From those, `Grid.with_axis_bits` makes the same grid again, however it was first made.
@@ -144,6 +160,7 @@ Queries:
 - A box's *exact ranges* are the fewest that have its keys and no others. If the limit is enough for those, no outside point gets in.
 - `bounds.has` is true of just the points in the box. So scanning the ranges and filtering finds a stored point exactly when it's in the box. The scan itself is your code.
 - A wrapping box that crosses the line has just `low` to `last` and `first` to `high` on its axis, and a query finds both sides. One that doesn't cross is the very same box as `Bounds(low, high)`, which never wraps.
+- Given any box's `low`, `high` and `wrap`, you can make the very same box (see Saving a box).
 
 Refusals and panics:
 - `with_axis_bits` accepts just the grids that have at least one axis, a count of at least 1 bit for each, at most 64 in all, and no axis that ends past the largest Int.
