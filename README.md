@@ -179,5 +179,5 @@ Work, counted in steps and not in time or memory:
 - How good the ranges are when the limit is too tight to be exact. The proofs would allow one range from the box's first key to its last. In tests on cubes of 2 to 4 dimensions they average within 2% of the fewest keys possible, for any boxes on small grids and for boxes of a few dozen cells on keys of about 60 bits. Large boxes, on cubes of up to 15 dimensions and on two grids with unequal bits, average within 5% of the best that a far longer search finds. So do boxes that cross the line, on three grids. One query can do worse: on the Hilbert curve, 1.25 times as many keys has been seen in 2 dimensions, and twice as many in 16.
 - The advice on units and bits. Tests check the figures in its two tables, and that limit 2 keeps an hour's query under two hours' keys, on four grids of 2 to 6 axes.
 - The work inside a walk, and in the heap and the sorts. test/work.sh counts all of the work and memory on a 2 x 32 grid, for a few boxes that include the worst. They grow about in step with the limit, and a huge limit costs no more than one that's enough. It also bounds them on some long, thin grids, and for a few boxes that cross the line, and holds the slow ones on four grids to 70 times a usual box's work. Times are only measured.
-- That Stet releases an importer under `must not panic`. slow/importer.sh tries every public call from a separate program. It takes minutes, so `stet test --scripts` doesn't run it.
+- That Stet releases an importer under `must not panic`. slow/importer.sh tries every public call from a separate program, and this page's examples too. It takes minutes, so `stet test --scripts` doesn't run it.
 - The wording of each `Refusal`.

@@ -22,6 +22,14 @@ expect_output() {
   [ "$output" = "$1" ] || { echo "failed: expected $1, but got $output" >&2; exit 1; }
 }
 
+# README.md's first example is a whole program, and test/readme.sh makes tests of the others.
+awk '/^```$/ { exit } is_inside { print } /^```stet/ { is_inside = 1 }' "$package/README.md" | release
+expect_output "[1800000060000, -300]"
+(cd "$package" && test/readme.sh)
+sed 's#^import curvekeys#import geo/curvekeys#' "$package/tmp/readme/examples.stet" > src/examples.stet
+stet test src/examples.stet
+rm src/examples.stet
+
 release <<'EOF'
 must not panic
 
