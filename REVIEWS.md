@@ -1,4 +1,5 @@
 # Reviews
+The owner has settled questions 1 to 6 below, in the ticket "A lost place at 180 east, and four more faults". README.md has the answers.
 
 ## 2027-01-06, at bab1892
 **No bug found.**
