@@ -237,6 +237,7 @@ inline fn Walk.by_levels(
 
   var walk = self
   while walk.shift - dimensions >= stop {
+    // A valid walk meets what `step` requires.
     invariant walk.is_valid(dimensions)
     invariant walk.down_to(dimensions, direction, input, stop)
       == @down_to(dimensions, direction, input, stop)

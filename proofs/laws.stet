@@ -128,6 +128,7 @@ pub proof fn a_query_finds_just_the_box(grid: Grid, bounds: Bounds, limit: Int, 
   }
 
   if grid.fits(point) {
+    // The filter is given the very point that was stored.
     decode_undoes_encode(grid, point)
     if bounds.has(point) { ranges_miss_no_point(grid, bounds, limit, point) }
   }

@@ -182,7 +182,6 @@ proof fn cut_parts_the_volume(region: Region, layout: Layout, axis: Size, at: u6
     if last == axis {
       same_bits_same_coordinate(layout, axis, upper.low, at)
       one_less_on_axis(layout, axis, at, lower.high)
-      prove lower.width(layout, last) + upper.width(layout, last) == region.width(layout, last)
     } else {
       same_bits_same_coordinate(layout, last, upper.low, region.low)
       same_bits_same_coordinate(layout, last, lower.high, region.high)
