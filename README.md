@@ -64,7 +64,7 @@ Scan those ranges and filter by `viewport.has`, as with any box. That finds Suva
 - **180 east and 180 west stay two coordinates,** with different keys. A viewport that crosses the line has both. One that only runs up to 180 east doesn't find a place that's stored at 180 west.
 - If `low` is above `high` on that axis, the box has `low` to `last` and `first` to `high`, with all four ends. The two sides share the limit.
 - Otherwise it's the same as `Bounds(low, high)`, so you can make every viewport this way.
-- A corner that's outside `first` to `last` isn't brought round. It's refused, as is a box that's inside out on another axis.
+- A corner that's outside `first` to `last` isn't brought round. It's refused, even if the box doesn't cross the line, so the wrapping axis has no open ends. So is a box that's inside out on another axis.
 
 ## Saving a box
 Save a box's `low`, `high` and `wrap`. The corners alone won't do for one that crosses the line, since `Bounds(low, high)` refuses them as inside out.
@@ -83,7 +83,7 @@ again = match wrap {
 A box that doesn't cross the line has no `wrap`, even if `Bounds.wrapping` made it. A pattern that takes just the corners needs `..`, as in `Bounds { low, high, .. } = viewport`.
 
 ## Choices
-- **A key is a `u64`,** so the axes' bits add up to at most 64: 2 x 32, 3 x 21, 42 + 16 and so on. If your store's integers are signed, use at most 63 bits, or store `key.be_bytes()`.
+- **A key is a `u64`,** so the axes' bits add up to at most 64: 2 x 32, 3 x 21, 42 + 16 and so on. Every coordinate is an Int, so one axis of 64 bits has to be signed. If your store's integers are signed, use at most 63 bits, or store `key.be_bytes()`.
 - **A key means something only on its own grid.** Keep `grid.curve`, `grid.origin` and `grid.axis_bits()` for as long as you keep the keys. From those, `Grid.with_axis_bits` makes the same grid again, however it was first made.
 - **`:hilbert` usually needs fewer ranges, and `:morton` is quicker to compute.** Morton keys have the first axis in their lowest bit. Hilbert keys follow Hamilton's "Compact Hilbert Indices", which in two dimensions is the textbook curve.
 - **Where the bits differ, keys follow the cube round the grid.** That cube has the same curve and origin, and the widest axis's bits on every axis. A point's key is the number of the grid's points that the cube's curve visits before it, so no key is unused. For Hilbert that's Hamilton's compact index, and for Morton an axis drops out of the interleaving once its bits are used up.
@@ -155,7 +155,7 @@ Keys:
 - With equal bits, the Hilbert curve never jumps: from one key to the next, a point moves by 1 along just one axis. That it's Hamilton's curve, and so that stored Hilbert keys stay good in a later version, is only tested.
 
 Queries:
-- The ranges that you get are sorted, disjoint and within the limit, and every point that's in the box and on the grid has its key in one of them.
+- The ranges that you get are sorted and within the limit, and never overlap or touch. Every point that's in the box and on the grid has its key in one of them.
 - Each range starts and ends at a point in the box. So none goes past `last_key()`, and a box that misses the grid has none.
 - A box's *exact ranges* are the fewest that have its keys and no others. If the limit is enough for those, no outside point gets in.
 - `bounds.has` is true of just the points in the box. So scanning the ranges and filtering finds a stored point exactly when it's in the box. The scan itself is your code.
