@@ -77,6 +77,14 @@ test "bits that don't make a grid are refused" {
   expect Grid.with_axis_bits(curve, [], []) fails :no_axes
 }
 
+test "a grid that's wrong in several ways is refused for the first of them" {
+  curve = each(Curve.all)
+  expect Grid.with_axis_bits(curve, [0, 0], [0, 70, 5]) fails :wrong_bit_counts(2, 3)
+  expect Grid.with_axis_bits(curve, [], [8]) fails :wrong_bit_counts(0, 1)
+  expect Grid.with_axis_bits(curve, [0, 0], [70, 0]) fails :too_few_bits(1, 0)
+  expect Grid.with_axis_bits(curve, [Int.max_value(), 0], [40, 40]) fails :too_many_bits(80)
+}
+
 test "an axis has to end by the largest Int, by its own bits" {
   (curve, origin) = (each(Curve.all), [0, Int.max_value() - 3])
   expect Grid.with_axis_bits(curve, origin, [40, 3]) fails :axis_overflows(1)

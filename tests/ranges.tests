@@ -35,6 +35,13 @@ test "a query that makes no sense is refused" {
   expect grid.ranges(Bounds([0, 0], [9, 9]), 0) fails :bad_limit(0)
 }
 
+test "a query is checked even if its box misses the grid, and its dimensions first" {
+  grid = Grid.unsigned(each(Curve.all), dimensions: 2, bits: 3)
+  expect grid.ranges(Bounds([20, 20], [30, 30]), limit: 1) == []
+  expect grid.ranges(Bounds([20, 20], [30, 30]), limit: 0) fails :bad_limit(0)
+  expect grid.ranges(Bounds([20], [30]), limit: 0) fails :wrong_dimensions(2, 1)
+}
+
 test "a box has its edges, and nothing beyond them" {
   bounds = Bounds([-1, 5], [3, 5])
   expect bounds.has([-1, 5]) and bounds.has([3, 5])

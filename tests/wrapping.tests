@@ -1,7 +1,7 @@
 import curvekeys { Bounds, Curve, Grid, KeyRange }
 
-fn pairs(grid: Grid, bounds: Bounds) -> List<(u64, u64)> {
-  grid.ranges(bounds, limit: 16).map(range => (range.first, range.last))
+fn pairs(grid: Grid, bounds: Bounds, limit: Int = 16) -> List<(u64, u64)> {
+  grid.ranges(bounds, limit).map(range => (range.first, range.last))
 }
 
 fn small(curve: Curve) -> Grid { Grid.unsigned(curve, dimensions: 2, bits: 3) }
@@ -37,6 +37,36 @@ test "a side that's off the grid is cut away" {
 
   both_off = Bounds.wrapping([8, 2], [-1, 3], axis: 0, first: -10, last: 10)
   expect pairs(small(each(Curve.all)), both_off) == []
+}
+
+test "if only the low corner's side is on the grid, that side is kept" {
+  bounds = Bounds.wrapping([6, 2], [-3, 3], axis: 0, first: -10, last: 10)
+  expect pairs(small(:hilbert), bounds) == [(48, 51)]
+  expect pairs(small(:morton), bounds) == [(28, 31)]
+}
+
+test "a wrapping axis can have just one coordinate" {
+  bounds = Bounds.wrapping([4, 1], [4, 1], axis: 0, first: 4, last: 4)
+  expect pairs(small(:hilbert), bounds) == [(57, 57)]
+  expect pairs(small(:morton), bounds) == [(18, 18)]
+}
+
+test "the two sides share a tight limit" {
+  bounds = Bounds.wrapping([5, 0], [1, 2], axis: 0, first: 0, last: 6)
+  expect pairs(small(:hilbert), bounds, limit: 5)
+    == [(0, 3), (13, 14), (50, 50), (55, 56), (59, 61)]
+  expect pairs(small(:hilbert), bounds, limit: 2) == [(0, 14), (50, 61)]
+  expect pairs(small(:hilbert), bounds, limit: 1) == [(0, 61)]
+  expect pairs(small(:morton), bounds, limit: 2) == [(0, 9), (17, 28)]
+}
+
+test "a box can cross the line and overhang a grid whose axes' bits differ" {
+  hilbert = Grid.with_axis_bits(:hilbert, [-2, 10, 0], [2, 1, 3])
+  morton = Grid.with_axis_bits(:morton, [-2, 10, 0], [2, 1, 3])
+  bounds = Bounds.wrapping([-1, 10, 6], [0, 99, 0], axis: 2, first: 0, last: 6)
+  expect pairs(hilbert, bounds, limit: 5) == [(1, 2), (26, 26), (29, 29), (37, 38), (57, 58)]
+  expect pairs(hilbert, bounds, limit: 3) == [(1, 2), (26, 38), (57, 58)]
+  expect pairs(morton, bounds, limit: 2) == [(1, 10), (49, 58)]
 }
 
 test "a viewport over Fiji finds Suva and Apia" {
@@ -76,6 +106,16 @@ test "a wrapping box that makes no sense is refused" {
   expect Bounds.wrapping(low, high, axis: 1, first: 0, last: 7) fails :inside_out(0)
   expect Bounds(low, high) fails :inside_out(0)
   expect Bounds.wrapping(low, [1], axis: 0, first: 0, last: 7) fails :wrong_dimensions(2, 1)
+}
+
+test "a wrapping box that's wrong in every way is refused for one thing at a time" {
+  too_long = [1, 2, 8]
+  expect Bounds.wrapping([9, 3], too_long, axis: 5, first: 7, last: 0) fails :wrong_dimensions(2, 3)
+  expect Bounds.wrapping([9, 3], [8, 2], axis: 5, first: 7, last: 0) fails :no_such_axis(5, 2)
+  expect Bounds.wrapping([9, 3], [8, 2], axis: 0, first: 7, last: 0) fails :first_above_last(7, 0)
+  expect Bounds.wrapping([9, 3], [8, 2], axis: 0, first: 0, last: 7) fails :corner_off_axis(9, 0, 7)
+  expect Bounds.wrapping([6, 3], [8, 2], axis: 0, first: 0, last: 7) fails :corner_off_axis(8, 0, 7)
+  expect Bounds.wrapping([6, 3], [1, 2], axis: 0, first: 0, last: 7) fails :inside_out(1)
 }
 
 test "a corner past the ends is refused even if the box doesn't cross, and the low one first" {
