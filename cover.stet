@@ -13,7 +13,8 @@
 part proofs/cover
 
 import ./areas { Area }
-import ./curves { Curve, Spanned }
+import ./curves { Curve }
+import ./evidence { PieceEvidence, RoomEvidence, SpanEvidence }
 import ./morton { Layout, low_bits }
 import ./ranges { KeyRange }
 import ./regions { Region }
@@ -23,17 +24,13 @@ import ./regions { Region }
 fn gaps_to_seek(limit: Int) -> i128 { 2 * i128(limit) + 4 }
 
 // What the whole area has of a region. `waste` counts the span's other keys.
-type Piece { region: Region, span: KeyRange, waste: u64 }
-
-// Evidence that a span has a key for each of an area's points (see the top of curvekeys.stet).
-spec type Room { layout: Layout, area: Area, span: KeyRange }
-  claim @area.is_valid(@layout) and @area.volume(@layout) <= @span.last - @span.first + 1
+internal type Piece { region: Region, span: KeyRange, waste: u64 }
 
 inline fn Piece.new(
   layout: Layout,
   area: Area,
   span: KeyRange,
-  evidence: ProofOnly<Room?>,
+  evidence: ProofOnly<RoomEvidence?>,
 ) -> Piece {
   spec waste = span.last - span.first + 1 - area.volume(layout)
 
@@ -51,7 +48,7 @@ inline fn Piece.new(
 
 // The piece has just those keys of the whole area that are in its span, which is no longer than
 // it needs to be.
-spec fn Piece.is_part_of(self, curve: Curve, layout: Layout, whole: Area) -> Bool {
+internal spec fn Piece.is_part_of(self, curve: Curve, layout: Layout, whole: Area) -> Bool {
   opaque
 
   curve.is_span_of(layout, whole.part(@region), @span)
@@ -100,10 +97,6 @@ spec fn make_up(pieces: [Piece], curve: Curve, layout: Layout, whole: Area) -> B
 
 fn wastes_more(a: Piece, b: Piece) -> Bool { a.waste > b.waste }
 
-// Evidence that a piece is part of the whole area.
-spec type Part { piece: Piece, curve: Curve, layout: Layout, whole: Area }
-  claim @piece.is_part_of(@curve, @layout, @whole)
-
 // Cuts a piece at the highest bit in which its keys differ. Returns the halves in the curve's
 // order.
 fn Piece.halves(
@@ -111,7 +104,7 @@ fn Piece.halves(
   curve: Curve,
   layout: Layout,
   whole: Area,
-  evidence: ProofOnly<Part?>,
+  evidence: ProofOnly<PieceEvidence?>,
 ) -> (Piece, Piece) {
   require @span.first < @span.last
   proved require evidence is some(e)
@@ -122,14 +115,15 @@ fn Piece.halves(
   claim Curve.end_key.calls.size <= 2 * whole.most_sides() and Curve.code_of.calls.size <= 2
 
   area = whole.part(@region)
-  (early, late) = curve.halve(layout, area, @span, proof_only(Spanned(curve, layout, area, @span)))
+  (early, late) =
+    curve.halve(layout, area, @span, proof_only(SpanEvidence(curve, layout, area, @span)))
   before = KeyRange { first: @span.first, last: curve.area_end_key(layout, early, :last) }
   after = KeyRange { first: curve.area_end_key(layout, late, :first), last: @span.last }
   proof curves.area_volume_counts_keys(curve, layout, early, before)
   proof curves.area_volume_counts_keys(curve, layout, late, after)
   (
-    Piece.new(layout, early, before, proof_only(Room { layout, area: early, span: before })),
-    Piece.new(layout, late, after, proof_only(Room { layout, area: late, span: after })),
+    Piece.new(layout, early, before, proof_only(RoomEvidence(layout, early, before))),
+    Piece.new(layout, late, after, proof_only(RoomEvidence(layout, late, after))),
   )
 }
 
@@ -203,7 +197,7 @@ fn split(curve: Curve, layout: Layout, area: Area, limit: Int) -> List<Piece> {
   last = curve.area_end_key(layout, area, :last)
   span = KeyRange { first, last }
   proof curves.area_volume_counts_keys(curve, layout, area, span)
-  whole = Piece.new(layout, area, span, proof_only(Room { layout, area, span }))
+  whole = Piece.new(layout, area, span, proof_only(RoomEvidence(layout, area, span)))
   proof first_piece_has_every_gap(whole, curve, layout, area)
   prove whole.is_part_of(curve, layout, area)
   var pieces = Heap<Piece>()
@@ -229,12 +223,8 @@ fn split(curve: Curve, layout: Layout, area: Area, limit: Int) -> List<Piece> {
 
     spec before = pieces.items()
     proof worst_can_be_cut(before, curve, layout, area)
-    (early, late) = worst.halves(
-      curve,
-      layout,
-      area,
-      proof_only(Part { piece: worst, curve, layout, whole: area }),
-    )
+    (early, late) =
+      worst.halves(curve, layout, area, proof_only(PieceEvidence(worst, curve, layout, area)))
     pieces.replace_first(early, wastes_more)
     spec between = pieces.items()
     pieces.push(late, wastes_more)

@@ -3,12 +3,7 @@
 pub module
 
 // A panic would stop a user's query, so every guard here and in the other modules has to be proved.
-//
-// A user's own `must not panic` proves them again, but then can't rely on a `proved require` that
-// calls ordinary code, even `u64.max_value()` by way of a spec function. So write those with
-// operators and spec functions alone. If a condition needs code, make it the claim of a spec type,
-// which an importer does prove, and take a value of that as proof-only `evidence`. That's optional
-// only because Stet has to find some value of its type. Run slow/importer.sh after any such change.
+// evidence.stet says what it takes for a user's program to have this line too.
 must not panic
 
 part proofs/laws

@@ -3,6 +3,7 @@
 part proofs/curves
 
 import ./areas { Area }
+import ./evidence { SpanEvidence }
 import ./hilbert { End }
 import ./morton { Layout, low_bits }
 import ./ranges { KeyRange }
@@ -84,16 +85,6 @@ internal inline fn Curve.area_end_key(self, layout: Layout, area: Area, end: End
   }
 }
 
-// Evidence that a span is an area's (see the top of curvekeys.stet).
-internal spec type Spanned { curve: Curve, layout: Layout, area: Area, span: KeyRange }
-  claim @curve.is_span_of(@layout, @area, @span)
-
-internal spec fn Spanned.new(curve: Curve, layout: Layout, area: Area, span: KeyRange) -> Spanned {
-  require curve.is_span_of(layout, area, span)
-
-  Spanned { curve, layout, area, span }
-}
-
 // Cuts an area in two, where the curve leaves one half for the other. Returns the halves in the
 // curve's order.
 internal inline fn Curve.halve(
@@ -101,7 +92,7 @@ internal inline fn Curve.halve(
   layout: Layout,
   area: Area,
   span: KeyRange,
-  evidence: ProofOnly<Spanned?>,
+  evidence: ProofOnly<SpanEvidence?>,
 ) -> (Area, Area) {
   require span.first < span.last
   proved require evidence is some(e)

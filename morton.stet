@@ -174,7 +174,7 @@ pub fn Layout.axis_mask(self, axis: Size) -> u64 {
   if @is_cube() { @masks[0] <<% axis } else { @axis_masks[axis] }
 }
 
-// The same, for a `proved require`, which mustn't call code (see the top of curvekeys.stet).
+// The same, for a `proved require`, which mustn't call code (see evidence.stet).
 pub spec fn Layout.mask_of(self, axis: Size) -> u64 {
   require axis < @dimensions
 
