@@ -9,14 +9,17 @@ import ./regions { Region }
 // The points that lie between two codes on one axis, including neither.
 pub data Hole { axis: Size, after: u64, before: u64 }
 
+// A `proved require` reaches this and the other `has` and `is_valid` here, so none of them calls
+// `axis_mask` (see evidence.stet).
 pub spec fn Hole.is_valid(self, layout: Layout) -> Bool {
-  @axis < layout.dimensions and @after & layout.mask_of(@axis) < @before & layout.mask_of(@axis)
+  @axis < layout.dimensions
+    and @after & layout.spec_axis_mask(@axis) < @before & layout.spec_axis_mask(@axis)
 }
 
 pub spec fn Hole.has(self, layout: Layout, code: u64) -> Bool {
   require @axis < layout.dimensions
 
-  mask = layout.mask_of(@axis)
+  mask = layout.spec_axis_mask(@axis)
   @after & mask < code & mask < @before & mask
 }
 

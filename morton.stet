@@ -174,8 +174,9 @@ pub fn Layout.axis_mask(self, axis: Size) -> u64 {
   if @is_cube() { @masks[0] <<% axis } else { @axis_masks[axis] }
 }
 
-// The same, for a `proved require`, which mustn't call code (see evidence.stet).
-pub spec fn Layout.mask_of(self, axis: Size) -> u64 {
+// The same, for proofs alone. A `proved require` mustn't call `axis_mask` or `is_cube`, which are
+// code (see evidence.stet).
+pub spec fn Layout.spec_axis_mask(self, axis: Size) -> u64 {
   require axis < @dimensions
 
   if @full_levels == @bits { @masks[0] <<% axis } else { @axis_masks[axis] }

@@ -10,9 +10,11 @@ import ./morton { Layout, low_bits }
 // The points from the corner `low` to the corner `high`, including both.
 pub data Region { low: u64, high: u64 }
 
+// A `proved require` reaches this, so it doesn't call `low_bits` or `axis_mask` (see
+// evidence.stet).
 pub spec fn Region.has(self, layout: Layout, code: u64) -> Bool {
   max(max(@low, @high), code) < 1 << layout.key_bits and every axis in 0..layout.dimensions {
-    mask = layout.mask_of(axis)
+    mask = layout.spec_axis_mask(axis)
     @low & mask <= code & mask <= @high & mask
   }
 }
@@ -50,11 +52,12 @@ pub fn Region.point_count(self, layout: Layout) -> i128 {
   count
 }
 
-// The region has points on both sides of a cut.
+// The region has points on both sides of a cut. A `proved require` reaches this, so it doesn't call
+// `low_bits` or `axis_mask` (see evidence.stet).
 pub spec fn Region.is_crossed_by(self, layout: Layout, axis: Size, at: u64) -> Bool {
   require axis < layout.dimensions
 
-  mask = layout.mask_of(axis)
+  mask = layout.spec_axis_mask(axis)
   @is_valid(layout) and at < 1 << layout.key_bits and @low & mask < at & mask <= @high & mask
 }
 
@@ -82,13 +85,21 @@ pub fn Region.cut(self, layout: Layout, axis: Size, at: u64) -> (Region, Region)
   )
 }
 
+// The region is crossed by the plane between two codes. A `proved require` reaches this, so it
+// spells out what `parting_bit` and `plane_between` give, and doesn't call them (see
+// evidence.stet).
+pub spec fn Region.is_crossed_between(self, layout: Layout, a: u64, b: u64) -> Bool {
+  a != b and any bit in 0..layout.key_bits {
+    is_parting_bit = (a ^ b) >> bit == 1
+    plane = max(a, b) >> bit <<% bit
+    is_parting_bit and @is_crossed_by(layout, layout.axis_at(bit), plane)
+  }
+}
+
 // Cuts the region between two points, at the highest bit in which their codes differ. Returns the
 // half on the side of `before`, and then the other.
 pub fn Region.cut_between(self, layout: Layout, before: u64, after: u64) -> (Region, Region) {
-  proved require before != after and any bit in 0..layout.key_bits {
-    (before ^ after) >> bit == 1
-      and @is_crossed_by(layout, layout.axis_at(bit), max(before, after) >> bit <<% bit)
-  }
+  proved require @is_crossed_between(layout, before, after)
 
   axis = layout.axis_of(parting_bit(before, after))
   (below, above) = @cut(layout, axis, at: plane_between(before, after))

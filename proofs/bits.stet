@@ -15,7 +15,8 @@ pub spec fn differing_bit(a: u64, b: u64) -> Int {
   top_bit(a ^ b)
 }
 
-// A mask of the lowest `count` bits, where that may be none or all of them.
+// A mask of the lowest `count` bits, where that may be none or all of them. A `proved require`
+// reaches this, so it doesn't call `low_bits` or `u64.max_value` (see evidence.stet).
 pub spec fn below(count: Int) -> u64 {
   if count <= 0 { 0 } else if count >= 64 { ~u64(0) } else { ~u64(0) >> (64 - count) }
 }

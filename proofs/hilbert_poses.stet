@@ -8,6 +8,7 @@ import ./bits {
   top_bit,
 }
 
+// A `proved require` reaches this, so it shifts, and doesn't call `low_bits` (see evidence.stet).
 spec fn Pose.is_valid(self, dimensions: Width) -> Bool {
   @turn < dimensions and @entry < 1 << dimensions
 }

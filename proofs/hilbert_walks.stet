@@ -2,6 +2,7 @@
 
 part of hilbert
 
+// A `proved require` reaches this, so it uses `below`, and not `low_bits` (see evidence.stet).
 spec fn Walk.is_valid(self, dimensions: Width) -> Bool {
   @pose.is_valid(dimensions) and @shift % dimensions == 0 and @output & below(@shift) == 0
 }
