@@ -6,28 +6,29 @@ part proofs/areas
 import ./morton { Layout }
 import ./regions { Region }
 
-// The points that lie between two codes on one axis, including neither.
-pub data Hole { axis: Size, after: u64, before: u64 }
+// The points that lie between a box's two sides on one axis. The lower side ends at the code
+// `lower_end`, and the upper side starts at `upper_start`, so the hole has neither.
+pub data Hole { axis: Size, lower_end: u64, upper_start: u64 }
 
 // A `proved require` reaches this and the other `has` and `is_valid` here, so none of them calls
 // `axis_mask` (see evidence.stet).
 pub spec fn Hole.is_valid(self, layout: Layout) -> Bool {
   @axis < layout.dimensions
-    and @after & layout.spec_axis_mask(@axis) < @before & layout.spec_axis_mask(@axis)
+    and @lower_end & layout.spec_axis_mask(@axis) < @upper_start & layout.spec_axis_mask(@axis)
 }
 
 pub spec fn Hole.has(self, layout: Layout, code: u64) -> Bool {
   require @axis < layout.dimensions
 
   mask = layout.spec_axis_mask(@axis)
-  @after & mask < code & mask < @before & mask
+  @lower_end & mask < code & mask < @upper_start & mask
 }
 
 // What a region has below the hole, and above it.
 pub fn Hole.sides_of(self, layout: Layout, region: Region) -> (Region?, Region?) {
   require @axis < layout.dimensions
 
-  (region.up_to(layout, @axis, @after), region.down_to(layout, @axis, @before))
+  (region.up_to(layout, @axis, @lower_end), region.down_to(layout, @axis, @upper_start))
 }
 
 // The region's points, apart from any that are in the hole.

@@ -6,7 +6,9 @@ fn code(x: u64, y: u64) -> u64 {
 // Rows 1 and 2 of some columns.
 fn columns(from: u64, to: u64) -> Region { Region { low: code(from, 1), high: code(to, 2) } }
 
-fn columns_3_and_4() -> Hole { Hole { axis: 0, after: code(2, 0), before: code(5, 0) } }
+fn columns_3_and_4() -> Hole {
+  Hole { axis: 0, lower_end: code(2, 0), upper_start: code(5, 0) }
+}
 
 test "a hole leaves two sides of a region, or one, or none" {
   (layout, hole) = (Layout.new([3, 2]), columns_3_and_4())

@@ -117,18 +117,18 @@ fn Piece.halves(
   area = whole.part(@region)
   (early, late) =
     curve.halve(layout, area, @span, proof_only(SpanEvidence(curve, layout, area, @span)))
-  before = KeyRange { first: @span.first, last: curve.area_end_key(layout, early, :last) }
-  after = KeyRange { first: curve.area_end_key(layout, late, :first), last: @span.last }
-  proof curves.area_volume_counts_keys(curve, layout, early, before)
-  proof curves.area_volume_counts_keys(curve, layout, late, after)
+  early_span = KeyRange { first: @span.first, last: curve.area_end_key(layout, early, :last) }
+  late_span = KeyRange { first: curve.area_end_key(layout, late, :first), last: @span.last }
+  proof curves.area_volume_counts_keys(curve, layout, early, early_span)
+  proof curves.area_volume_counts_keys(curve, layout, late, late_span)
   (
-    Piece.new(layout, early, before, proof_only(RoomEvidence(layout, early, before))),
-    Piece.new(layout, late, after, proof_only(RoomEvidence(layout, late, after))),
+    Piece.new(layout, early, early_span, proof_only(RoomEvidence(layout, early, early_span))),
+    Piece.new(layout, late, late_span, proof_only(RoomEvidence(layout, late, late_span))),
   )
 }
 
 // How many unbroken runs an area's keys make, which is how many exact ranges it has.
-internal spec fn run_count(curve: Curve, layout: Layout, area: Area) -> Int {
+internal spec fn runs_in_area(curve: Curve, layout: Layout, area: Area) -> Int {
   opaque
 
   run_ends(curve, layout, area, 0, 1 << 64)
@@ -146,7 +146,7 @@ internal fn cover(curve: Curve, layout: Layout, area: Area, limit: Int) -> List<
     curve.is_inside(layout, area, range.first) and curve.is_inside(layout, area, range.last)
   }
 
-  claim if run_count(curve, layout, area) <= limit {
+  claim if runs_in_area(curve, layout, area) <= limit {
     every key: u64 {
       ranges.covers(result, key) == curve.is_inside(layout, area, key)
     }
@@ -156,7 +156,7 @@ internal fn cover(curve: Curve, layout: Layout, area: Area, limit: Int) -> List<
 
   // The work depends on the limit and the key's size, and not on the area's. A limit that's more
   // than the area needs costs nothing.
-  spec most_cuts = (min(limit, run_count(curve, layout, area)) - 1) * layout.key_bits
+  spec most_cuts = (min(limit, runs_in_area(curve, layout, area)) - 1) * layout.key_bits
   claim terminates
   claim Piece.halves.calls.size <= most_cuts
   claim if succeeds {
@@ -168,19 +168,21 @@ internal fn cover(curve: Curve, layout: Layout, area: Area, limit: Int) -> List<
   claim before ranges.merge(spans, _) { spans.size <= most_cuts + 1 }
 
   pieces = split(curve, layout, area, limit)
-  proof if run_count(curve, layout, area) <= limit { spans_are_exact(pieces, curve, layout, area) }
+  proof if runs_in_area(curve, layout, area) <= limit {
+    spans_are_exact(pieces, curve, layout, area)
+  }
 
   ranges.merge(pieces.map(piece => piece.span), limit)
 }
 
-// Cuts an area into pieces, until they have no waste or the limit leaves no use for more.
-fn split(curve: Curve, layout: Layout, area: Area, limit: Int) -> List<Piece> {
-  spec gaps = run_count(curve, layout, area) - 1
+// Cuts the whole area into pieces, until they have no waste or the limit leaves no use for more.
+fn split(curve: Curve, layout: Layout, whole: Area, limit: Int) -> List<Piece> {
+  spec gaps = runs_in_area(curve, layout, whole) - 1
   spec most_cuts = min(limit - 1, gaps) * layout.key_bits
 
   require limit >= 1
-  proved require area.is_valid(layout)
-  claim make_up(result, curve, layout, area)
+  proved require whole.is_valid(layout)
+  claim make_up(result, curve, layout, whole)
   claim if gaps < limit {
     every piece in result { piece.waste == 0 }
   }
@@ -189,20 +191,20 @@ fn split(curve: Curve, layout: Layout, area: Area, limit: Int) -> List<Piece> {
   claim terminates
   claim Piece.halves.calls.size <= most_cuts and result.size <= most_cuts + 1
   claim if succeeds {
-    Curve.end_key.calls.size <= (2 * most_cuts + 2) * area.most_sides()
+    Curve.end_key.calls.size <= (2 * most_cuts + 2) * whole.most_sides()
       and Curve.code_of.calls.size <= 2 * most_cuts
   }
 
-  first = curve.area_end_key(layout, area, :first)
-  last = curve.area_end_key(layout, area, :last)
+  first = curve.area_end_key(layout, whole, :first)
+  last = curve.area_end_key(layout, whole, :last)
   span = KeyRange { first, last }
-  proof curves.area_volume_counts_keys(curve, layout, area, span)
-  whole = Piece.new(layout, area, span, proof_only(RoomEvidence(layout, area, span)))
-  proof first_piece_has_every_gap(whole, curve, layout, area)
-  prove whole.is_part_of(curve, layout, area)
+  proof curves.area_volume_counts_keys(curve, layout, whole, span)
+  first_piece = Piece.new(layout, whole, span, proof_only(RoomEvidence(layout, whole, span)))
+  proof first_piece_has_every_gap(first_piece, curve, layout, whole)
+  prove first_piece.is_part_of(curve, layout, whole)
   var pieces = Heap<Piece>()
-  pieces.push(whole, wastes_more)
-  prove pieces.items() == [whole]
+  pieces.push(first_piece, wastes_more)
+  prove pieces.items() == [first_piece]
 
   // A piece with waste has a gap in it, and no gap is more than `key_bits` cuts deep. So if the
   // limit allows the exact ranges, there are enough cuts to find them all.
@@ -212,36 +214,36 @@ fn split(curve: Curve, layout: Layout, area: Area, limit: Int) -> List<Piece> {
     spec cuts = pieces.size - 1
     spec gaps_found = gaps_to_seek(limit) - gaps_left
 
-    invariant make_up(pieces.items(), curve, layout, area) and is_heap(pieces.items(), wastes_more)
-    invariant gaps_found + gaps_in(pieces.items(), curve, layout, area) == gaps
-    invariant cuts + cuts_to_finish(pieces.items(), curve, layout, area) <= gaps * layout.key_bits
+    invariant make_up(pieces.items(), curve, layout, whole) and is_heap(pieces.items(), wastes_more)
+    invariant gaps_found + gaps_in(pieces.items(), curve, layout, whole) == gaps
+    invariant cuts + cuts_to_finish(pieces.items(), curve, layout, whole) <= gaps * layout.key_bits
     invariant cuts >= 0
       and cuts == Piece.halves.calls.size
       and cuts + cuts_left == (limit - 1) * layout.key_bits
-    invariant Curve.end_key.calls.size <= (2 * cuts + 2) * area.most_sides()
+    invariant Curve.end_key.calls.size <= (2 * cuts + 2) * whole.most_sides()
       and Curve.code_of.calls.size <= 2 * cuts
 
-    spec before = pieces.items()
-    proof worst_can_be_cut(before, curve, layout, area)
+    spec heap_before = pieces.items()
+    proof worst_can_be_cut(heap_before, curve, layout, whole)
     (early, late) =
-      worst.halves(curve, layout, area, proof_only(PieceEvidence(worst, curve, layout, area)))
+      worst.halves(curve, layout, whole, proof_only(PieceEvidence(worst, curve, layout, whole)))
     pieces.replace_first(early, wastes_more)
-    spec between = pieces.items()
+    spec heap_between = pieces.items()
     pieces.push(late, wastes_more)
     proof halves_replace_the_worst(
-      before,
-      between,
+      heap_before,
+      heap_between,
       pieces.items(),
       early,
       late,
       curve,
       layout,
-      area,
+      whole,
     )
     cuts_left -= 1
     if late.span.first - early.span.last > 1 { gaps_left -= 1 }
   }
 
-  proof if gaps < limit { no_waste_is_left(pieces.items(), curve, layout, area) }
+  proof if gaps < limit { no_waste_is_left(pieces.items(), curve, layout, whole) }
   pieces.into_list()
 }

@@ -9,7 +9,7 @@ must not panic
 part proofs/laws
 
 import ./areas { Area, Hole }
-import ./cover { cover, run_count }
+import ./cover { cover, runs_in_area }
 import ./curves
 import ./hilbert
 import ./morton { Layout, Width, low_bits, max_key_bits }
@@ -430,7 +430,7 @@ pub fn Grid.ranges(self, bounds: Bounds, limit: Int) -> List<KeyRange> fails Ref
     most == limit
       and (on_grid.hole is none or bounds.wrap is not none)
       and layout.key_bits == @axis_bits().sum()
-      and run_count(curve, layout, on_grid) == @exact_count(bounds)
+      and runs_in_area(curve, layout, on_grid) == @exact_count(bounds)
   }
 
   if bounds.low.size != @dimensions() { fail :wrong_dimensions(@dimensions(), bounds.low.size) }
@@ -453,8 +453,10 @@ fn Grid.area_of(self, bounds: Bounds) -> Area? {
   }
 
   Wrap { axis, first, last } = bounds.wrap else return Area { region: try @region_of(bounds) }
-  after = i128(bounds.high[axis]) - @origin[axis]
-  before = i128(bounds.low[axis]) - @origin[axis]
+
+  // The box's lower side runs up to its high corner, and its upper side runs from its low corner.
+  lower_end = i128(bounds.high[axis]) - @origin[axis]
+  upper_start = i128(bounds.low[axis]) - @origin[axis]
 
   prove every code: u64 {
     if code <= @last_key() { @layout.gather(axis, code) <= @layout.last_offset(axis) }
@@ -463,19 +465,19 @@ fn Grid.area_of(self, bounds: Bounds) -> Area? {
   }
 
   // If the hole reaches an end of the grid, only the other side can be on it.
-  if after < 0 {
+  if lower_end < 0 {
     return Area { region: try @region_of(bounds.unwrapped(axis, bounds.low[axis], last)) }
   }
 
-  if before > @layout.last_offset(axis) {
+  if upper_start > @layout.last_offset(axis) {
     return Area { region: try @region_of(bounds.unwrapped(axis, first, bounds.high[axis])) }
   }
 
-  proof hole_is_between(@layout, axis, u64(after), u64(before))
+  proof hole_is_between(@layout, axis, u64(lower_end), u64(upper_start))
   hole = Hole {
     axis,
-    after: @layout.spread(axis, u64(after)),
-    before: @layout.spread(axis, u64(before)),
+    lower_end: @layout.spread(axis, u64(lower_end)),
+    upper_start: @layout.spread(axis, u64(upper_start)),
   }
 
   Area { region: try @region_of(bounds.unwrapped(axis, first, last)), hole }

@@ -105,8 +105,8 @@ internal inline fn Curve.halve(
   // it is.
   middle = middle_of(span)
   proof cut_parts_the_keys(self, layout, area, span)
-  (before, after) = (@code_of(layout, middle - 1), @code_of(layout, middle))
-  (early, late) = area.region.cut_between(layout, before, after)
+  (early_code, late_code) = (@code_of(layout, middle - 1), @code_of(layout, middle))
+  (early, late) = area.region.cut_between(layout, early_code, late_code)
   (area.part(early), area.part(late))
 }
 

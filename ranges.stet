@@ -23,7 +23,7 @@ pub spec fn covers(ranges: [KeyRange], key: Int) -> Bool {
 }
 
 // How many unbroken runs the ranges' keys make.
-pub spec fn run_count(ranges: [KeyRange]) -> Int {
+pub spec fn runs_in_ranges(ranges: [KeyRange]) -> Int {
   range_list(0, 1 << 64).count(key => covers(ranges, key) and not covers(ranges, key + 1))
 }
 
@@ -44,7 +44,7 @@ internal fn merge(take spans: List<KeyRange>, limit: Int) -> List<KeyRange> {
     if covers(old spans, key) { covers(result, key) }
   }
 
-  claim if run_count(old spans) <= limit {
+  claim if runs_in_ranges(old spans) <= limit {
     every key: u64 { covers(result, key) == covers(old spans, key) }
   }
 

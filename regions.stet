@@ -97,13 +97,18 @@ pub spec fn Region.is_crossed_between(self, layout: Layout, a: u64, b: u64) -> B
 }
 
 // Cuts the region between two points, at the highest bit in which their codes differ. Returns the
-// half on the side of `before`, and then the other.
-pub fn Region.cut_between(self, layout: Layout, before: u64, after: u64) -> (Region, Region) {
-  proved require @is_crossed_between(layout, before, after)
+// half on the side of `early_code`, and then the other.
+pub fn Region.cut_between(
+  self,
+  layout: Layout,
+  early_code: u64,
+  late_code: u64,
+) -> (Region, Region) {
+  proved require @is_crossed_between(layout, early_code, late_code)
 
-  axis = layout.axis_of(parting_bit(before, after))
-  (below, above) = @cut(layout, axis, at: plane_between(before, after))
-  if before < after { (below, above) } else { (above, below) }
+  axis = layout.axis_of(parting_bit(early_code, late_code))
+  (below, above) = @cut(layout, axis, at: plane_between(early_code, late_code))
+  if early_code < late_code { (below, above) } else { (above, below) }
 }
 
 // The region's points that are no higher than the code `at` on an axis, if it has any.

@@ -14,7 +14,7 @@ test "a cut between two points is across the axis on which they part, whatever i
   // Axis 0 has only the lowest bit of a code.
   layout = Layout.new([1, 3])
   whole = Region { low: 0, high: 0b111_1 }
-  (early, late) = whole.cut_between(layout, before: 0b010_0, after: 0b001_1)
+  (early, late) = whole.cut_between(layout, early_code: 0b010_0, late_code: 0b001_1)
   expect early == Region { low: 0b010_0, high: 0b111_1 } and early.point_count(layout) == 12
   expect late == Region { low: 0, high: 0b001_1 } and late.point_count(layout) == 4
 }

@@ -17,6 +17,6 @@ pub proof fn sides_make_the_area(area: Area, layout: Layout, hole: Hole) {
     area.has(layout, code) == (is_below or is_above) and not (is_below and is_above)
   }
 
-  regions.up_to_keeps_one_side(area.region, layout, hole.axis, hole.after)
-  regions.down_to_keeps_one_side(area.region, layout, hole.axis, hole.before)
+  regions.up_to_keeps_one_side(area.region, layout, hole.axis, hole.lower_end)
+  regions.down_to_keeps_one_side(area.region, layout, hole.axis, hole.upper_start)
 }

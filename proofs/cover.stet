@@ -88,7 +88,7 @@ proof fn full_count_means_all(curve: Curve, layout: Layout, area: Area, span: Ke
 proof fn first_piece_has_every_gap(piece: Piece, curve: Curve, layout: Layout, area: Area) {
   require curve.is_span_of(layout, area, piece.span)
 
-  spec gaps = run_count(curve, layout, area) - 1
+  spec gaps = runs_in_area(curve, layout, area) - 1
   claim gaps_in([piece], curve, layout, area) == gaps
   claim cuts_to_finish([piece], curve, layout, area) <= gaps * layout.key_bits
 
@@ -128,17 +128,17 @@ proof fn ends_add_up(
       + run_ends(curve, layout, area, d, e)
 }
 
-proof fn halves_are_shallower(first: u64, before: u64, after: u64, last: u64, bit: Size) {
+proof fn halves_are_shallower(first: u64, early_last: u64, late_first: u64, last: u64, bit: Size) {
   require first < last, bit == top_bit(first ^ last)
-  require first <= before < (last >> bit <<% bit) <= after <= last
-  claim (first ^ before).bit_width() <= bit and (after ^ last).bit_width() <= bit
+  require first <= early_last < (last >> bit <<% bit) <= late_first <= last
+  claim (first ^ early_last).bit_width() <= bit and (late_first ^ last).bit_width() <= bit
 
   middle = last >> bit <<% bit
   curves.between_is_in_the_block(first, last, first, bit)
-  curves.between_is_in_the_block(first, last, before, bit)
-  curves.between_is_in_the_block(first, last, after, bit)
+  curves.between_is_in_the_block(first, last, early_last, bit)
+  curves.between_is_in_the_block(first, last, late_first, bit)
   curves.between_is_in_the_block(first, last, last, bit)
-  same_half_same_top(first, before, middle, bit)
+  same_half_same_top(first, early_last, middle, bit)
 }
 
 proof fn same_half_same_top(a: u64, b: u64, middle: u64, bit: Size) {
@@ -168,14 +168,14 @@ proof fn a_cut_makes_progress(
   claim early.cuts_to_go(curve, layout, whole) + late.cuts_to_go(curve, layout, whole)
     < piece.cuts_to_go(curve, layout, whole)
 
-  (first, before, after, last) =
+  (first, early_last, late_first, last) =
     (piece.span.first, early.span.last, late.span.first, piece.span.last)
   waste_means_a_gap(piece, curve, layout, whole)
-  no_keys_no_ends(curve, layout, whole, before + 1, after)
-  prove curve.is_inside(layout, whole, before) and curve.is_inside(layout, whole, after)
-  prove run_ends(curve, layout, whole, before, before + 1) == found
-  ends_add_up(curve, layout, whole, first, before, before + 1, after, last)
-  halves_are_shallower(first, before, after, last, top_bit(first ^ last))
+  no_keys_no_ends(curve, layout, whole, early_last + 1, late_first)
+  prove curve.is_inside(layout, whole, early_last) and curve.is_inside(layout, whole, late_first)
+  prove run_ends(curve, layout, whole, early_last, early_last + 1) == found
+  ends_add_up(curve, layout, whole, first, early_last, early_last + 1, late_first, last)
+  halves_are_shallower(first, early_last, late_first, last, top_bit(first ^ last))
   shallower_is_less(
     early.gaps(curve, layout, whole),
     early.depth(),
@@ -202,28 +202,30 @@ proof fn worst_can_be_cut(pieces: [Piece], curve: Curve, layout: Layout, whole: 
   waste_means_a_gap(worst, curve, layout, whole)
 }
 
-// `between` is the heap after one half has replaced the worst piece, and `after` has the other too.
+// In `heap_between` one half has replaced the worst piece, and `heap_after` has the other too.
 proof fn halves_replace_the_worst(
-  before: [Piece],
-  between: [Piece],
-  after: [Piece],
+  heap_before: [Piece],
+  heap_between: [Piece],
+  heap_after: [Piece],
   early: Piece,
   late: Piece,
   curve: Curve,
   layout: Layout,
   whole: Area,
 ) {
-  require make_up(before, curve, layout, whole), before.size > 0, before[0].waste > 0
-  require before[0].is_cut_into(early, late, curve, layout, whole)
-  require is_permutation(between, before.with_item_at(0, early)),
-    is_permutation(after, between + [late])
+  require make_up(heap_before, curve, layout, whole), heap_before.size > 0, heap_before[0].waste > 0
+  require heap_before[0].is_cut_into(early, late, curve, layout, whole)
+  require is_permutation(heap_between, heap_before.with_item_at(0, early)),
+    is_permutation(heap_after, heap_between + [late])
 
   spec found = if late.span.first - early.span.last > 1 { 1 } else { 0 }
-  claim make_up(after, curve, layout, whole) and early.span.last < late.span.first
-  claim gaps_in(after, curve, layout, whole) + found == gaps_in(before, curve, layout, whole)
-  claim cuts_to_finish(after, curve, layout, whole) < cuts_to_finish(before, curve, layout, whole)
+  claim make_up(heap_after, curve, layout, whole) and early.span.last < late.span.first
+  claim gaps_in(heap_after, curve, layout, whole) + found
+    == gaps_in(heap_before, curve, layout, whole)
+  claim cuts_to_finish(heap_after, curve, layout, whole)
+    < cuts_to_finish(heap_before, curve, layout, whole)
 
-  a_cut_makes_progress(before[0], early, late, curve, layout, whole)
+  a_cut_makes_progress(heap_before[0], early, late, curve, layout, whole)
 }
 
 // Pieces with no waste have just the area's keys.
@@ -235,7 +237,7 @@ proof fn spans_are_exact(pieces: [Piece], curve: Curve, layout: Layout, whole: A
     ranges.covers(spans, key) == curve.is_inside(layout, whole, key)
   }
 
-  claim ranges.run_count(spans) == run_count(curve, layout, whole)
+  claim ranges.runs_in_ranges(spans) == runs_in_area(curve, layout, whole)
 
   prove every piece in pieces {
     every key in piece.span.first..=piece.span.last { curve.is_inside(layout, whole, key) }

@@ -37,15 +37,15 @@ proof fn half_decides_side(curve: Curve, layout: Layout, key: u64, middle: u64, 
   require bit < layout.key_bits, is_middle(middle, bit), agree_above(key, middle, bit)
 
   spec code = curve.plain_code(layout, key)
-  spec before = curve.plain_code(layout, middle - 1)
-  spec after = curve.plain_code(layout, middle)
-  claim before != after
+  spec early_code = curve.plain_code(layout, middle - 1)
+  spec late_code = curve.plain_code(layout, middle)
+  claim early_code != late_code
 
-  spec side = (before ^ after).bit_width() - 1
-  claim (has_bit(code, side) == has_bit(after, side)) == has_bit(key, bit)
+  spec side = (early_code ^ late_code).bit_width() - 1
+  claim (has_bit(code, side) == has_bit(late_code, side)) == has_bit(key, bit)
   spec level = layout.level_at(bit)
   claim layout.shift_of(level) <= side < layout.shift_of(level + 1)
-  claim agree_above(code, after, layout.shift_of(level + 1) - 1)
+  claim agree_above(code, late_code, layout.shift_of(level + 1) - 1)
 
   if curve is :hilbert {
     hilbert.crossing_flips_the_side(layout, middle, bit)
@@ -79,14 +79,14 @@ proof fn axis_agrees_above(layout: Layout, a: u64, b: u64, side: Size, level: Si
   }
 }
 
-proof fn side_is_an_order(code: u64, before: u64, after: u64, mask: u64, side: Size) {
-  require before != after, side == top_bit(before ^ after), has_bit(mask, side)
-  require agree_above(code & mask, after & mask, side)
+proof fn side_is_an_order(code: u64, early_code: u64, late_code: u64, mask: u64, side: Size) {
+  require early_code != late_code, side == top_bit(early_code ^ late_code), has_bit(mask, side)
+  require agree_above(code & mask, late_code & mask, side)
 
-  spec at = max(before, after) >> side <<% side
-  claim has_bit(after, side) == (before < after) by bits
+  spec at = max(early_code, late_code) >> side <<% side
+  claim has_bit(late_code, side) == (early_code < late_code) by bits
   claim (at & mask <= code & mask) == has_bit(code, side) by bits
-  claim at & mask != 0 and at <= max(before, after) by bits
+  claim at & mask != 0 and at <= max(early_code, late_code) by bits
 }
 
 // The plane that `halve` cuts along has the span's early keys on one side, and the rest on the
@@ -97,24 +97,25 @@ proof fn plane_parts_the_span(curve: Curve, layout: Layout, span: KeyRange, key:
   spec middle = middle_of(span)
   claim span.first < middle <= span.last
 
-  spec before = curve.plain_code(layout, middle -% 1)
-  spec after = curve.plain_code(layout, middle)
-  claim before != after
+  spec early_code = curve.plain_code(layout, middle -% 1)
+  spec late_code = curve.plain_code(layout, middle)
+  claim early_code != late_code
 
-  spec side = parting_bit(before, after)
+  spec side = parting_bit(early_code, late_code)
   claim side < layout.key_bits
 
   spec mask = layout.axis_mask(layout.axis_at(side))
-  spec at = plane_between(before, after)
+  spec at = plane_between(early_code, late_code)
   claim at & mask != 0 and at <= low_bits(layout.key_bits)
-  claim (at & mask <= curve.plain_code(layout, key) & mask) == ((key >= middle) == (before < after))
+  claim (at & mask <= curve.plain_code(layout, key) & mask)
+    == ((key >= middle) == (early_code < late_code))
 
   (bit, code) = (top_bit(span.first ^ span.last), curve.plain_code(layout, key))
   span_is_in_a_block(span, key)
   if bit >= layout.key_bits { bits.no_bit_above(middle, layout.key_bits, bit) }
   half_decides_side(curve, layout, key, middle, bit)
-  axis_agrees_above(layout, code, after, side, layout.level_at(bit))
-  side_is_an_order(code, before, after, mask, side)
+  axis_agrees_above(layout, code, late_code, side, layout.level_at(bit))
+  side_is_an_order(code, early_code, late_code, mask, side)
   round_trip(curve, layout, middle - 1)
   round_trip(curve, layout, middle)
 }
@@ -123,26 +124,26 @@ proof fn cut_parts_the_keys(curve: Curve, layout: Layout, area: Area, span: KeyR
   require span.first < span.last, curve.is_span_of(layout, area, span)
 
   spec middle = middle_of(span)
-  spec before = curve.plain_code(layout, middle - 1)
-  spec after = curve.plain_code(layout, middle)
-  claim before != after
-    and parting_bit(before, after) < layout.key_bits
+  spec early_code = curve.plain_code(layout, middle - 1)
+  spec late_code = curve.plain_code(layout, middle)
+  claim early_code != late_code
+    and parting_bit(early_code, late_code) < layout.key_bits
     and area.region.is_crossed_by(
       layout,
-      layout.axis_at(parting_bit(before, after)),
-      plane_between(before, after),
+      layout.axis_at(parting_bit(early_code, late_code)),
+      plane_between(early_code, late_code),
     )
   claim curve.are_halves(
     layout,
     area,
     middle,
-    area.part(area.region.cut_between(layout, before, after).0),
-    area.part(area.region.cut_between(layout, before, after).1),
+    area.part(area.region.cut_between(layout, early_code, late_code).0),
+    area.part(area.region.cut_between(layout, early_code, late_code).1),
   )
 
   plane_parts_the_span(curve, layout, span, span.first)
   plane_parts_the_span(curve, layout, span, span.last)
-  halves = area.region.cut_between(layout, before, after)
+  halves = area.region.cut_between(layout, early_code, late_code)
   (early, late) = (area.part(halves.0), area.part(halves.1))
   prove every key: u64 {
     curve.is_inside(layout, early, key) == (curve.is_inside(layout, area, key) and key < middle)
@@ -188,11 +189,12 @@ internal proof fn volume_counts_keys(curve: Curve, layout: Layout, region: Regio
       curve.plain_code(layout, middle - 1),
       curve.plain_code(layout, middle),
     )
-    (before, after) = (KeyRange { first, last: middle - 1 }, KeyRange { first: middle, last })
-    volume_counts_keys(curve, layout, early, before)
-    volume_counts_keys(curve, layout, late, after)
-    same_keys_same_count(curve, layout, Area { region: early }, Area { region }, before)
-    same_keys_same_count(curve, layout, Area { region: late }, Area { region }, after)
+    (early_span, late_span) =
+      (KeyRange { first, last: middle - 1 }, KeyRange { first: middle, last })
+    volume_counts_keys(curve, layout, early, early_span)
+    volume_counts_keys(curve, layout, late, late_span)
+    same_keys_same_count(curve, layout, Area { region: early }, Area { region }, early_span)
+    same_keys_same_count(curve, layout, Area { region: late }, Area { region }, late_span)
   }
 }
 

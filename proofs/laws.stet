@@ -332,31 +332,36 @@ proof fn region_is_the_box(grid: Grid, bounds: Bounds, region: Region) {
 }
 
 // A hole's codes are ordered as its coordinates are.
-proof fn hole_is_between(layout: Layout, axis: Size, after: u64, before: u64) {
-  require axis < layout.dimensions, after < before <= layout.last_offset(axis)
+proof fn hole_is_between(layout: Layout, axis: Size, lower_end: u64, upper_start: u64) {
+  require axis < layout.dimensions, lower_end < upper_start <= layout.last_offset(axis)
 
-  spec hole = Hole { axis, after: layout.spread(axis, after), before: layout.spread(axis, before) }
+  spec hole = Hole {
+    axis,
+    lower_end: layout.spread(axis, lower_end),
+    upper_start: layout.spread(axis, upper_start),
+  }
+
   claim hole.is_valid(layout)
   claim every code: u64 {
     if code <= low_bits(layout.key_bits) {
-      hole.has(layout, code) == (after < layout.gather(axis, code) < before)
+      hole.has(layout, code) == (lower_end < layout.gather(axis, code) < upper_start)
     }
   } by {
-    morton.masking_is_gathering(layout, axis, code, hole.after)
-    morton.masking_is_gathering(layout, axis, hole.before, code)
+    morton.masking_is_gathering(layout, axis, code, hole.lower_end)
+    morton.masking_is_gathering(layout, axis, hole.upper_start, code)
   }
 
-  morton.adding_an_axis(layout, 0, axis, after)
-  morton.adding_an_axis(layout, 0, axis, before)
-  morton.gather_undoes_spread(layout, axis, after, hole.after)
-  morton.gather_undoes_spread(layout, axis, before, hole.before)
-  morton.masking_is_gathering(layout, axis, hole.before, hole.after)
+  morton.adding_an_axis(layout, 0, axis, lower_end)
+  morton.adding_an_axis(layout, 0, axis, upper_start)
+  morton.gather_undoes_spread(layout, axis, lower_end, hole.lower_end)
+  morton.gather_undoes_spread(layout, axis, upper_start, hole.upper_start)
+  morton.masking_is_gathering(layout, axis, hole.upper_start, hole.lower_end)
 }
 
 proof fn area_has_the_same_runs(grid: Grid, bounds: Bounds, area: Area) {
   require every code: u64 { grid.is_in_box(code, bounds) == area.has(grid.layout, code) }
 
-  claim run_count(grid.curve, grid.layout, area) == grid.exact_count(bounds)
+  claim runs_in_area(grid.curve, grid.layout, area) == grid.exact_count(bounds)
 
   prove every key in 0..=1 << 64 {
     grid.is_inside(bounds, key) == grid.curve.is_inside(grid.layout, area, key)

@@ -5,7 +5,7 @@ part of ranges
 // Each range ends one run of keys.
 pub proof fn one_run_each(ranges: [KeyRange]) {
   require are_apart(ranges)
-  claim run_count(ranges) == ranges.size
+  claim runs_in_ranges(ranges) == ranges.size
 
   runs_end_with_ranges(ranges, ranges.size, 1 << 64)
 }
@@ -33,5 +33,5 @@ proof fn runs_end_with_ranges(ranges: [KeyRange], count: Int, end: Int) {
 
 proof fn same_keys_same_runs(a: [KeyRange], b: [KeyRange]) {
   require every key: u64 { covers(a, key) == covers(b, key) }
-  claim run_count(a) == run_count(b)
+  claim runs_in_ranges(a) == runs_in_ranges(b)
 }
