@@ -1,6 +1,7 @@
 // How many keys an hour's query gets, which README.md's advice on units and bits rests on.
 import curvekeys { Bounds, Curve, Grid }
 import random
+import ./checks { pairs }
 
 const hour_ms = 3_600_000
 const start_of_2027 = 1_798_761_600_000
@@ -34,9 +35,8 @@ fn worst_hour_of_2027(grid: Grid, limit: Int) -> F64 {
 test "with three axes, the Hilbert curve can leave an hour and come back" {
   grid = grid_of(:hilbert, [42, 10, 12])
   hour = Bounds([1821063600000, 0, 0], [1821067199999, 1023, 4095])
-  expect grid.ranges(hour, limit: 1).map(range => (range.first, range.last))
-    == [(5780616412334653440, 5940749285803950079)]
-  expect grid.ranges(hour, limit: 2).map(range => (range.first, range.last))
+  expect pairs(grid.ranges(hour, limit: 1)) == [(5780616412334653440, 5940749285803950079)]
+  expect pairs(grid.ranges(hour, limit: 2))
     == [(5780616412334653440, 5780629606474186751), (5940743844617256960, 5940749285803950079)]
 }
 

@@ -1,11 +1,10 @@
 import curvekeys { Bounds, Curve, Grid, KeyRange }
 import random
-import ./plain
+import ./checks { are_tidy, check_against_every_key, exact_ranges, pairs, ranges_of_cells }
 import ./samples {
-  any_offset, any_offsets, centered, last_offset, point_at, shapes, uneven_shapes, ways_to_share,
+  all_points, any_bounds, any_box_of_cells, any_offsets, any_point_in, centered, point_at, shapes,
+  uneven_shapes, ways_to_share,
 }
-
-fn pairs(ranges: [KeyRange]) -> List<(u64, u64)> { ranges.map(range => (range.first, range.last)) }
 
 test "ranges, worked by hand" {
   // This box has the keys 2, 6, 7, 8, 9 and 13.
@@ -48,52 +47,6 @@ test "a box has its edges, and nothing beyond them" {
   expect not bounds.has(each([-2, 5], [4, 5], [0, 4], [0, 6]))
 }
 
-fn any_bounds(edit rng: random.Rng, grid: Grid) -> Bounds {
-  (a, b) = (any_offsets(edit rng, grid), any_offsets(edit rng, grid))
-  Bounds(
-    point_at(grid, List.filled_by(a.size, axis => min(a[axis], b[axis]))),
-    point_at(grid, List.filled_by(a.size, axis => max(a[axis], b[axis]))),
-  )
-}
-
-// Looks at every key. `points` has the point for each.
-fn exact_ranges(points: [List<Int>], bounds: Bounds) -> List<KeyRange> {
-  var ranges = List<KeyRange>()
-  for at, point in points {
-    if not bounds.has(point) { continue }
-    key = u64(at)
-    first = if ranges.last()?.last == key -% 1 { ranges.pop()?.first else key } else { key }
-    ranges.push(KeyRange { first, last: key })
-  }
-
-  ranges
-}
-
-fn all_points(grid: Grid) -> List<List<Int>> {
-  List.filled_by(Int(grid.last_key()) + 1, key => grid.decode(u64(key)))
-}
-
-// The ranges are sorted, disjoint and within the limit, and each starts and ends in the box.
-fn are_tidy(grid: Grid, bounds: Bounds, ranges: [KeyRange], limit: Int) -> Bool {
-  ranges.size <= limit
-    and (every i in 1..ranges.size { i128(ranges[i - 1].last) + 1 < ranges[i].first })
-    and ranges.all(range => {
-      bounds.has(grid.decode(range.first)) and bounds.has(grid.decode(range.last))
-    })
-}
-
-// Tries a few tight limits, and then the smallest that allows the exact ranges.
-fn check_against_every_key(grid: Grid, points: [List<Int>], bounds: Bounds) {
-  exact = exact_ranges(points, bounds)
-  for limit in [1, 2, 3, max(exact.size - 1, 1)] {
-    ranges = grid.ranges(bounds, limit)
-    expect are_tidy(grid, bounds, ranges, limit)
-    expect exact.all(run => ranges.any(range => range.has(run.first) and range.has(run.last)))
-  }
-
-  expect grid.ranges(bounds, max(exact.size, 1)) == exact
-}
-
 fn check_every_box(grid: Grid) {
   points = all_points(grid)
   for low in points {
@@ -125,12 +78,6 @@ test "boxes on a small grid are covered" (seed: u64) {
   }
 }
 
-// A coordinate is often on the box's edge, or else as near as it can be to a turn of the curve.
-fn any_point_in(edit rng: random.Rng, grid: Grid, bounds: Bounds) -> List<Int> {
-  anywhere = point_at(grid, any_offsets(edit rng, grid))
-  List.filled_by(anywhere.size, axis => anywhere[axis].clamp(bounds.low[axis], bounds.high[axis]))
-}
-
 fn check_any_box(edit rng: random.Rng, grid: Grid) {
   (bounds, limit) = (any_bounds(edit rng, grid), rng.between(1, 20))
   ranges = grid.ranges(bounds, limit)
@@ -154,48 +101,6 @@ test "boxes are covered when the axes' bits differ" (seed: u64) {
   var rng = random.new(seed)
   curve = each(Curve.all)
   for bits in uneven_shapes(edit rng) { check_any_box(edit rng, centered(curve, bits)) }
-}
-
-// A box of a few dozen cells at most, each 2^scale points wide, and the lowest corner of each cell.
-// It often straddles a place where the curve turns, so that its gaps are both high and deep.
-// On an axis that's narrower than a cell, the box has the whole axis.
-fn any_box_of_cells(edit rng: random.Rng, grid: Grid, scale: Int) -> (Bounds, List<List<u64>>) {
-  scales = grid.axis_bits().map(bits => min(bits, scale))
-  var corners: List<List<u64>> = [List.filled(grid.dimensions(), u64(0))]
-  var axes = List.filled_by(grid.dimensions(), axis => axis)
-  rng.shuffle(edit axes)
-  for axis in axes {
-    cell_bits = grid.axis_bits()[axis] - scales[axis]
-    (center, last_cell) = (any_offset(edit rng, cell_bits), last_offset(cell_bits))
-    reach = if corners.size < 12 { 3 } else { 1 }
-    first = center - min(center, u64(rng.below(reach)))
-    last = center + min(last_cell - center, u64(rng.below(reach)))
-    corners = corners.flat_map(corner => {
-      List.filled_by(Int(last - first) + 1, step => {
-        var moved = copy corner
-        moved[axis] = (first + u64(step)) << scale
-        moved
-      })
-    })
-  }
-
-  high =
-    List.filled_by(scales.size, axis => corners[corners.size - 1][axis] | last_offset(scales[axis]))
-  (Bounds(point_at(grid, corners[0]), point_at(grid, high)), corners)
-}
-
-// On either curve, a cell's keys are all those that start as its corner's key does. So this finds
-// the exact ranges of a box of any size, and uses only the plain curves.
-fn ranges_of_cells(grid: Grid, corners: [List<u64>], scale: Int) -> List<KeyRange> {
-  tail = last_offset(grid.axis_bits().sum(bits => min(bits, scale)))
-  keys = corners.map(corner => plain.points_before(grid.curve, corner, grid.axis_bits()) & ~tail)
-  var ranges = List<KeyRange>()
-  for key in keys.sorted() {
-    first = if ranges.last()?.last == key -% 1 { ranges.pop()?.first else key } else { key }
-    ranges.push(KeyRange { first, last: key | tail })
-  }
-
-  ranges
 }
 
 // With the largest limit, a search that went on after the last gap would never finish.

@@ -1,5 +1,5 @@
-// Grids and points for the tests to try.
-import curvekeys { Curve, Grid }
+// Grids, points and boxes for the tests to try.
+import curvekeys { Bounds, Curve, Grid }
 import random
 
 // Every number of dimensions and of bits whose keys have at most `key_bits` bits.
@@ -72,4 +72,50 @@ pub fn point_at(grid: Grid, offsets: [u64]) -> List<Int> {
 
 pub fn offsets_of(grid: Grid, point: [Int]) -> List<u64> {
   List.filled_by(point.size, axis => u64(i128(point[axis]) - grid.origin[axis]))
+}
+
+pub fn all_points(grid: Grid) -> List<List<Int>> {
+  List.filled_by(Int(grid.last_key()) + 1, key => grid.decode(u64(key)))
+}
+
+pub fn any_bounds(edit rng: random.Rng, grid: Grid) -> Bounds {
+  (a, b) = (any_offsets(edit rng, grid), any_offsets(edit rng, grid))
+  Bounds(
+    point_at(grid, List.filled_by(a.size, axis => min(a[axis], b[axis]))),
+    point_at(grid, List.filled_by(a.size, axis => max(a[axis], b[axis]))),
+  )
+}
+
+// A coordinate is often on the box's edge, or else as near as it can be to a turn of the curve.
+pub fn any_point_in(edit rng: random.Rng, grid: Grid, bounds: Bounds) -> List<Int> {
+  anywhere = point_at(grid, any_offsets(edit rng, grid))
+  List.filled_by(anywhere.size, axis => anywhere[axis].clamp(bounds.low[axis], bounds.high[axis]))
+}
+
+// A box of a few dozen cells at most, each 2^scale points wide, and the lowest corner of each cell.
+// It often straddles a place where the curve turns, so that its gaps are both high and deep.
+// On an axis that's narrower than a cell, the box has the whole axis.
+pub fn any_box_of_cells(edit rng: random.Rng, grid: Grid, scale: Int) -> (Bounds, List<List<u64>>) {
+  scales = grid.axis_bits().map(bits => min(bits, scale))
+  var corners: List<List<u64>> = [List.filled(grid.dimensions(), u64(0))]
+  var axes = List.filled_by(grid.dimensions(), axis => axis)
+  rng.shuffle(edit axes)
+  for axis in axes {
+    cell_bits = grid.axis_bits()[axis] - scales[axis]
+    (center, last_cell) = (any_offset(edit rng, cell_bits), last_offset(cell_bits))
+    reach = if corners.size < 12 { 3 } else { 1 }
+    first = center - min(center, u64(rng.below(reach)))
+    last = center + min(last_cell - center, u64(rng.below(reach)))
+    corners = corners.flat_map(corner => {
+      List.filled_by(Int(last - first) + 1, step => {
+        var moved = copy corner
+        moved[axis] = (first + u64(step)) << scale
+        moved
+      })
+    })
+  }
+
+  high =
+    List.filled_by(scales.size, axis => corners[corners.size - 1][axis] | last_offset(scales[axis]))
+  (Bounds(point_at(grid, corners[0]), point_at(grid, high)), corners)
 }

@@ -1,72 +1,69 @@
 import curvekeys { Bounds, Curve, Grid, KeyRange }
-
-fn pairs(grid: Grid, bounds: Bounds, limit: Int = 16) -> List<(u64, u64)> {
-  grid.ranges(bounds, limit).map(range => (range.first, range.last))
-}
+import ./checks { pairs }
 
 fn small(curve: Curve) -> Grid { Grid.unsigned(curve, dimensions: 2, bits: 3) }
 
 test "a box that crosses the line has both sides" {
   bounds = Bounds.wrapping([6, 2], [1, 3], axis: 0, first: 0, last: 7)
-  expect pairs(small(:hilbert), bounds) == [(12, 15), (48, 51)]
-  expect pairs(small(:morton), bounds) == [(8, 11), (28, 31)]
+  expect pairs(small(:hilbert).ranges(bounds, limit: 16)) == [(12, 15), (48, 51)]
+  expect pairs(small(:morton).ranges(bounds, limit: 16)) == [(8, 11), (28, 31)]
   expect [[6, 2], [7, 3], [0, 2], [1, 3]].all(point => bounds.has(point))
   expect not [[5, 2], [2, 3], [7, 4]].any(point => bounds.has(point))
 }
 
 test "an axis can wrap short of the grid's ends" {
   bounds = Bounds.wrapping([2, 5], [3, 1], axis: 1, first: 1, last: 5)
-  expect pairs(small(:hilbert), bounds) == [(6, 7), (28, 29)]
-  expect pairs(small(:morton), bounds) == [(6, 7), (38, 39)]
+  expect pairs(small(:hilbert).ranges(bounds, limit: 16)) == [(6, 7), (28, 29)]
+  expect pairs(small(:morton).ranges(bounds, limit: 16)) == [(6, 7), (38, 39)]
   expect not bounds.has(each([2, 0], [2, 6]))
 }
 
 test "a wrapping box that doesn't cross is a plain box" {
   wide = Bounds.wrapping([2, 2], [5, 3], axis: 0, first: 0, last: 7)
   column = Bounds.wrapping([5, 2], [5, 3], axis: 0, first: 0, last: 7)
-  expect pairs(small(:hilbert), wide) == [(8, 11), (52, 55)]
-  expect pairs(small(:hilbert), column) == [(52, 52), (55, 55)]
+  expect pairs(small(:hilbert).ranges(wide, limit: 16)) == [(8, 11), (52, 55)]
+  expect pairs(small(:hilbert).ranges(column, limit: 16)) == [(52, 52), (55, 55)]
   expect wide == Bounds([2, 2], [5, 3]) and column == Bounds([5, 2], [5, 3])
 }
 
 test "a side that's off the grid is cut away" {
   bounds = Bounds.wrapping([9, 2], [1, 3], axis: 0, first: -10, last: 10)
-  expect pairs(small(:hilbert), bounds) == [(12, 15)]
-  expect pairs(small(:morton), bounds) == [(8, 11)]
+  expect pairs(small(:hilbert).ranges(bounds, limit: 16)) == [(12, 15)]
+  expect pairs(small(:morton).ranges(bounds, limit: 16)) == [(8, 11)]
   expect bounds.has([-10, 2])
 
   both_off = Bounds.wrapping([8, 2], [-1, 3], axis: 0, first: -10, last: 10)
-  expect pairs(small(each(Curve.all)), both_off) == []
+  expect pairs(small(each(Curve.all)).ranges(both_off, limit: 16)) == []
 }
 
 test "if only the low corner's side is on the grid, that side is kept" {
   bounds = Bounds.wrapping([6, 2], [-3, 3], axis: 0, first: -10, last: 10)
-  expect pairs(small(:hilbert), bounds) == [(48, 51)]
-  expect pairs(small(:morton), bounds) == [(28, 31)]
+  expect pairs(small(:hilbert).ranges(bounds, limit: 16)) == [(48, 51)]
+  expect pairs(small(:morton).ranges(bounds, limit: 16)) == [(28, 31)]
 }
 
 test "a wrapping axis can have just one coordinate" {
   bounds = Bounds.wrapping([4, 1], [4, 1], axis: 0, first: 4, last: 4)
-  expect pairs(small(:hilbert), bounds) == [(57, 57)]
-  expect pairs(small(:morton), bounds) == [(18, 18)]
+  expect pairs(small(:hilbert).ranges(bounds, limit: 16)) == [(57, 57)]
+  expect pairs(small(:morton).ranges(bounds, limit: 16)) == [(18, 18)]
 }
 
 test "the two sides share a tight limit" {
   bounds = Bounds.wrapping([5, 0], [1, 2], axis: 0, first: 0, last: 6)
-  expect pairs(small(:hilbert), bounds, limit: 5)
+  expect pairs(small(:hilbert).ranges(bounds, limit: 5))
     == [(0, 3), (13, 14), (50, 50), (55, 56), (59, 61)]
-  expect pairs(small(:hilbert), bounds, limit: 2) == [(0, 14), (50, 61)]
-  expect pairs(small(:hilbert), bounds, limit: 1) == [(0, 61)]
-  expect pairs(small(:morton), bounds, limit: 2) == [(0, 9), (17, 28)]
+  expect pairs(small(:hilbert).ranges(bounds, limit: 2)) == [(0, 14), (50, 61)]
+  expect pairs(small(:hilbert).ranges(bounds, limit: 1)) == [(0, 61)]
+  expect pairs(small(:morton).ranges(bounds, limit: 2)) == [(0, 9), (17, 28)]
 }
 
 test "a box can cross the line and overhang a grid whose axes' bits differ" {
   hilbert = Grid.with_axis_bits(:hilbert, [-2, 10, 0], [2, 1, 3])
   morton = Grid.with_axis_bits(:morton, [-2, 10, 0], [2, 1, 3])
   bounds = Bounds.wrapping([-1, 10, 6], [0, 99, 0], axis: 2, first: 0, last: 6)
-  expect pairs(hilbert, bounds, limit: 5) == [(1, 2), (26, 26), (29, 29), (37, 38), (57, 58)]
-  expect pairs(hilbert, bounds, limit: 3) == [(1, 2), (26, 38), (57, 58)]
-  expect pairs(morton, bounds, limit: 2) == [(1, 10), (49, 58)]
+  expect pairs(hilbert.ranges(bounds, limit: 5)) == [(1, 2), (26, 26), (29, 29), (37, 38), (57, 58)]
+  expect pairs(hilbert.ranges(bounds, limit: 3)) == [(1, 2), (26, 38), (57, 58)]
+  expect pairs(morton.ranges(bounds, limit: 2)) == [(1, 10), (49, 58)]
 }
 
 test "a viewport over Fiji finds Suva and Apia" {
@@ -91,8 +88,10 @@ test "a viewport over Fiji finds Suva and Apia" {
 test "the widest axis can wrap" {
   grid = Grid.signed(each(Curve.all), dimensions: 1, bits: 64)
   (first, last, top) = (Int.min_value(), Int.max_value(), u64.max_value())
-  expect pairs(grid, Bounds.wrapping([last], [first + 1], 0, first, last)) == [(0, 1), (top, top)]
-  expect pairs(grid, Bounds.wrapping([1], [0], 0, first, last)) == [(0, top)]
+  ends = Bounds.wrapping([last], [first + 1], 0, first, last)
+  all_round = Bounds.wrapping([1], [0], 0, first, last)
+  expect pairs(grid.ranges(ends, limit: 16)) == [(0, 1), (top, top)]
+  expect pairs(grid.ranges(all_round, limit: 16)) == [(0, top)]
 }
 
 test "a wrapping box that makes no sense is refused" {
