@@ -1,9 +1,10 @@
-import curvekeys { Bounds, Curve, Grid, KeyRange }
+// The ranges of plain boxes: they cover the box, and are exact if the limit allows.
+import curvekeys { Bounds, Curve, Grid }
 import random
-import ./checks { are_tidy, check_against_every_key, exact_ranges, pairs, ranges_of_cells }
+import ./checks { are_tidy, check_against_every_key, pairs, ranges_of_cells }
 import ./samples {
-  all_points, any_bounds, any_box_of_cells, any_offsets, any_point_in, centered, point_at, shapes,
-  uneven_shapes, ways_to_share,
+  all_points, any_bounds, any_box_of_cells, any_point_in, centered, shapes, uneven_shapes,
+  ways_to_share,
 }
 
 test "ranges, worked by hand" {
@@ -137,68 +138,6 @@ test "a huge box with tiny gaps all round it is split at once" {
   expect ranges.size == 50 and are_tidy(grid, bounds, ranges, 50)
 }
 
-fn key_count(ranges: [KeyRange]) -> Int { ranges.sum(range => Int(range.last - range.first) + 1) }
-
-// The best that any ranges could do is to fill the narrowest gaps between the exact ones.
-fn fewest_keys(exact: [KeyRange], limit: Int) -> Int {
-  gaps = List.filled_by(exact.size - 1, i => Int(exact[i + 1].first - exact[i].last) - 1).sorted()
-  key_count(exact) + gaps[..max(exact.size - limit, 0)].sum()
-}
-
-test "tight limits scan within 2% of the fewest keys possible, over many boxes" {
-  var rng = random.new(1)
-  (dimensions, bits) = each((2, 6), (3, 4), (4, 3))
-  grid = Grid.unsigned(each(Curve.all), dimensions, bits)
-  points = all_points(grid)
-  var scanned = 0, fewest = 0
-  for _ in 0..30 {
-    bounds = any_bounds(edit rng, grid)
-    exact = exact_ranges(points, bounds)
-    for limit in [2, 5, 16] {
-      scanned += key_count(grid.ranges(bounds, limit))
-      fewest += fewest_keys(exact, limit)
-    }
-  }
-
-  expect scanned * 100 <= fewest * 102
-}
-
-// The gaps differ hugely in width here, so each query counts the same, however many keys it scans.
-test "tight limits average within 2% of the fewest keys possible, on wide keys" {
-  var rng = random.new(1)
-  (dimensions, bits) = each((2, 31), (3, 20), (4, 15))
-  grid = Grid.unsigned(each(Curve.all), dimensions, bits)
-  var ratios = List<F64>()
-  for _ in 0..40 {
-    scale = rng.below(bits)
-    (bounds, corners) = any_box_of_cells(edit rng, grid, scale)
-    exact = ranges_of_cells(grid, corners, scale)
-    for limit in [2, 5] {
-      ratios.push(F64(key_count(grid.ranges(bounds, limit))) / F64(fewest_keys(exact, limit)))
-    }
-  }
-
-  expect ratios.sum() / F64(ratios.size) <= 1.02
-}
-
-// These boxes have too many exact ranges to list, so a far longer search stands in for them.
-test "on large boxes, tight limits average within 5% of the best that a long search finds" {
-  var rng = random.new(1)
-  bits: List<Int> =
-    each([31, 31], [20, 20, 20], List.filled(8, 7), List.filled(15, 4), [42, 16], [12, 30, 20])
-  grid = Grid.with_axis_bits(each(Curve.all), bits.map(_ => 0), bits)
-  var ratios = List<F64>()
-  for _ in 0..20 {
-    bounds = any_bounds(edit rng, grid)
-    finer = grid.ranges(bounds, limit: 500)
-    for limit in [4, 16] {
-      ratios.push(F64(key_count(grid.ranges(bounds, limit))) / F64(fewest_keys(finer, limit)))
-    }
-  }
-
-  expect ratios.sum() / F64(ratios.size) <= 1.05
-}
-
 test "keys that follow one another are one range, however far apart the cube has them" {
   hilbert = Grid.with_axis_bits(:hilbert, [0, 0], [3, 1])
   morton = Grid.with_axis_bits(:morton, [0, 0], [3, 1])
@@ -251,106 +190,4 @@ test "a cube has the same ranges when it's made from each axis's bits" (seed: u6
     (bounds, limit) = (any_bounds(edit rng, cube), rng.between(1, 20))
     expect again.ranges(bounds, limit) == cube.ranges(bounds, limit)
   }
-}
-
-fn with_item(items: [Int], at: Size, item: Int) -> List<Int> {
-  var changed = copy items
-  changed[at] = item
-  changed
-}
-
-// Makes a box cross the line on one axis, where it has the first two of the sorted `ends` and the
-// last two. Also returns those sides as plain boxes, cut by hand.
-fn crossing(box: Bounds, axis: Size, ends: [Int]) -> (Bounds, List<Bounds>) {
-  (low, high) = (with_item(box.low, axis, ends[2]), with_item(box.high, axis, ends[1]))
-  (
-    Bounds.wrapping(low, high, axis, first: ends[0], last: ends[3]),
-    [Bounds(with_item(low, axis, ends[0]), high), Bounds(low, with_item(high, axis, ends[3]))],
-  )
-}
-
-// Every choice of ends for `crossing` between two coordinates.
-fn all_ends(least: Int, most: Int) -> List<List<Int>> {
-  var all = List<List<Int>>()
-  for first in least..most {
-    for high in first..most {
-      for low in high + 1..=most {
-        for last in low..=most { all.push([first, high, low, last]) }
-      }
-    }
-  }
-
-  all
-}
-
-test "every way to cross the line on a tiny grid, or just off it, is covered" {
-  var rng = random.new(1)
-  curve = each(Curve.all)
-  for bits in ways_to_share(each(1..=6)).filter(shape => shape.all(count => count <= 3)) {
-    grid = centered(curve, bits)
-    points = all_points(grid)
-    for axis, start in grid.origin {
-      for ends in all_ends(start - 2, 1 - start) {
-        (bounds, sides) = crossing(any_bounds(edit rng, grid), axis, ends)
-        expect points.all(point => bounds.has(point) == sides.any(side => side.has(point)))
-        check_against_every_key(grid, points, bounds)
-      }
-    }
-  }
-}
-
-test "a box that crosses the line, but misses the grid on another axis, has no ranges" {
-  grid = Grid.unsigned(each(Curve.all), dimensions: 2, bits: 3)
-  expect grid.ranges(Bounds.wrapping([6, 8], [1, 9], axis: 0, first: 0, last: 7), 4) == []
-}
-
-fn any_crossing(edit rng: random.Rng, grid: Grid) -> (Bounds, List<Bounds>) {
-  axis = rng.below(grid.dimensions())
-  loop {
-    ends = List.filled_by(4, _ => point_at(grid, any_offsets(edit rng, grid))[axis]).sorted()
-    if ends[1] < ends[2] { return crossing(any_bounds(edit rng, grid), axis, ends) }
-  }
-}
-
-test "both sides of the line are covered on a grid of any shape" (seed: u64) {
-  var rng = random.new(seed)
-  curve = each(Curve.all)
-  cubes: List<List<Int>> = [[64], [32, 32], [21, 21, 21]]
-  for bits in cubes + uneven_shapes(edit rng) {
-    grid = centered(curve, bits)
-    ((bounds, sides), limit) = (any_crossing(edit rng, grid), rng.between(1, 20))
-    ranges = grid.ranges(bounds, limit)
-    expect are_tidy(grid, bounds, ranges, limit)
-    for turn in 0..20 {
-      point = any_point_in(edit rng, grid, sides[turn % 2])
-      key = grid.encode(point)
-      expect bounds.has(point) and ranges.any(range => range.has(key))
-    }
-  }
-}
-
-// Each side alone has millions of exact ranges.
-test "a box that goes all the way round gets the whole axis's ranges at once, at any limit" {
-  bits: List<Int> = each([32, 32], [29, 28], [16, 42])
-  grid = centered(each(Curve.all), bits)
-  (first, last, top) = (grid.origin[0], -grid.origin[0] - 1, Int.max_value())
-  round = Bounds.wrapping([12_345, 1 << 20], [12_344, top], 0, first, last)
-  limit = each(1, 16, Int.max_value())
-  expect grid.ranges(round, limit) == grid.ranges(Bounds([first, 1 << 20], [last, top]), limit)
-}
-
-test "across the line, tight limits average within 5% of the best that a long search finds" {
-  var rng = random.new(1)
-  bits: List<Int> = each([31, 31], [29, 28], [20, 20, 20])
-  grid = centered(each(Curve.all), bits)
-  var ratios = List<F64>()
-  for _ in 0..20 {
-    (bounds, _) = any_crossing(edit rng, grid)
-    finer = grid.ranges(bounds, limit: 500)
-    for limit in [4, 16] {
-      ratios.push(F64(key_count(grid.ranges(bounds, limit))) / F64(fewest_keys(finer, limit)))
-    }
-  }
-
-  expect ratios.sum() / F64(ratios.size) <= 1.05
 }

@@ -119,3 +119,27 @@ pub fn any_box_of_cells(edit rng: random.Rng, grid: Grid, scale: Int) -> (Bounds
     List.filled_by(scales.size, axis => corners[corners.size - 1][axis] | last_offset(scales[axis]))
   (Bounds(point_at(grid, corners[0]), point_at(grid, high)), corners)
 }
+
+fn with_item(items: [Int], at: Size, item: Int) -> List<Int> {
+  var changed = copy items
+  changed[at] = item
+  changed
+}
+
+// Makes a box cross the line on one axis, where it has the first two of the sorted `ends` and the
+// last two. Also returns those sides as plain boxes, cut by hand.
+pub fn crossing(box: Bounds, axis: Size, ends: [Int]) -> (Bounds, List<Bounds>) {
+  (low, high) = (with_item(box.low, axis, ends[2]), with_item(box.high, axis, ends[1]))
+  (
+    Bounds.wrapping(low, high, axis, first: ends[0], last: ends[3]),
+    [Bounds(with_item(low, axis, ends[0]), high), Bounds(low, with_item(high, axis, ends[3]))],
+  )
+}
+
+pub fn any_crossing(edit rng: random.Rng, grid: Grid) -> (Bounds, List<Bounds>) {
+  axis = rng.below(grid.dimensions())
+  loop {
+    ends = List.filled_by(4, _ => point_at(grid, any_offsets(edit rng, grid))[axis]).sorted()
+    if ends[1] < ends[2] { return crossing(any_bounds(edit rng, grid), axis, ends) }
+  }
+}

@@ -1,5 +1,11 @@
+// Boxes that wrap round an axis, and their ranges.
 import curvekeys { Bounds, Curve, Grid, KeyRange }
-import ./checks { pairs }
+import random
+import ./checks { are_tidy, check_against_every_key, pairs }
+import ./samples {
+  all_points, any_bounds, any_crossing, any_point_in, centered, crossing, uneven_shapes,
+  ways_to_share,
+}
 
 fn small(curve: Curve) -> Grid { Grid.unsigned(curve, dimensions: 2, bits: 3) }
 
@@ -66,7 +72,7 @@ test "a box can cross the line and overhang a grid whose axes' bits differ" {
   expect pairs(morton.ranges(bounds, limit: 2)) == [(1, 10), (49, 58)]
 }
 
-test "a viewport over Fiji finds Suva and Apia" {
+test "a viewport over Fiji finds Suva, Apia and a place on the line" {
   grid = Grid.with_axis_bits(each(Curve.all), [-180000000, -90000000], [29, 28])
   places = [
     ("Suva", grid.encode([178441900, -18141600])),
@@ -74,15 +80,16 @@ test "a viewport over Fiji finds Suva and Apia" {
     ("Noumea", grid.encode([166458000, -22275800])),
     ("Papeete", grid.encode([-149566700, -17533300])),
     ("Auckland", grid.encode([174763300, -36848500])),
+    ("180 east", grid.encode([180000000, -16800000])),
   ]
   (low, high) = ([170000000, -25000000], [-165000000, -10000000])
-  viewport = Bounds.wrapping(low, high, axis: 0, first: -180000000, last: 179999999)
+  viewport = Bounds.wrapping(low, high, axis: 0, first: -180000000, last: 180000000)
   ranges = grid.ranges(viewport, limit: each(1, 2, 16))
   found = places.filter(((_, key)) => {
     ranges.any(range => range.has(key)) and viewport.has(grid.decode(key))
   })
 
-  expect found.map(place => place.0) == ["Suva", "Apia"]
+  expect found.map(place => place.0) == ["Suva", "Apia", "180 east"]
 }
 
 test "the widest axis can wrap" {
@@ -92,6 +99,68 @@ test "the widest axis can wrap" {
   all_round = Bounds.wrapping([1], [0], 0, first, last)
   expect pairs(grid.ranges(ends, limit: 16)) == [(0, 1), (top, top)]
   expect pairs(grid.ranges(all_round, limit: 16)) == [(0, top)]
+}
+
+// Every choice of ends for `crossing` between two coordinates.
+fn all_ends(least: Int, most: Int) -> List<List<Int>> {
+  var all = List<List<Int>>()
+  for first in least..most {
+    for high in first..most {
+      for low in high + 1..=most {
+        for last in low..=most { all.push([first, high, low, last]) }
+      }
+    }
+  }
+
+  all
+}
+
+test "every way to cross the line on a tiny grid, or just off it, is covered" {
+  var rng = random.new(1)
+  curve = each(Curve.all)
+  for bits in ways_to_share(each(1..=6)).filter(shape => shape.all(count => count <= 3)) {
+    grid = centered(curve, bits)
+    points = all_points(grid)
+    for axis, start in grid.origin {
+      for ends in all_ends(start - 2, 1 - start) {
+        (bounds, sides) = crossing(any_bounds(edit rng, grid), axis, ends)
+        expect points.all(point => bounds.has(point) == sides.any(side => side.has(point)))
+        check_against_every_key(grid, points, bounds)
+      }
+    }
+  }
+}
+
+test "a box that crosses the line, but misses the grid on another axis, has no ranges" {
+  grid = Grid.unsigned(each(Curve.all), dimensions: 2, bits: 3)
+  expect grid.ranges(Bounds.wrapping([6, 8], [1, 9], axis: 0, first: 0, last: 7), 4) == []
+}
+
+test "both sides of the line are covered on a grid of any shape" (seed: u64) {
+  var rng = random.new(seed)
+  curve = each(Curve.all)
+  cubes: List<List<Int>> = [[64], [32, 32], [21, 21, 21]]
+  for bits in cubes + uneven_shapes(edit rng) {
+    grid = centered(curve, bits)
+    ((bounds, sides), limit) = (any_crossing(edit rng, grid), rng.between(1, 20))
+    ranges = grid.ranges(bounds, limit)
+    expect are_tidy(grid, bounds, ranges, limit)
+    for turn in 0..20 {
+      point = any_point_in(edit rng, grid, sides[turn % 2])
+      key = grid.encode(point)
+      expect bounds.has(point) and ranges.any(range => range.has(key))
+    }
+  }
+}
+
+// Each side alone has millions of exact ranges.
+test "a box that goes all the way round gets the whole axis's ranges at once, at any limit" {
+  bits: List<Int> = each([32, 32], [29, 28], [16, 42])
+  grid = centered(each(Curve.all), bits)
+  (first, last, top) = (grid.origin[0], -grid.origin[0] - 1, Int.max_value())
+  round = Bounds.wrapping([12_345, 1 << 20], [12_344, top], 0, first, last)
+  limit = each(1, 16, Int.max_value())
+  expect grid.ranges(round, limit) == grid.ranges(Bounds([first, 1 << 20], [last, top]), limit)
 }
 
 test "a wrapping box that makes no sense is refused" {
