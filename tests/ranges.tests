@@ -151,30 +151,6 @@ test "a box that only the cube has any of has no ranges" {
   expect grid.ranges(Bounds([0, 2], [7, 7]), limit: 3) == []
 }
 
-test "an hour of high readings scans little more than that hour" {
-  grid = Grid.with_axis_bits(each(Curve.all), [0, -32768], [42, 16])
-  keys =
-    List.filled_by(10_000, i => grid.encode([1800000000000 + 10000 * i, (37 * i) % 4000 - 500]))
-  bounds = Bounds([1800036000000, 3000], [1800039599999, Int.max_value()])
-  ranges = grid.ranges(bounds, limit: 16)
-  scanned = keys.filter(key => ranges.any(range => range.has(key)))
-  expect scanned.size <= 367
-  expect scanned.count(key => bounds.has(grid.decode(key))) == 39
-}
-
-test "units and bits change what a query scans, as README.md's table says" {
-  (unit, bits, rows) =
-    each((1000, [32, 32], [10_000, 5874]), (1, [42, 16], [346, 353]), (1000, [32, 16], [110, 156]))
-  points = List.filled_by(10_000, i => [(1800000000000 + 10000 * i) / unit, (37 * i) % 4000 - 500])
-  bounds = Bounds([1800036000000 / unit, 3000], [1800039599999 / unit, Int.max_value()])
-  for at, curve in [Curve.hilbert, Curve.morton] {
-    grid = Grid.with_axis_bits(curve, [0, -32768], bits)
-    ranges = grid.ranges(bounds, limit: 16)
-    keys = points.map(point => grid.encode(point))
-    expect keys.count(key => ranges.any(range => range.has(key))) == rows[at]
-  }
-}
-
 test "a huge box on a thin grid gets its one range at once, with a huge limit" {
   grid = Grid.with_axis_bits(each(Curve.all), [0, -32768], [42, 16])
   bounds = Bounds([65536, -32768], [(1 << 42) - 65537, 32767])

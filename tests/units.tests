@@ -1,4 +1,4 @@
-// How many keys an hour's query gets, which README.md's advice on units and bits rests on.
+// README.md's advice on units and bits: how many keys an hour's query gets, and how many rows.
 import curvekeys { Bounds, Curve, Grid }
 import random
 import ./checks { pairs }
@@ -72,4 +72,35 @@ test "limit 2 keeps an hour's query under two hours' keys, whatever its readings
 
   expect hours_in(grid, hour, limit: 2) < 2.0
   expect hours_in(grid, Bounds(low, high), limit: 2) < 2.0
+}
+
+// The readings of README.md's table, one every 10 seconds. Time is in units of `unit_ms`.
+fn readings(unit_ms: Int) -> List<List<Int>> {
+  List.filled_by(10_000, i => [(1800000000000 + 10000 * i) / unit_ms, (37 * i) % 4000 - 500])
+}
+
+// One hour, 30 degrees and up.
+fn warm_hour(unit_ms: Int) -> Bounds {
+  Bounds([1800036000000 / unit_ms, 3000], [1800039599999 / unit_ms, Int.max_value()])
+}
+
+// The readings that a query for that hour scans, before it filters them.
+fn scanned_readings(curve: Curve, unit_ms: Int, bits: [Int]) -> List<List<Int>> {
+  grid = Grid.with_axis_bits(curve, [0, -32768], bits)
+  ranges = grid.ranges(warm_hour(unit_ms), limit: 16)
+  keys = readings(unit_ms).map(reading => grid.encode(reading))
+  keys.filter(key => ranges.any(range => range.has(key))).map(key => grid.decode(key))
+}
+
+test "an hour of high readings scans little more than that hour" {
+  scanned = scanned_readings(each(Curve.all), unit_ms: 1, bits: [42, 16])
+  expect scanned.size <= 367
+  expect scanned.count(reading => warm_hour(unit_ms: 1).has(reading)) == 39
+}
+
+test "units and bits change what a query scans, as README.md's table says" {
+  (unit_ms, bits, hilbert_rows, morton_rows) =
+    each((1000, [32, 32], 10_000, 5874), (1, [42, 16], 346, 353), (1000, [32, 16], 110, 156))
+  expect scanned_readings(:hilbert, unit_ms, bits).size == hilbert_rows
+  expect scanned_readings(:morton, unit_ms, bits).size == morton_rows
 }
