@@ -22,11 +22,15 @@ expect_output() {
   [ "$output" = "$1" ] || { echo "failed: expected $1, but got $output" >&2; exit 1; }
 }
 
-# README.md's first example is a whole program, and test/readme.sh makes tests of the others.
-awk '/^```$/ { exit } is_inside { print } /^```stet/ { is_inside = 1 }' "$package/README.md" | release
+# Prints one of the package's files, with its import written as a user would write it.
+as_a_user() {
+  sed 's#^import curvekeys#import geo/curvekeys#' "$package/$1"
+}
+
+# These two files have README.md's examples, as tests/readme_copies.tests makes sure.
+as_a_user demo/readings.stet | release
 expect_output "[1800000060000, -300]"
-(cd "$package" && test/readme.sh)
-sed 's#^import curvekeys#import geo/curvekeys#' "$package/tmp/readme/examples.stet" > src/examples.stet
+as_a_user tests/readme.tests > src/examples.stet
 stet test src/examples.stet
 rm src/examples.stet
 

@@ -1,25 +1,20 @@
-#!/bin/sh
-# Tests README.md's examples just as they're written there, since users copy them.
-set -eu
-
-folder=tmp/readme
-mkdir -p $folder
-
-# Prints the first example under a heading, indented to be a function's body.
-example() {
-  awk -v heading="$1" '
-    $0 == heading { is_under = 1 }
-    is_inside && /^```/ { exit }
-    is_inside { print "  " $0 }
-    is_under && /^```stet/ { is_inside = 1 }
-  ' README.md
-}
-
-cat > $folder/examples.stet <<EOF
+// Tests README.md's examples on boxes, since users copy them. demo/readings.stet is its first
+// example. slow/importer.sh runs this file in another project, so it imports no helpers.
 import curvekeys { Bounds, Curve, Grid, KeyRange }
 
 fn fiji() -> (Grid, Bounds, List<KeyRange>) {
-$(example "## Crossing the date line")
+  // README.md's example starts here.
+  grid = Grid.with_axis_bits(:hilbert, origin: [-180_000_000, -90_000_000], bits: [29, 28])
+  viewport = Bounds.wrapping(
+    low: [170_000_000, -25_000_000],
+    high: [-165_000_000, -10_000_000],
+    axis: 0,
+    first: -180_000_000,
+    last: 180_000_000,
+  )
+  ranges = grid.ranges(viewport, limit: 16)
+
+  // README.md's example ends here.
   (grid, viewport, ranges)
 }
 
@@ -83,7 +78,17 @@ test "any viewport on Earth finds just the places in it" (
 }
 
 fn made_again(viewport: Bounds) -> Bounds {
-$(example "## Saving a box")
+  // README.md's example starts here.
+  // Read back what you'll save. `wrap` is none, or has the `axis`, `first` and `last`.
+  (low, high, wrap) = (viewport.low, viewport.high, viewport.wrap)
+
+  // Make the same box again.
+  again = match wrap {
+    some(round) => Bounds.wrapping(low, high, round.axis, round.first, round.last)
+    none => Bounds(low, high)
+  }
+
+  // README.md's example ends here.
   again
 }
 
@@ -103,6 +108,3 @@ test "a box that doesn't cross the line reads back no wrap, and is made again" {
   expect bounds.wrap is none and bounds == Bounds([2, 2], [5, 3])
   expect made_again(bounds) == bounds
 }
-EOF
-
-stet test $folder/examples.stet
